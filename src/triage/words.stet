@@ -1,0 +1,111 @@
+// Splits a text into words, and gives each a key by which it's compared.
+import unicode
+
+// The positions from `start` up to but not including `end`.
+pub data Span { start: Size, end: Size }
+
+pub fn Span.size(self) -> Int { @end - @start }
+
+// A text and its words. Word i has the key `keys[i]`, and is at the bytes `spans[i]` of the text.
+pub type Words {
+  pub readonly text: Str,
+  pub readonly keys: List<Text>,
+  pub readonly spans: List<Span>,
+} where keys.size == spans.size
+
+type CharClass =
+  | letter
+  | digit
+  | symbol    // a word by itself
+  | modifier  // an accent or an invisible character, which belongs to the word before it
+  | separator
+
+pub fn split(text: Str) -> Words {
+  spans = find_spans(text)
+  Words { text, keys: spans.map(span => key_of(text[span.start..span.end])), spans }
+}
+
+pub fn Words.size(self) -> Size { @keys.size }
+
+// The spaces and punctuation between word `at` and the one before it.
+pub fn Words.gap_before(self, at: Size) -> Str {
+  require 0 < at < @keys.size
+
+  @text[@spans[at - 1].end..@spans[at].start]
+}
+
+// The bytes from the first of these words to the last.
+pub fn Words.bytes_of(self, range: Span) -> Span {
+  require range.start < range.end <= @keys.size
+
+  Span { start: @spans[range.start].start, end: @spans[range.end - 1].end }
+}
+
+fn find_spans(text: Str) -> List<Span> {
+  var spans = List<Span>(), previous = CharClass.separator
+  for (at, char) in unicode.char_indices(text) {
+    class = if previous is :digit and is_inside_number(text, at) { :digit } else { class_of(char) }
+    end = at + char.utf8_size()
+    is_same_word = match class {
+      :letter | :digit => class == previous
+      :modifier => previous is not :separator
+      :symbol | :separator => false
+    }
+
+    if is_same_word {
+      spans[spans.size - 1].end = end
+    } else if class is not :modifier {
+      if class is not :separator { spans.push(Span { start: at, end }) }
+      previous = class
+    }
+  }
+
+  spans
+}
+
+// 1.5 and 1,500 are each one word.
+fn is_inside_number(text: Str, at: Size) -> Bool {
+  text[at] is '.' | ',' and text.get(at + 1) is some(next) and next.is_digit()
+}
+
+fn class_of(char: Char) -> CharClass {
+  match char {
+    'a'..='z' | 'A'..='Z' => return :letter
+    ' ' | '\u{200b}' => return :separator
+    // Unicode calls these punctuation, but they stand for words.
+    '%' | '§' | '&' => return :symbol
+    // This letter is often typed for an apostrophe.
+    '\u{2bc}' => return :separator
+    else => {}
+  }
+
+  if unicode.is_default_ignorable(char) { return :modifier }
+  if unicode.is_letter(char) {
+    return if is_written_unspaced(char) { :symbol } else { :letter }
+  }
+
+  match unicode.category(char) {
+    :decimal_number => :digit
+    :nonspacing_mark | :spacing_mark | :enclosing_mark => :modifier
+    :letter_number | :other_number | :math_symbol | :currency_symbol | :other_symbol => :symbol
+    :private_use | :unassigned => :symbol
+    else => :separator
+  }
+}
+
+// These scripts put no spaces between words, so each character is compared by itself.
+fn is_written_unspaced(char: Char) -> Bool {
+  unicode.script(char) is :han | :hiragana | :katakana | :thai | :lao | :khmer | :myanmar
+}
+
+// Drops the differences that copying and pasting makes: case, ligatures and invisible characters.
+fn key_of(word: Str) -> Text {
+  if word.bytes.is_ascii() { return word.lower_ascii() }
+
+  var visible = ""
+  for char in word.chars {
+    if not unicode.is_default_ignorable(char) { visible.push_char(char) }
+  }
+
+  unicode.nfkc(unicode.fold_full(unicode.nfkc(visible)))
+}

@@ -1,0 +1,34 @@
+fn keys_of(text: Str) -> Text { split(text).keys.join("|") }
+
+test keys_of {
+  ""                             => ""
+  " ... !"                       => ""
+  "Peer-reviewed,\r\n  DATA."    => "peer|reviewed|data"
+  "don't don’t don\u{2bc}t"      => "don|t|don|t|don|t"
+  "§3.2(a), 1,500. 4"            => "§|3.2|a|1,500|4"
+  "$5 < 5%"                      => "$|5|<|5|%"
+  "PM2.5 study¹"                 => "pm|2.5|study|1"
+  "ﬁndings STRASSE Straße"       => "findings|strasse|strasse"
+  "cafe\u{301} CAFÉ"             => "café|café"
+  "al\u{ad}ternative a\u{200b}b" => "alternative|a|b"
+  "\u{feff}no\u{a0}way 👎👎"     => "no|way|👎|👎"
+  "研究表明"                     => "研|究|表|明"
+}
+
+test "a word's span holds it as it was written" {
+  words = split("  “Café,” I said")
+  expect words.spans.map(span => Text(words.text[span.start..span.end])) == ["Café", "I", "said"]
+  expect words.gap_before(1) == ",” "
+}
+
+test "words are in order, and leave out no letter or digit" (text: Text) {
+  words = split(text)
+  var done = 0
+  for span in words.spans {
+    expect done <= span.start < span.end
+    expect not text[done..span.start].bytes.any(byte => byte.is_letter() or byte.is_digit())
+    done = span.end
+  }
+
+  expect not text[done..].bytes.any(byte => byte.is_letter() or byte.is_digit())
+}
