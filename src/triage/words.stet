@@ -5,6 +5,7 @@ import unicode
 pub data Span { start: Size, end: Size }
 
 pub fn Span.size(self) -> Int { @end - @start }
+pub fn Span.has(self, at: Int) -> Bool { @start <= at < @end }
 
 // A text and its words. Word i has the key `keys[i]`, and is at the bytes `spans[i]` of the text.
 pub type Words {

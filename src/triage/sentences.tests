@@ -1,0 +1,28 @@
+fn marked(text: Str) -> Text {
+  split(words.split(text)).map(sentence => text[sentence.bytes.start..sentence.bytes.end]).join("|")
+}
+
+test marked {
+  ""                              => ""
+  " One. Two!  Three? "           => "One.|Two!|Three?"
+  "He said “no.” (I agree.) Fine" => "He said “no.”|(I agree.)|Fine"
+  "A wrapped\r\nline.\r\nNext"    => "A wrapped\r\nline.|Next"
+  "Dear Sir,\r\n \r\n- I object"  => "Dear Sir,|- I object"
+  "Dr. Lee of the U.S. Census read Sec. 3.2. I don't. Go" => "Dr. Lee of the U.S. Census read Sec. 3.2.|I don't.|Go"
+  "See example.org now"           => "See example.org now"
+  "反对。研究表明"                => "反对。|研究表明"
+}
+
+test "sentences take each word once, and hold its bytes" (pieces: List<Text>, stop: Bool) {
+  text = pieces.join(if stop { ". " } else { "\n\n" })
+  letter = words.split(text)
+  var done = 0
+  for sentence in split(letter) {
+    expect sentence.words.start == done
+    inner = letter.bytes_of(sentence.words)
+    expect sentence.bytes.start <= inner.start and inner.end <= sentence.bytes.end
+    done = sentence.words.end
+  }
+
+  expect done == letter.size()
+}
