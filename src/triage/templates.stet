@@ -1,0 +1,74 @@
+// Finds the template that a comment was copied from, by the runs of words that they share.
+import ./words { Words }
+
+// How many words in a row show copying. Unrelated letters often share three or four.
+const run_size = 5
+
+// Where a comment came from. A number is a template's position in the index.
+pub type Origin = form_letter(Size) | personalized(Size) | original
+
+pub type Index {
+  pub readonly keys: List<List<Text>> = [],      // each template's words
+  holders: Map<List<Text>, List<Size>> = Map(),  // the templates that have each run of words
+}
+
+pub fn Index.new() -> Index { Index {} }
+
+pub fn Index.add(edit self, template: Words) {
+  claim @keys == old @keys + [template.keys]
+
+  position = @keys.size
+  for start in 0..run_count(template) {
+    edit holders = @holders.get_or_insert(template.keys[start..start + run_size], [])
+    if holders.last() != position { holders.push(position) }
+  }
+
+  @keys.push(template.keys)
+}
+
+pub fn Index.origin_of(self, letter: Words) -> Origin {
+  // A comment is a form letter if, and only if, it has exactly a template's words.
+  claim (result is :form_letter(_)) == @keys.has(letter.keys)
+  claim if result is :form_letter(template) { @keys.get(template) == letter.keys }
+
+  if @keys.find(letter.keys) is some(template) { return :form_letter(template) }
+
+  copied = @count_copied(letter)
+  closest = List
+    .filled_by(@keys.size, template => template)
+    .filter(template => is_copy(copied[template], letter.size(), @keys[template].size))
+    .min_by(template => (-copied[template], @keys[template].size))
+  if closest is some(template) { :personalized(template) } else { :original }
+}
+
+// Half of either is enough, so that a long addition doesn't hide the letter that it was added to.
+fn is_copy(copied: Int, letter_size: Size, template_size: Size) -> Bool {
+  copied > 0 and 2 * copied >= min(letter_size, template_size)
+}
+
+// For each template, counts the letter's words that are in a run that it has too.
+fn Index.count_copied(self, letter: Words) -> List<Int> {
+  var counts = List.filled(@keys.size, 0), counted_until = List.filled(@keys.size, 0)
+  for start in 0..run_count(letter) {
+    end = start + run_size
+    for template in @holders.get(letter.keys[start..end]) else continue {
+      counts[template] += end - max(start, counted_until[template])
+      counted_until[template] = end
+    }
+  }
+
+  counts
+}
+
+// For each of the letter's words, says whether it's in a run that this template has too.
+pub fn Index.copied_words(self, template: Size, letter: Words) -> List<Bool> {
+  var is_copied = List.filled(letter.size(), false)
+  for start in 0..run_count(letter) {
+    holders = @holders.get(letter.keys[start..start + run_size]) else continue
+    if holders.has(template) { is_copied[start..start + run_size].fill(true) }
+  }
+
+  is_copied
+}
+
+fn run_count(letter: Words) -> Size { max(letter.size() - run_size + 1, 0) }

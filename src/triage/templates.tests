@@ -1,0 +1,50 @@
+fn index_of(texts: [Str]) -> Index {
+  var index = Index.new()
+  for text in texts { index.add(words.split(text)) }
+  index
+}
+
+const first = "a b c d e f g h i j k l"
+
+fn origin(text: Str) -> Origin {
+  index_of([first, "{first} m n o p q r", "no way"]).origin_of(words.split(text))
+}
+
+test "case, spacing and punctuation don't make a form letter personal" {
+  expect origin("A, b c d e f.\r\n\r\nG h i j k  l!") == :form_letter(0)
+  expect origin("{first} m n o p q r") == :form_letter(1)
+}
+
+test "one word added, dropped or moved makes a personalized copy" {
+  expect origin(
+    each(
+      "a b c d e f NOT g h i j k l",
+      "a b c d e g h i j k l",
+      "g h i j k l a b c d e f",
+      "{first} 👎",
+    )
+  ) == :personalized(0)
+}
+
+test "a copy belongs to the template that it takes the most words from" {
+  expect origin("{first} m x") == :personalized(1)
+}
+
+test "a copy has half of a template, or is half copied" {
+  own = " x".repeat(100)
+  expect origin("a b c d e f {own}") == :personalized(0)
+  expect origin("a b c d e {own}") == :original
+  expect origin("a b c d e x x x x x") == :personalized(0)
+  expect origin("a b c d e x x x x x x") == :original
+}
+
+test "fewer than five words in a row aren't copying" {
+  expect origin(each("", "a b c d", "a b c d x e f g h x i j k l", "no way José")) == :original
+  expect origin("No way!") == :form_letter(2)
+}
+
+test "copied words are those in a run from that template" {
+  index = index_of(["a b c d e f", "v w x y z"])
+  is_copied = index.copied_words(0, words.split("a a b c d e f v w x y z a b"))
+  expect is_copied.map(flag => if flag { "c" } else { "." }).join("") == ".cccccc......."
+}
