@@ -1,0 +1,77 @@
+// Finds the phrases that signal evidence or an alternative.
+import ./words { Span, Words }
+
+pub type Signal = evidence | alternative
+
+// `listed` is the phrase as the reviewers wrote it.
+pub data Phrase { signal: Signal, listed: Text, keys: List<Text> } where keys.size > 0
+pub data Match { phrase: Phrase, words: Span }
+
+pub type Index { by_first_word: Map<Text, List<Phrase>> = Map(), longest: Size = 0 }
+  claim every _, phrases in @by_first_word {
+    every phrase in phrases { phrase.keys.size <= @longest }
+  }
+
+pub fn Index.new() -> Index { Index {} }
+
+pub spec fn Index.has(self, phrase: Phrase) -> Bool {
+  @by_first_word.get(phrase.keys[0]) is some(phrases) and phrases.has(phrase)
+}
+
+pub fn Index.add(edit self, phrase: Phrase) {
+  claim @has(phrase)
+  claim every other: Phrase {
+    if (old self).has(other) { @has(other) }
+  }
+
+  @longest = max(@longest, phrase.keys.size)
+  @by_first_word.get_or_insert(phrase.keys[0], []).push_unique(phrase)
+}
+
+// Finds each phrase that has a word in `range`. It may begin before the range or end after it, so
+// a period that was mistaken for the end of a sentence can't hide one.
+pub fn Index.find(self, letter: Words, range: Span) -> List<Match> {
+  require range.end <= letter.keys.size
+
+  // No phrase is missed, and none is made up.
+  claim @has_found_all(letter, range.start, range.end, result)
+  claim every found in result {
+    letter.keys.slice(found.words.start, found.words.end) == found.phrase.keys
+  }
+
+  var matches = List<Match>()
+  for start in max(range.start - @longest, 0)..range.end {
+    invariant @has_found_all(letter, range.start, start, matches)
+
+    candidates = @by_first_word.get(letter.keys[start]) else continue
+    matches.append(
+      candidates
+        .filter(phrase => start + phrase.keys.size > range.start and is_at(phrase, letter, start))
+        .map(phrase => Match { phrase, words: Span { start, end: start + phrase.keys.size } })
+    )
+  }
+
+  matches
+}
+
+fn is_at(phrase: Phrase, letter: Words, start: Size) -> Bool {
+  letter.keys.slice(start, start + phrase.keys.size) == phrase.keys
+}
+
+// Whether `matches` has each phrase that ends after word `low` and starts before word `high`.
+pub spec fn Index.has_found_all(
+  self,
+  letter: Words,
+  low: Int,
+  high: Int,
+  matches: [Match],
+) -> Bool {
+  every phrase: Phrase {
+    every start in 0..high {
+      end = start + phrase.keys.size
+      if @has(phrase) and low < end <= letter.keys.size and letter.keys[start..end] == phrase.keys {
+        any found in matches { found.phrase == phrase and found.words.start == start }
+      }
+    }
+  }
+}
