@@ -1,0 +1,128 @@
+// Finds where a comment cites the proposal's sections.
+import unicode
+import ./words { Span, Words }
+
+// `listed` is the section's number as the reviewers wrote it.
+pub data Citation { listed: Text, words: Span, bytes: Span }
+
+pub type Index {
+  listed: Map<Text, Text> = Map(),  // by spelling, such as 3.2(a for "§ 3.2 (A)"
+  prefixes: Set<Text> = Set(),      // each spelling up to each of its words, and up to each period
+}
+
+// These mean only "section", so a listed number is the same with one or without.
+const section_words: List<Text> = ["§", "section", "sections", "sec", "secs"]
+
+const division_words: List<Text> = [
+  "subsection", "subsections", "part", "parts", "paragraph", "paragraphs", "article", "articles",
+]
+
+const list_words: List<Text> = ["and", "or", "to", "through", "&"]
+const currencies: List<Text> = ["$", "€", "£"]
+const amount_words: List<Text> = ["%", "percent", "thousand", "million", "billion", "trillion"]
+
+pub fn Index.new() -> Index { Index {} }
+
+// Returns false, and adds nothing, if `listed` holds no number.
+pub fn Index.add(edit self, listed: Str) -> Bool {
+  number = words.split(listed)
+  first = number.keys.find_where(key => not section_words.has(key)) else return false
+
+  var spelling = ""
+  for at in first..number.size() {
+    if at > first { spelling.add(joiner(number.gap_before(at))) }
+    for index, part in number.keys[at].split('.').list() {
+      spelling.add(if index > 0 { ".{part}" } else { "{part}" })
+      _ = @prefixes.add(spelling)
+    }
+  }
+
+  if not @listed.has(spelling) { @listed[spelling] = listed }
+  true
+}
+
+// Finds the citations that begin in a sentence.
+pub fn Index.find(self, letter: Words, sentence: Span) -> List<Citation> {
+  var citations = List<Citation>(), is_in_list = false, at = sentence.start
+  while at < sentence.end {
+    is_announced = follows_marker(letter, at)
+    is_subdivision = at > 0 and letter.gap_before(at).ends_with("(")
+    accepts_plain = is_announced or (is_in_list and not is_subdivision)
+    if @longest_at(letter, at, accepts_plain) is some(citation)
+        and (is_announced or not is_amount(letter, citation.words)) {
+      is_in_list = is_in_list or is_announced
+      at = citation.words.end
+      citations.push(citation)
+    } else {
+      key = letter.keys[at]
+      continues_list = is_subdivision or key[0].is_digit() or list_words.has(key)
+      is_in_list = (is_in_list or is_announced) and continues_list
+      at += 1
+    }
+  }
+
+  citations
+}
+
+// Returns the most exact section that's spelled from word `start` on, so 3.2(a)(1) cites 3.2 unless
+// 3.2(a) is listed too. A plain number, such as 4 or IV, has too many other uses to count anywhere.
+fn Index.longest_at(self, letter: Words, start: Size, accepts_plain: Bool) -> Citation? {
+  var spelling = "", longest: Citation? = none
+  for at in start..letter.size() {
+    if at > start { spelling.add(joiner(letter.gap_before(at))) }
+    var is_first_part = true
+    for part in letter.keys[at].split('.') {
+      if not is_first_part { spelling.push('.') }
+      spelling.add(part)
+      if not @prefixes.has(spelling) { return longest }
+
+      is_plain = at == start and is_first_part
+      if @listed.get(spelling) is some(listed) and (accepts_plain or not is_plain) {
+        longest = citation_of(listed, letter, Span { start, end: at + 1 })
+      }
+
+      is_first_part = false
+    }
+  }
+
+  longest
+}
+
+fn citation_of(listed: Str, letter: Words, range: Span) -> Citation {
+  var bytes = letter.bytes_of(range)
+  if letter.text[bytes.start..bytes.end].has('(') and letter.text.get(bytes.end) == ')' {
+    bytes.end += 1
+  }
+
+  Citation { listed, words: range, bytes }
+}
+
+// Spells the punctuation between two parts of a number in one way.
+fn joiner(gap: Str) -> Str {
+  match unicode.trim(gap.trim_prefix(")")) {
+    "" => if gap.is_empty() { "" } else { " " }
+    "(" => "("
+    "-" | "\u{2010}" | "\u{2011}" | "\u{2013}" => "-"
+    else => gap
+  }
+}
+
+// Whether the word before this one is "section" or the like, and in the same clause.
+fn follows_marker(letter: Words, at: Size) -> Bool {
+  if at == 0 { return false }
+
+  before = letter.keys[at - 1]
+  if not section_words.has(before) and not division_words.has(before) { return false }
+
+  gap = letter.gap_before(at)
+  before is "sec" | "secs" or not gap.bytes.any(byte => byte is '.' | ',' | ';' | '!' | '?')
+}
+
+// True for the numbers in $3.2, 3.2% and PM2.5.
+fn is_amount(letter: Words, number: Span) -> Bool {
+  if letter.keys.get(number.end) is some(after) and amount_words.has(after) { return true }
+  if number.start == 0 { return false }
+
+  before = letter.keys[number.start - 1]
+  currencies.has(before) or (before[0].is_letter() and letter.gap_before(number.start).is_empty())
+}

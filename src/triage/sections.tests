@@ -1,0 +1,70 @@
+// Returns each citation as LISTED=QUOTE.
+fn cited(text: Str) -> Text {
+  var index = Index.new()
+  for listed in ["3", "4", "IV", "3.2", "3.2(a)", "§ 2.5", "52.212-4", "Appendix B", "Part 4"] {
+    _ = index.add(listed)
+  }
+
+  letter = words.split(text)
+  index.find(letter, Span { start: 0, end: letter.size() })
+    .map(citation => "{citation.listed}={text[citation.bytes.start..citation.bytes.end]}")
+    .join(" | ")
+}
+
+test "a number with several parts counts anywhere" {
+  expect cited("3.2 is vague (2.5 too).") == "3.2=3.2 | § 2.5=2.5"
+  expect cited("see appendix\nb and 52.212–4") == "Appendix B=appendix\nb | 52.212-4=52.212–4"
+}
+
+test "a plain number counts only after a word such as section" {
+  expect cited("I have 3 kids and an IV") == ""
+  expect cited("I read this section. 3 of us did") == ""
+  expect cited(each("Section 3", "§3", "sec. 3", "Section3", "paragraph 3.")) == "3=3"
+  expect cited("section iv") == "IV=iv"
+}
+
+test "one such word covers a list" {
+  expect cited("sections 3, 9(b), and 4 hurt 3 towns") == "3=3 | 4=4"
+  expect cited("§§ 3-4") == "3=3 | 4=4"
+  expect cited("section 3(4)") == "3=3"
+}
+
+test "the most exact listed section is the one cited" {
+  expect cited("3.2(a)(1) and 3.2 (A)") == "3.2(a)=3.2(a) | 3.2(a)=3.2 (A)"
+  expect cited("3.2(b), 3.2.1, 3.2a") == "3.2=3.2 | 3.2=3.2.1 | 3.2=3.2"
+  expect cited("under 3.2 a farmer pays") == "3.2=3.2"
+  expect cited("section 3.9") == "3=3.9"
+  expect cited("part 4") == "Part 4=part 4"
+}
+
+test "other numbers aren't citations" {
+  expect cited(each("13.2", "3.25", "1.3.2", "section 30", "section 3,000", "3.9")) == ""
+  expect cited(each("$3.2", "3.2%", "3.2 million", "PM2.5")) == ""
+  expect cited("section 3, 4 percent") == "3=3"
+}
+
+test "a section needs a number" {
+  var index = Index.new()
+  expect not index.add(each("", " . ", "§", "Section"))
+}
+
+table Part      | text: Str {
+  digit         | "7"
+  dotted        | ".12"
+  letter        | "b"
+  dotted_letter | ".B"
+  bracketed     | "(c)"
+  dashed        | "-4"
+  spaced        | " A"
+}
+
+test "a section is found when it's cited as it was listed" (parts: List<Part>) {
+  listed = "1{parts.map(part => part.text).join("")}"
+  var index = Index.new()
+  expect index.add(listed)
+
+  letter = words.split("See section {listed}, please")
+  [citation] =
+    index.find(letter, Span { start: 0, end: letter.size() }) else panic("not found once")
+  expect letter.text[citation.bytes.start..citation.bytes.end] == listed
+}
