@@ -1,14 +1,16 @@
 // Finds the template that a comment was copied from, by the runs of words that they share.
+import ./sentences
 import ./words { Words }
 
 // How many words in a row show copying. Unrelated letters often share three or four.
-const run_size = 5
+pub const run_size = 5
 
 // Where a comment came from. A number is a template's position in the index.
 pub type Origin = form_letter(Size) | personalized(Size) | original
 
 pub type Index {
-  pub readonly keys: List<List<Text>> = [],      // each template's words
+  pub readonly keys: List<List<Text>> = [],  // each template's words
+  breaks: List<Set<Size>> = [],  // the positions at which each one's sentences start and end
   holders: Map<List<Text>, List<Size>> = Map(),  // the templates that have each run of words
 }
 
@@ -24,6 +26,7 @@ pub fn Index.add(edit self, template: Words) {
   }
 
   @keys.push(template.keys)
+  @breaks.push(Set.of([0] + sentences.split(template).map(sentence => sentence.words.end)))
 }
 
 pub fn Index.origin_of(self, letter: Words) -> Origin {
@@ -69,6 +72,22 @@ pub fn Index.copied_words(self, template: Size, letter: Words) -> List<Bool> {
   }
 
   is_copied
+}
+
+// Whether these words are one of the template's sentences, or several in a row, since pasting a
+// letter often loses the breaks between its paragraphs.
+pub fn Index.has_sentence(self, template: Size, sentence: [Text]) -> Bool {
+  claim if result {
+    any start: Int {
+      @keys[template].slice(start, start + sentence.size) == sentence
+    }
+  }
+
+  breaks = @breaks[template]
+  breaks.any(start => {
+    end = start + sentence.size
+    @keys[template].slice(start, end) == sentence and breaks.has(end)
+  })
 }
 
 fn run_count(letter: Words) -> Size { max(letter.size() - run_size + 1, 0) }
