@@ -1,0 +1,144 @@
+// Sorts public comments into form letters, personalized copies and originals, and applies review
+// criteria to what each sender added. This module is the library's whole interface.
+pub module
+
+import ./changes
+import ./passages
+import ./phrases
+import ./sections
+import ./templates
+import ./words
+
+pub type Authorship = changes.Authorship
+pub type Criterion = passages.Criterion
+pub type Finding = passages.Finding
+pub type Passage = passages.Passage
+pub type Quote = passages.Quote
+
+// What the reviewers supply, besides the comments.
+pub data Setup {
+  templates: List<Template> = [],
+  sections: List<Text> = [],      // the proposal's section numbers, such as 3.2 or 60.5(a)
+  evidence: List<Text> = [],      // phrases that signal evidence, such as "our data show"
+  alternatives: List<Text> = [],  // phrases that signal an alternative, such as "instead"
+}
+
+pub data Template { name: Text, text: Text }
+pub data Comment { id: Text, text: Text }
+
+pub type SetupError =
+  | repeated_template(Text)
+  | empty_template(Text)
+  | empty_section(Text)
+  | empty_phrase(Text)
+
+SetupError is Shown {
+  fn text(self) -> Text {
+    match self {
+      :repeated_template(name) => "two templates are named \"{name}\""
+      :empty_template(name) => "the template \"{name}\" has no words"
+      :empty_section(listed) => "the section \"{listed}\" has no number"
+      :empty_phrase(listed) => "the phrase \"{listed}\" has no words"
+    }
+  }
+}
+
+pub type Kind = form_letter | personalized | original
+
+// These are in reading order.
+pub type Priority =
+  | high        // The sender's own writing signals evidence or an alternative.
+  | medium      // A passage meets the criteria in some other way.
+  | low         // No passage meets them.
+  | count_only  // It's a form letter, so reading the template is enough.
+
+pub data Assessment {
+  id: Text,
+  kind: Kind,
+  template: Text?,  // the name of the one that it was copied from
+  priority: Priority,
+  topics: List<Text>,       // the sections that its passages cite, in the order first cited
+  passages: List<Passage>,  // all that the sender wrote or edited, with findings or without
+}
+
+// A setup that's been checked and indexed.
+pub type Review {
+  template_names: List<Text>,
+  templates: templates.Index,
+  criteria: passages.Criteria,
+}
+
+pub fn Review.new(setup: Setup) -> Review fails SetupError {
+  var names = Set<Text>(), index = templates.Index.new()
+  for template in setup.templates {
+    letter = words.split(template.text)
+    if not names.add(template.name) { fail :repeated_template(template.name) }
+    if letter.size() == 0 { fail :empty_template(template.name) }
+    index.add(letter)
+  }
+
+  var criteria = passages.Criteria { phrases: phrases.Index.new(), sections: sections.Index.new() }
+  add_phrases(edit criteria.phrases, :evidence, setup.evidence)
+  add_phrases(edit criteria.phrases, :alternative, setup.alternatives)
+  for listed in setup.sections {
+    if not criteria.sections.add(listed) { fail :empty_section(listed) }
+  }
+
+  Review { template_names: names.keys(), templates: index, criteria }
+}
+
+fn add_phrases(edit index: phrases.Index, signal: phrases.Signal, list: [Text]) {
+  for listed in list {
+    keys = words.split(listed).keys
+    if keys.is_empty() { fail SetupError.empty_phrase(listed) }
+    index.add(phrases.Phrase { signal, listed, keys })
+  }
+}
+
+pub fn Review.assess(self, comment: Comment) -> Assessment {
+  letter = words.split(comment.text)
+  origin = @templates.origin_of(letter)
+  (kind, changed) = match origin {
+    :form_letter(_) => (Kind.form_letter, List<changes.Change>())
+    :personalized(at) => (Kind.personalized, changes.in_copy(letter, @templates, at))
+    :original => (Kind.original, changes.in_original(letter))
+  }
+
+  added = changed.map(change => passages.examine(letter, change, @criteria))
+  Assessment {
+    id: comment.id,
+    kind,
+    template: if origin is :form_letter(at) | :personalized(at) {
+      @template_names[at]
+    } else {
+      none
+    },
+    priority: if kind is :form_letter { :count_only } else { priority_of(added) },
+    topics: topics_of(added),
+    passages: added,
+  }
+}
+
+fn priority_of(added: [Passage]) -> Priority {
+  if added.any(has_own_signal) { return :high }
+  if added.any(passage => not passage.findings.is_empty()) { :medium } else { :low }
+}
+
+// The template's own phrase doesn't count in a sentence that was only edited. If it did, every
+// sender who filled in a blank there would rank with those who have something new to say.
+fn has_own_signal(passage: Passage) -> Bool {
+  passage.findings.any(finding => {
+    finding.criterion is not :section and (finding.is_added or passage.authorship is :written)
+  })
+}
+
+fn topics_of(added: [Passage]) -> List<Text> {
+  var topics = Set<Text>()
+  for passage in added {
+    for finding in passage.findings {
+      if finding.criterion is :section { _ = topics.add(finding.listed) }
+    }
+  }
+
+  topics.keys()
+}

@@ -1,0 +1,82 @@
+const opening = "I write to oppose section 3.2 of the proposed rule."
+const middle = "Studies show that family farms in my county cannot afford weekly testing."
+const ending = "Please do not adopt section 4 as it is written."
+const campaign = "{opening} {middle} {ending}"
+
+fn sample_review() -> Review {
+  Review.new(Setup {
+    templates: [Template { name: "farms", text: campaign }],
+    sections: ["3.2", "4", "5.1"],
+    evidence: ["studies show", "we measured"],
+    alternatives: ["instead"],
+  })
+}
+
+fn assess(text: Str) -> Assessment { sample_review().assess(Comment { id: "c", text }) }
+
+fn Assessment.quotes(self) -> List<Text> { @passages.map(passage => passage.quote.text) }
+
+test "a form letter earns nothing from its template's words" {
+  expect assess(campaign.upper_ascii()) == Assessment {
+    id: "c",
+    kind: :form_letter,
+    template: "farms",
+    priority: :count_only,
+    topics: [],
+    passages: [],
+  }
+}
+
+test "a signature makes a personalized copy of low priority" {
+  result = assess("{campaign}\n\nAnn Lee")
+  expect (result.kind, result.priority) == (:personalized, :low)
+  expect result.topics.is_empty() and result.quotes() == ["Ann Lee"]
+}
+
+test "an objection is found however much was copied around it" {
+  copied = "{campaign} ".repeat(each(1, 200))
+  result = assess("{copied}We measured lead, so fix 5.1. {copied}")
+  expect (result.kind, result.priority) == (:personalized, :high)
+  expect result.topics == ["5.1"] and result.quotes() == ["We measured lead, so fix 5.1."]
+}
+
+test "one added word can meet the criteria" {
+  expect assess(campaign.replace("written.", "written instead.")).priority == :high
+}
+
+test "a removed word reaches a reader, under the section that it's about" {
+  result = assess(campaign.replace("not adopt", "adopt"))
+  expect result.priority == :medium and result.topics == ["4"]
+  expect result.quotes() == ["Please do adopt section 4 as it is written."]
+}
+
+test "a filled-in blank beside the template's phrase is only of medium priority" {
+  expect assess(campaign.replace("my county", "Polk County")).priority == :medium
+}
+
+test "the template's phrase counts in a sentence that the sender wrote" {
+  result = assess("{campaign} Studies show that family farms near us lost half their wells to it.")
+  expect result.priority == :high
+}
+
+test "an original is tested whole" {
+  result = assess("Keep 5.1 and § 4. Test yearly instead. Thanks, and keep 5.1!")
+  expect (result.kind, result.priority) == (:original, :high) and result.template is none
+  expect result.topics == ["5.1", "4"] and result.passages.size == 3
+}
+
+test "a comment with no words is still read" {
+  result = assess(each("", " \n", "???"))
+  expect (result.kind, result.priority) == (:original, :low)
+}
+
+test "a setup that couldn't work as meant is refused" {
+  template = Template { name: "a", text: "No." }
+  expect Review.new(Setup { templates: [template, template] }) fails :repeated_template("a")
+  expect Review.new(Setup { templates: [Template { name: "b", text: "…" }] }) fails :empty_template(
+    "b"
+  )
+  expect Review.new(Setup { sections: ["§"] }) fails :empty_section("§")
+  expect Review.new(Setup { evidence: [""] }) fails :empty_phrase("")
+  expect Review.new(Setup { alternatives: ["-"] }) fails :empty_phrase("-")
+}
