@@ -41,6 +41,9 @@ pub fn Index.add(edit self, listed: Str) -> Bool {
   true
 }
 
+// The sections in the order that they were added, each once.
+pub fn Index.numbers(self) -> List<Text> { @listed.values() }
+
 // Finds the citations that begin in a sentence.
 pub fn Index.find(self, letter: Words, sentence: Span) -> List<Citation> {
   var citations = List<Citation>(), is_in_list = false, at = sentence.start

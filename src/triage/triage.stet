@@ -2,6 +2,8 @@
 // criteria to what each sender added. This module is the library's whole interface.
 pub module
 
+part batch
+
 import ./changes
 import ./passages
 import ./phrases

@@ -80,3 +80,39 @@ test "a setup that couldn't work as meant is refused" {
   expect Review.new(Setup { evidence: [""] }) fails :empty_phrase("")
   expect Review.new(Setup { alternatives: ["-"] }) fails :empty_phrase("-")
 }
+
+fn report_on(texts: [Text]) -> Report {
+  sample_review().report(List.filled_by(texts.size, at => Comment { id: "{at}", text: texts[at] }))
+}
+
+test "a report counts every comment, and orders all but the form letters" {
+  report = report_on([
+    campaign,
+    "{campaign} Ann",
+    "{campaign} Bo",
+    "I just don't like it.",
+    "Section 4 is fine.",
+    "{campaign} We measured it in all of the wells.",
+    "Use 3.2 and § 4 instead.",
+    campaign,
+  ])
+  expect report.totals == Totals { form_letters: 2, personalized: 3, originals: 3 }
+  expect report.campaigns == [Campaign { template: "farms", form_letters: 2, personalized: 3 }]
+  expect report.reading_order == [6, 5, 4, 3, 1, 2]
+  expect report.topics == [
+    Topic { section: "3.2", comments: [6] },
+    Topic { section: "4", comments: [6, 4] },
+    Topic { section: "5.1", comments: [] },
+  ]
+}
+
+test "no comments make an empty report" {
+  report = report_on([])
+  expect report.totals == Totals { form_letters: 0, personalized: 0, originals: 0 }
+  expect report.reading_order.is_empty() and report.assessments.is_empty()
+}
+
+test "a repeated id is refused, and not counted twice or dropped" {
+  comments = ["a", "b", "a"].map(id => Comment { id, text: "No." })
+  expect sample_review().report(comments) fails RepeatedId { id: "a" }
+}

@@ -1,0 +1,92 @@
+// Assesses all of a docket's comments, counts them, and puts them in reading order.
+part of triage
+
+// The lists of numbers in a report are positions in `assessments`.
+pub data Report {
+  totals: Totals,
+  campaigns: List<Campaign>,      // one for each template
+  topics: List<Topic>,            // one for each section
+  reading_order: List<Size>,      // every comment but the form letters, the most pressing first
+  assessments: List<Assessment>,  // one for each comment, in the order given
+}
+
+pub data Totals { form_letters: Size, personalized: Size, originals: Size }
+pub data Campaign { template: Text, form_letters: Size, personalized: Size }
+pub data Topic { section: Text, comments: List<Size> }  // They're in reading order.
+
+// Two comments with one id may be the same submission or different ones, so they can't be counted.
+pub data RepeatedId { id: Text }
+
+RepeatedId is Shown {
+  fn text(self) -> Text { "two comments have the id \"{@id}\"" }
+}
+
+pub fn Review.report(self, comments: [Comment]) -> Report fails RepeatedId {
+  if repeated_id(comments) is some(id) { fail RepeatedId { id } }
+
+  assessments = comments.map(comment => @assess(comment))
+  reading_order = in_reading_order(assessments)
+  Report {
+    totals: totals_of(assessments),
+    campaigns: @template_names.map(name => campaign_of(name, assessments)),
+    topics: topics_in(@criteria.sections.numbers(), assessments, reading_order),
+    reading_order,
+    assessments,
+  }
+}
+
+fn repeated_id(comments: [Comment]) -> Text? {
+  var seen = Set<Text>()
+  for comment in comments {
+    if not seen.add(comment.id) { return comment.id }
+  }
+
+  none
+}
+
+fn totals_of(assessments: [Assessment]) -> Totals {
+  Totals {
+    form_letters: assessments.count(each => each.kind is :form_letter),
+    personalized: assessments.count(each => each.kind is :personalized),
+    originals: assessments.count(each => each.kind is :original),
+  }
+}
+
+fn campaign_of(template: Str, assessments: [Assessment]) -> Campaign {
+  Campaign {
+    template,
+    form_letters: assessments.count(
+      each => each.kind is :form_letter and each.template == template
+    ),
+    personalized: assessments.count(
+      each => each.kind is :personalized and each.template == template
+    ),
+  }
+}
+
+fn in_reading_order(assessments: [Assessment]) -> List<Size> {
+  ranks = assessments.map(rank_of)
+  List
+    .filled_by(assessments.size, at => Size(at))
+    .filter(at => assessments[at].priority is not :count_only)
+    .sorted_by(at => ranks[at])
+}
+
+// Within a priority, those that meet more of the criteria come first, and then those that add more
+// words, which leaves the bare signatures for last.
+fn rank_of(assessment: Assessment) -> (Int, Int, Int) {
+  criteria_met = Criterion.all.count(criterion => {
+    assessment.passages.any(passage => passage.findings.any(found => found.criterion == criterion))
+  })
+
+  (Int(assessment.priority), -criteria_met, -assessment.passages.sum(each => each.added_words))
+}
+
+fn topics_in(numbers: [Text], assessments: [Assessment], reading_order: [Size]) -> List<Topic> {
+  var readers = Map<Text, List<Size>>()
+  for at in reading_order {
+    for section in assessments[at].topics { readers.get_or_insert(section, []).push(at) }
+  }
+
+  numbers.map(section => Topic { section, comments: readers.swap_remove(section) else [] })
+}
