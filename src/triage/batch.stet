@@ -10,6 +10,8 @@ pub data Report {
   assessments: List<Assessment>,  // one for each comment, in the order given
 }
 
+pub Report is Json
+
 pub data Totals { form_letters: Size, personalized: Size, originals: Size }
 pub data Campaign { template: Text, form_letters: Size, personalized: Size }
 pub data Topic { section: Text, comments: List<Size> }  // They're in reading order.

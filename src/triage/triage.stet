@@ -4,6 +4,7 @@ pub module
 
 part batch
 
+import json { Json }
 import ./changes
 import ./passages
 import ./phrases
@@ -24,6 +25,8 @@ pub data Setup {
   evidence: List<Text> = [],      // phrases that signal evidence, such as "our data show"
   alternatives: List<Text> = [],  // phrases that signal an alternative, such as "instead"
 }
+
+pub Setup is Json
 
 pub data Template { name: Text, text: Text }
 pub data Comment { id: Text, text: Text }
