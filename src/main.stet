@@ -1,18 +1,22 @@
-// The command that drives the library: triage SETUP COMMENTS
+// The command that drives the library: triage SETUP COMMENTS [--json]
 import cli
 import csv
 import io
 import json
 import system
+import ./listing
 import ./triage/triage
 
 // Sorts public comments, and lists what each sender added, the most pressing first.
 data Options {
   setup: cli.File,     // JSON with templates, sections, evidence and alternatives
   comments: cli.File,  // CSV with the columns id and text
+  as_json: Bool,       // print the whole report as JSON
 }
 
-Options is cli.Cli { setup as "SETUP", comments as "COMMENTS" }
+Options is cli.Cli {
+  setup as "SETUP", comments as "COMMENTS", as_json as "--json"
+}
 
 data Row { id: Text, text: Text }
 
@@ -50,7 +54,7 @@ fn main() -> u8 {
     return io.report(2, "triage: {system.unquoted_line(e.message)}")
   }
 
-  output = "{json.encode(report)}\n"
+  output = if options.as_json { "{json.encode(report)}\n" } else { listing.render(report) }
   io.with_stdout(add => add(output)) catch e {
     return io.report(3, "triage: the report is incomplete: {e}")
   }

@@ -3,6 +3,7 @@ import server/scenarios { CommandResult, run_command, write_file }
 
 const sample_setup: [u8] = embed "../examples/setup.json"
 const sample_comments: [u8] = embed "../examples/comments.csv"
+const sample_report: [u8] = embed "../examples/report.txt"
 
 fn with_samples(scene: fn()) {
   scenarios.run(main, autostart: false, () => {
@@ -13,7 +14,7 @@ fn with_samples(scene: fn()) {
 }
 
 fn run_json() -> triage.Report {
-  json.decode<triage.Report>(run_command("setup.json comments.csv").stdout)
+  json.decode<triage.Report>(run_command("setup.json comments.csv --json").stdout)
 }
 
 fn refusal(message: Str) -> CommandResult {
@@ -25,6 +26,13 @@ test "the samples are sorted" with scenarios {
     report = run_json()
     expect report.totals == triage.Totals { form_letters: 2, personalized: 3, originals: 1 }
     expect report.reading_order.map(at => report.assessments[at].id) == ["C-3", "C-5", "C-4", "C-2"]
+  })
+}
+
+test "the samples are listed for a reviewer" with scenarios {
+  with_samples(() => {
+    expect run_command("setup.json comments.csv")
+      == CommandResult { stdout: sample_report.utf8_lossy() }
   })
 }
 

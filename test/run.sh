@@ -5,7 +5,7 @@ set -eu
 examples=$(dirname "$0")/../examples
 
 "$PROGRAM" "$examples/setup.json" "$examples/comments.csv" > out
-grep -qF '"reading_order":[2,4,3,1]' out
+diff "$examples/report.txt" out
 
 code=0
 "$PROGRAM" "$examples/setup.json" missing.csv > out 2> err || code=$?

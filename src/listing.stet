@@ -1,0 +1,78 @@
+// Lays a report out as text for a reviewer.
+import ./triage/triage { Assessment, Passage, Report }
+
+pub fn render(report: Report) -> Text {
+  totals = report.totals
+  var out = "{report.assessments.size.with_noun("comment", "comments")}: "
+  out.add("{totals.form_letters} form, {totals.personalized} personalized, ")
+  out.add("{totals.originals} original\n")
+
+  if not report.campaigns.is_empty() { out.add("\nTemplates\n") }
+  for campaign in report.campaigns {
+    out.add("  {escaped(campaign.template)}: ")
+    out.add("{campaign.form_letters} form, {campaign.personalized} personalized\n")
+  }
+
+  if not report.topics.is_empty() { out.add("\nSections\n") }
+  for topic in report.topics {
+    out.add("  {escaped(topic.section)}: {topic.comments.size.with_noun("comment", "comments")}\n")
+  }
+
+  for at in report.reading_order { add_assessment(edit out, report.assessments[at]) }
+  out
+}
+
+fn add_assessment(edit out: Text, assessment: Assessment) {
+  out.add("\n[{assessment.priority.name}] {escaped(assessment.id)}, {assessment.kind.name}")
+  if assessment.template is some(name) { out.add(" from {escaped(name)}") }
+  out.add("\n")
+
+  if not assessment.topics.is_empty() {
+    out.add("  topics: {escaped(assessment.topics.join(", "))}\n")
+  }
+
+  for passage in assessment.passages { add_passage(edit out, passage) }
+  if assessment.passages.is_empty() {
+    out.add(
+      if assessment.kind is :original {
+        "  (It has no words.)\n"
+      } else {
+        "  (It only leaves out, repeats or moves whole sentences.)\n"
+      }
+    )
+  }
+}
+
+fn add_passage(edit out: Text, passage: Passage) {
+  out.add("  \"{escaped(passage.quote.text)}\"\n")
+  if passage.authorship is :edited {
+    if passage.added.is_empty() { out.add("    words were removed or moved\n") }
+    for quote in passage.added { out.add("    added: \"{escaped(quote.text)}\"\n") }
+  }
+
+  for finding in passage.findings {
+    out.add("    {finding.criterion.name}: \"{escaped(finding.quote.text)}\"")
+    out.add(if finding.is_added { "\n" } else { " (the template's words)\n" })
+  }
+}
+
+// Escapes text as JSON does, so that a sender can't forge a line of the report or control the
+// terminal, and the exact characters can still be read back.
+fn escaped(text: Str) -> Text {
+  var out = ""
+  for char in text.chars {
+    match char {
+      '"' => out.add(`\"`)
+      '\\' => out.add(`\\`)
+      '\n' => out.add(`\n`)
+      '\r' => out.add(`\r`)
+      '\t' => out.add(`\t`)
+      _ if char.is_unsafe_to_print() => for unit in "{char}".to_utf16() {
+        out.add("\\u{Int(unit).hex(4)}")
+      }
+      else => out.push_char(char)
+    }
+  }
+
+  out
+}
