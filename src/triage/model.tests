@@ -1,0 +1,187 @@
+// Compares the library with a slow model on letters that are made by editing the templates. The
+// model works on the lists of words that a letter was built from, and calls none of the library.
+import ./triage { Comment, Kind, Priority }
+
+type Sentence = List<Text>
+type Letter = List<Sentence>
+
+const template_texts: List<Text> = [
+  "we oppose the rule as written. studies show the rule costs too much. drop 3.2 at once. thanks",
+  "we support the rule as written. the rule costs too little. keep 5.1 instead of the old one",
+]
+
+const signals: List<Text> = ["studies show", "data", "instead"]
+const section_numbers: List<Text> = ["3.2", "5.1"]
+
+table Word       | text: Str {
+  the            | "the"
+  rule           | "rule"
+  cafe           | "café"
+  studies        | "studies"
+  show           | "show"
+  evidence       | "data"
+  instead        | "instead"
+  first_section  | "3.2"
+  second_section | "5.1"
+}
+
+type Edit =
+  | insert_word(u8, u8, Word)
+  | remove_word(u8, u8)
+  | insert_sentence(u8, Word, List<Word>)
+  | remove_sentence(u8)
+  | borrow_sentence(u8, Bool, u8)
+
+table Layout | space: Str | stop: Str {
+  plain      | " "        | ". "
+  wrapped    | "\r\n"     | "!”\n"
+  spread     | ",\u{a0}"  | "\n\n"
+}
+
+data Draft { is_second: Bool, edits: List<Edit>, layout: Layout, is_upper: Bool }
+
+fn template(is_second: Bool) -> Letter {
+  template_texts[Int(is_second)].split_text(". ").map(sentence => words_of(sentence))
+}
+
+fn words_of(text: Str) -> Sentence { text.words().map(word => Text(word)) }
+
+fn Draft.letter(self) -> Letter {
+  var letter = template(@is_second)
+  for step in @edits {
+    match step {
+      :insert_word(sentence, at, word) => {
+        edit line = letter[Int(sentence) % letter.size]
+        line.insert(Int(at) % (line.size + 1), word.text)
+      }
+      :remove_word(sentence, at) => {
+        edit line = letter[Int(sentence) % letter.size]
+        if line.size > 1 { _ = line.remove(Int(at) % line.size) }
+      }
+      :insert_sentence(at, first, rest) => {
+        letter.insert(Int(at) % (letter.size + 1), ([first] + rest).map(word => Text(word.text)))
+      }
+      :remove_sentence(at) => if letter.size > 1 { _ = letter.remove(Int(at) % letter.size) }
+      :borrow_sentence(at, is_second, which) => {
+        source = template(is_second)
+        letter.insert(Int(at) % (letter.size + 1), source[Int(which) % source.size])
+      }
+    }
+  }
+
+  letter
+}
+
+fn Draft.text(self) -> Text {
+  text = @letter().map(sentence => sentence.join(@layout.space)).join(@layout.stop)
+  if @is_upper { text.upper_ascii() } else { text }
+}
+
+fn flat(letter: [Sentence]) -> List<Text> { letter.flat_map(sentence => sentence) }
+
+fn places_of(part: [Text], whole: [Text]) -> List<Int> {
+  List.filled_by(whole.size, at => at).filter(at => whole.slice(at, at + part.size) == part)
+}
+
+// For each word, whether it's in five in a row that the source has too.
+fn copied_from(source: Letter, letter: Letter) -> List<Bool> {
+  all = flat(letter)
+  List.filled_by(all.size, at => [0, 1, 2, 3, 4].any(back => {
+    all.slice(at - back, at - back + 5) is some(run) and places_of(run, flat(source)).size > 0
+  }))
+}
+
+// Returns the kind, and the template's sentences.
+fn model_origin(letter: Letter) -> (Kind, Letter) {
+  var best = Letter(), most = 0
+  for source in [template(false), template(true)].sorted_by(each => flat(each).size) {
+    if flat(source) == flat(letter) { return (:form_letter, source) }
+    copied = copied_from(source, letter).count(flag => flag)
+    is_half = 2 * copied >= flat(letter).size or 2 * copied >= flat(source).size
+    if is_half and copied > most { (best, most) = (source, copied) }
+  }
+
+  (if most > 0 { :personalized } else { :original }, best)
+}
+
+fn is_unchanged(sentence: Sentence, source: Letter) -> Bool {
+  for start in 0..source.size {
+    for end in start..=source.size {
+      if flat(source[start..end]) == sentence { return true }
+    }
+  }
+
+  false
+}
+
+data Expected { kind: Kind, priority: Priority, topics: List<Text>, sentences: Letter }
+
+fn model(letter: Letter) -> Expected {
+  (kind, source) = model_origin(letter)
+  var result = Expected { kind, priority: :count_only, topics: [], sentences: [] }
+  if kind is :form_letter { return result }
+
+  is_copied = copied_from(source, letter)
+  var has_signal = false, has_own_signal = false
+  for index, sentence in letter {
+    if is_unchanged(sentence, source) { continue }
+    result.sentences.push(sentence)
+    for word in sentence {
+      if section_numbers.has(word) { result.topics.push_unique(word) }
+    }
+
+    start = flat(letter[..index]).size
+    end = start + sentence.size
+    is_written = 2 * is_copied[start..end].count(flag => not flag) >= sentence.size
+    for phrase in signals.map(signal => words_of(signal)) {
+      for place in places_of(phrase, flat(letter)) {
+        for at in max(place, start)..min(place + phrase.size, end) {
+          has_signal = true
+          if is_written or not is_copied[at] { has_own_signal = true }
+        }
+      }
+    }
+  }
+
+  has_finding = has_signal or result.topics.size > 0
+  result.priority = if has_own_signal { :high } else if has_finding { :medium } else { :low }
+  result
+}
+
+fn review() -> triage.Review {
+  triage.Review.new(triage.Setup {
+    templates: template_texts.map(text => triage.Template { name: text, text }),
+    sections: section_numbers,
+    evidence: signals[..2],
+    alternatives: signals[2..],
+  })
+}
+
+test "an assessment agrees with the model" (draft: Draft) {
+  text = draft.text()
+  actual = review().assess(Comment { id: "c", text })
+  expected = model(draft.letter())
+  expect (actual.kind, actual.priority) == (expected.kind, expected.priority)
+  expect actual.topics == expected.topics
+  expect actual.passages.size == expected.sentences.size
+  for at, passage in actual.passages {
+    expect passage.quote.text == text[passage.quote.start..passage.quote.end]
+    expect passage.quote.text.lower_ascii()
+      .contains(expected.sentences[at].join(draft.layout.space))
+  }
+}
+
+// This one looks only at the harm, and not at how the library decides.
+test "an objection reaches a reader wherever it's put" (draft: Draft, place: u8, copies: u8) {
+  var all = flat(draft.letter())
+  all.insert(Int(place) % (all.size + 1), "my data says otherwise")
+  text = "{"{template_texts[0]}. ".repeat(Int(copies) % 8)}{all.join(draft.layout.space)}"
+
+  report =
+    review().report([Comment { id: "a", text: template_texts[0] }, Comment { id: "b", text }])
+  expect report.reading_order == [1]
+  expect report.assessments[1].priority == :high
+  expect report.assessments[1].passages.any(passage => {
+    passage.quote.text.contains("my data says otherwise")
+  })
+}
