@@ -24,6 +24,21 @@ RepeatedId is Shown {
 }
 
 pub fn Review.report(self, comments: [Comment]) -> Report fails RepeatedId {
+  claim fails == has_repeated_id(comments)
+
+  // Every comment is assessed once, and counted once.
+  claim if succeeds {
+    result.assessments == comments.map(comment => @assess(comment))
+  }
+
+  claim if succeeds {
+    result.totals.form_letters + result.totals.personalized + result.totals.originals
+      == comments.size
+  }
+
+  // Every comment but a form letter is read once, and never after one of lower priority.
+  claim if succeeds { is_reading_order(result.reading_order, result.assessments) }
+
   if repeated_id(comments) is some(id) { fail RepeatedId { id } }
 
   assessments = comments.map(comment => @assess(comment))
@@ -38,15 +53,31 @@ pub fn Review.report(self, comments: [Comment]) -> Report fails RepeatedId {
 }
 
 fn repeated_id(comments: [Comment]) -> Text? {
+  claim (result is not none) == has_repeated_id(comments)
+
   var seen = Set<Text>()
-  for comment in comments {
+  for at, comment in comments {
+    invariant every id: Text {
+      seen.has(id) == comments[..at].any(earlier => earlier.id == id)
+    }
+
+    invariant not has_repeated_id(comments[..at])
+
     if not seen.add(comment.id) { return comment.id }
   }
 
   none
 }
 
+spec fn has_repeated_id(comments: [Comment]) -> Bool {
+  any later in 0..comments.size {
+    any at in 0..later { comments[at].id == comments[later].id }
+  }
+}
+
 fn totals_of(assessments: [Assessment]) -> Totals {
+  claim result.form_letters + result.personalized + result.originals == assessments.size
+
   Totals {
     form_letters: assessments.count(each => each.kind is :form_letter),
     personalized: assessments.count(each => each.kind is :personalized),
@@ -67,6 +98,8 @@ fn campaign_of(template: Str, assessments: [Assessment]) -> Campaign {
 }
 
 fn in_reading_order(assessments: [Assessment]) -> List<Size> {
+  claim is_reading_order(result, assessments)
+
   ranks = assessments.map(rank_of)
   List
     .filled_by(assessments.size, at => Size(at))
@@ -74,9 +107,23 @@ fn in_reading_order(assessments: [Assessment]) -> List<Size> {
     .sorted_by(at => ranks[at])
 }
 
+spec fn is_reading_order(order: [Size], assessments: [Assessment]) -> Bool {
+  order.all(at => at < assessments.size)
+    and every at, assessment in assessments {
+      order.count_of(at) == if assessment.priority is :count_only { 0 } else { 1 }
+    }
+    and every later in 0..order.size {
+      every at in 0..later {
+        Int(assessments[order[at]].priority) <= Int(assessments[order[later]].priority)
+      }
+    }
+}
+
 // Within a priority, those that meet more of the criteria come first, and then those that add more
 // words, which leaves the bare signatures for last.
 fn rank_of(assessment: Assessment) -> (Int, Int, Int) {
+  claim result.0 == Int(assessment.priority)
+
   criteria_met = Criterion.all.count(criterion => {
     assessment.passages.any(passage => passage.findings.any(found => found.criterion == criterion))
   })

@@ -101,6 +101,20 @@ fn add_phrases(edit index: phrases.Index, signal: phrases.Signal, list: [Text]) 
 }
 
 pub fn Review.assess(self, comment: Comment) -> Assessment {
+  claim result.id == comment.id
+  claim every passage in result.passages { passage.is_quoted_from(comment.text) }
+
+  // A comment is only set aside if it has exactly a template's words, and then it earns nothing.
+  claim (result.kind is :form_letter) == @templates.keys.has(words.split(comment.text).keys)
+  claim (result.kind is :form_letter) == (result.priority is :count_only)
+  claim if result.kind is :form_letter { result.passages.is_empty() }
+
+  // Each raised priority and each topic has a finding that earned it, and no finding is ignored.
+  claim (result.priority is :high | :medium) == result.passages.any(each => each.findings.size > 0)
+  claim every section: Text {
+    result.topics.has(section) == cites(result.passages, section)
+  }
+
   letter = words.split(comment.text)
   origin = @templates.origin_of(letter)
   (kind, changed) = match origin {
@@ -138,12 +152,14 @@ fn has_own_signal(passage: Passage) -> Bool {
 }
 
 fn topics_of(added: [Passage]) -> List<Text> {
-  var topics = Set<Text>()
-  for passage in added {
-    for finding in passage.findings {
-      if finding.criterion is :section { _ = topics.add(finding.listed) }
-    }
-  }
+  claim every section: Text { result.has(section) == cites(added, section) }
 
-  topics.keys()
+  citations = added.flat_map(passage => passage.findings.filter(each => each.criterion is :section))
+  Set.of(citations.map(citation => citation.listed)).keys()
+}
+
+spec fn cites(added: [Passage], section: Text) -> Bool {
+  any passage in added {
+    any finding in passage.findings { finding.criterion is :section and finding.listed == section }
+  }
 }
