@@ -12,9 +12,7 @@ pub data Change { sentence: Sentence, authorship: Authorship, added: List<Span> 
 
 pub fn in_original(letter: Words) -> List<Change> {
   // All of an original is its sender's.
-  claim every at in 0..letter.keys.size {
-    any change in result { change.sentence.words.has(at) }
-  }
+  claim result.map(change => change.sentence) == sentences.split(letter)
 
   sentences.split(letter)
     .map(sentence => Change { sentence, authorship: :written, added: [sentence.words] })
@@ -23,11 +21,15 @@ pub fn in_original(letter: Words) -> List<Change> {
 // A sentence is compared as a whole, and not just by its runs of words. When a "not" is removed,
 // every word that's left is still in a copied run.
 pub fn in_copy(letter: Words, index: templates.Index, template: Size) -> List<Change> {
+  // A sentence is only passed over if the template has it.
+  claim every sentence in sentences.split(letter) {
+    index.has_sentence(template, sentence.keys_in(letter))
+      or any change in result { change.sentence == sentence }
+  }
+
   is_copied = index.copied_words(template, letter)
   sentences.split(letter)
-    .filter(sentence => {
-      not index.has_sentence(template, letter.keys[sentence.words.start..sentence.words.end])
-    })
+    .filter(sentence => not index.has_sentence(template, sentence.keys_in(letter)))
     .map(sentence => change_in(sentence, is_copied))
 }
 

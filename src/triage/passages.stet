@@ -2,6 +2,7 @@
 import ./changes { Authorship, Change }
 import ./phrases
 import ./sections
+import ./sentences { Sentence }
 import ./words { Span, Words }
 
 // Part of a comment. `start` and `end` count the bytes of its UTF-8 text.
@@ -28,17 +29,36 @@ pub data Passage {
 
 pub data Criteria { phrases: phrases.Index, sections: sections.Index }
 
-// Whether every quote in the passage is exactly what `text` has at that place.
+// Whether every quote in the passage is exactly what `text` has at that place, and the passage
+// holds each of its findings.
 pub spec fn Passage.is_quoted_from(self, text: Str) -> Bool {
   @quote.is_from(text)
     and @added.all(quote => quote.is_from(text))
     and @findings.all(finding => finding.quote.is_from(text))
+    and @findings.all(each => @quote.start <= each.quote.start and each.quote.end <= @quote.end)
 }
 
 pub spec fn Quote.is_from(self, text: Str) -> Bool { text.slice(@start, @end) == @text }
 
+// Whether the passage quotes the whole sentence, and has a finding for each listed phrase that has
+// a word in it.
+pub spec fn shows(passage: Passage, letter: Words, sentence: Sentence, criteria: Criteria) -> Bool {
+  passage.quote.start <= sentence.bytes.start
+    and sentence.bytes.end <= passage.quote.end
+    and every phrase: phrases.Phrase {
+      every start in 0..sentence.words.end {
+        if criteria.phrases.is_at(phrase, letter, start, sentence.words.start) {
+          any finding in passage.findings {
+            finding.listed == phrase.listed and finding.quote.start == letter.spans[start].start
+          }
+        }
+      }
+    }
+}
+
 pub fn examine(letter: Words, change: Change, criteria: Criteria) -> Passage {
   claim result.is_quoted_from(letter.text)
+  claim shows(result, letter, change.sentence, criteria)
 
   sentence = change.sentence
   signals = criteria.phrases.find(letter, sentence.words).map(found => Finding {

@@ -46,7 +46,9 @@ pub fn Index.find(self, letter: Words, range: Span) -> List<Match> {
     candidates = @by_first_word.get(letter.keys[start]) else continue
     matches.append(
       candidates
-        .filter(phrase => start + phrase.keys.size > range.start and is_at(phrase, letter, start))
+        .filter(
+          phrase => start + phrase.keys.size > range.start and starts_at(phrase, letter, start)
+        )
         .map(phrase => Match { phrase, words: Span { start, end: start + phrase.keys.size } })
     )
   }
@@ -54,8 +56,18 @@ pub fn Index.find(self, letter: Words, range: Span) -> List<Match> {
   matches
 }
 
-fn is_at(phrase: Phrase, letter: Words, start: Size) -> Bool {
+fn starts_at(phrase: Phrase, letter: Words, start: Size) -> Bool {
   letter.keys.slice(start, start + phrase.keys.size) == phrase.keys
+}
+
+// Whether the phrase is listed, is in the letter at word `start`, and goes on to word `low` or
+// past.
+pub spec fn Index.is_at(self, phrase: Phrase, letter: Words, start: Int, low: Int) -> Bool {
+  end = start + phrase.keys.size
+  @has(phrase)
+    and 0 <= start
+    and low < end <= letter.keys.size
+    and letter.keys[start..end] == phrase.keys
 }
 
 // Whether `matches` has each phrase that ends after word `low` and starts before word `high`.
@@ -68,8 +80,7 @@ pub spec fn Index.has_found_all(
 ) -> Bool {
   every phrase: Phrase {
     every start in 0..high {
-      end = start + phrase.keys.size
-      if @has(phrase) and low < end <= letter.keys.size and letter.keys[start..end] == phrase.keys {
+      if @is_at(phrase, letter, start, low) {
         any found in matches { found.phrase == phrase and found.words.start == start }
       }
     }

@@ -8,6 +8,8 @@ pub data Sentence {
   bytes: Span,  // This takes in the punctuation around the words.
 }
 
+pub fn Sentence.keys_in(self, letter: Words) -> [Text] { letter.keys[@words.start..@words.end] }
+
 const abbreviations: List<Text> = [
   "al", "approx", "cf", "dr", "fig", "inc", "mr", "mrs", "ms", "pp", "prof", "sec", "secs", "st",
   "vol", "vs",

@@ -9,6 +9,7 @@ import ./changes
 import ./passages
 import ./phrases
 import ./sections
+import ./sentences
 import ./templates
 import ./words
 
@@ -74,8 +75,20 @@ pub type Review {
 }
 
 pub fn Review.new(setup: Setup) -> Review fails SetupError {
+  // The review has the templates that it was given, and every phrase.
+  claim if succeeds { has_templates(result.templates, setup.templates) }
+  claim if succeeds {
+    has_phrases(result.criteria.phrases, :evidence, setup.evidence)
+  }
+
+  claim if succeeds {
+    has_phrases(result.criteria.phrases, :alternative, setup.alternatives)
+  }
+
   var names = Set<Text>(), index = templates.Index.new()
-  for template in setup.templates {
+  for at, template in setup.templates {
+    invariant has_templates(index, setup.templates[..at])
+
     letter = words.split(template.text)
     if not names.add(template.name) { fail :repeated_template(template.name) }
     if letter.size() == 0 { fail :empty_template(template.name) }
@@ -93,6 +106,11 @@ pub fn Review.new(setup: Setup) -> Review fails SetupError {
 }
 
 fn add_phrases(edit index: phrases.Index, signal: phrases.Signal, list: [Text]) {
+  claim if succeeds { has_phrases(index, signal, list) }
+  claim every other: phrases.Phrase {
+    if (old index).has(other) { index.has(other) }
+  }
+
   for listed in list {
     keys = words.split(listed).keys
     if keys.is_empty() { fail SetupError.empty_phrase(listed) }
@@ -100,12 +118,26 @@ fn add_phrases(edit index: phrases.Index, signal: phrases.Signal, list: [Text]) 
   }
 }
 
+spec fn has_templates(index: templates.Index, list: [Template]) -> Bool {
+  index.keys.size == list.size
+    and every at, template in list { index.keys[at] == words.split(template.text).keys }
+}
+
+spec fn has_phrases(index: phrases.Index, signal: phrases.Signal, list: [Text]) -> Bool {
+  every listed in list {
+    keys = words.split(listed).keys
+    keys.size > 0 and index.has(phrases.Phrase { signal, listed, keys })
+  }
+}
+
 pub fn Review.assess(self, comment: Comment) -> Assessment {
+  spec whole = words.split(comment.text)
+
   claim result.id == comment.id
   claim every passage in result.passages { passage.is_quoted_from(comment.text) }
 
   // A comment is only set aside if it has exactly a template's words, and then it earns nothing.
-  claim (result.kind is :form_letter) == @templates.keys.has(words.split(comment.text).keys)
+  claim (result.kind is :form_letter) == @templates.keys.has(whole.keys)
   claim (result.kind is :form_letter) == (result.priority is :count_only)
   claim if result.kind is :form_letter { result.passages.is_empty() }
 
@@ -113,6 +145,13 @@ pub fn Review.assess(self, comment: Comment) -> Assessment {
   claim (result.priority is :high | :medium) == result.passages.any(each => each.findings.size > 0)
   claim every section: Text {
     result.topics.has(section) == cites(result.passages, section)
+  }
+
+  // However much was copied, each sentence that the template doesn't have is a passage, with a
+  // finding for every listed phrase in it.
+  claim every sentence in sentences.split(whole) {
+    @is_copied(whole, sentence)
+      or any passage in result.passages { passages.shows(passage, whole, sentence, @criteria) }
   }
 
   letter = words.split(comment.text)
@@ -135,6 +174,14 @@ pub fn Review.assess(self, comment: Comment) -> Assessment {
     priority: if kind is :form_letter { :count_only } else { priority_of(added) },
     topics: topics_of(added),
     passages: added,
+  }
+}
+
+spec fn Review.is_copied(self, letter: words.Words, sentence: sentences.Sentence) -> Bool {
+  match @templates.origin_of(letter) {
+    :form_letter(_) => true
+    :personalized(at) => @templates.has_sentence(at, sentence.keys_in(letter))
+    :original => false
   }
 }
 
