@@ -1,0 +1,84 @@
+#!/usr/bin/env python3
+"""Runs the built program, $PROGRAM, on a large docket and on awkward letters, and checks its JSON.
+
+An argument sets the number of comments in the docket.
+"""
+import csv
+import json
+import os
+import random
+import subprocess
+import sys
+import time
+
+rng = random.Random(1)
+vocabulary = [a + b + c for a in "bdfgklmnpr" for b in "aeioué" for c in ("ra", "lo", "nu", "te")]
+objection = "We measured “lead”,\r\nso fix § 3.2(a)."
+
+
+def sentences(count):
+    return [" ".join(rng.choices(vocabulary, k=rng.randint(8, 22))) + "." for _ in range(count)]
+
+
+def triage(title, templates, texts):
+    setup = {
+        "templates": [{"name": str(n), "text": text} for n, text in enumerate(templates)],
+        "sections": [f"{a}.{b}" for a in range(1, 21) for b in range(1, 11)],
+        "evidence": ["we measured"] + [f"{word} data" for word in vocabulary],
+    }
+    with open("setup.json", "w") as file:
+        json.dump(setup, file)
+    with open("comments.csv", "w", encoding="utf-8", newline="") as file:
+        csv.writer(file).writerows([("id", "text"), *enumerate(texts)])
+
+    start = time.monotonic()
+    command = [os.environ["PROGRAM"], "setup.json", "comments.csv", "--json"]
+    output = subprocess.run(command, check=True, stdout=subprocess.PIPE, timeout=300).stdout
+    print(f"{title}: {os.path.getsize('comments.csv') >> 20} MB, {time.monotonic() - start:.1f} s")
+
+    report = json.loads(output)
+    assessments = report["assessments"]
+    assert [each["id"] for each in assessments] == [str(n) for n in range(len(texts))]
+    assert sum(report["totals"].values()) == len(texts)
+    to_read = [n for n, each in enumerate(assessments) if each["kind"] != "form_letter"]
+    assert sorted(report["reading_order"]) == to_read
+    for text, assessment in zip(texts, assessments):
+        original = text.encode()
+        assert (assessment["priority"] == "high") == ("We measured" in text)
+        for passage in assessment["passages"]:
+            findings = [finding["quote"] for finding in passage["findings"]]
+            for quote in [passage["quote"], *passage["added"], *findings]:
+                assert original[quote["start"] : quote["end"]].decode() == quote["text"]
+    return assessments
+
+
+def large_docket(size):
+    templates = [sentences(20) for _ in range(50)]
+    kinds = rng.choices(["form_letter", "personalized", "original"], [6, 3, 1], k=size)
+    texts = []
+    for kind in kinds:
+        letter = sentences(20) if kind == "original" else list(rng.choice(templates))
+        if kind == "personalized":
+            letter.insert(rng.randint(0, len(letter)), objection)
+        texts.append(" ".join(letter))
+
+    assessments = triage(f"{size} comments", [" ".join(each) for each in templates], texts)
+    assert [each["kind"] for each in assessments] == kinds
+    for each in assessments:
+        if each["kind"] == "personalized":
+            assert [passage["quote"]["text"] for passage in each["passages"]] == [objection]
+            assert each["topics"] == ["3.2"]
+
+
+def awkward_letters():
+    long_letter = " ".join(sentences(5_000))
+    repeats = "no " * 100_000
+    triage("a long template", [long_letter], [f"{long_letter} {objection}"])
+    triage("one word repeated", [repeats], [f"{repeats}{objection} {repeats}"])
+    triage("short sentences", [long_letter], [long_letter + " No." * 100_000])
+    triage("one long sentence", [], ["We measured 3.2 " * 100_000])
+    triage("one long word", [], ["x" * 2_000_000, "3." * 1_000_000, "e" + "\u0301\u0323" * 200_000])
+
+
+large_docket(int(sys.argv[1]) if len(sys.argv) > 1 else 20_000)
+awkward_letters()
