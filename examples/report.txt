@@ -22,7 +22,7 @@ Sections
 [medium] C-4, personalized from Family farms
   topics: 4
   "Please do adopt section 4 as it is written."
-    words were removed or moved
+    nothing added: it was cut, reordered or split
     section: "4" (the template's words)
 
 [low] C-2, personalized from Family farms

@@ -46,7 +46,10 @@ fn add_assessment(edit out: Text, assessment: Assessment) {
 fn add_passage(edit out: Text, passage: Passage) {
   out.add("  \"{escaped(passage.quote.text)}\"\n")
   if passage.authorship is :edited {
-    if passage.added.is_empty() { out.add("    words were removed or moved\n") }
+    if passage.added.is_empty() {
+      out.add("    nothing added: it was cut, reordered or split\n")
+    }
+
     for quote in passage.added { out.add("    added: \"{escaped(quote.text)}\"\n") }
   }
 
