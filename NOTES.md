@@ -19,5 +19,31 @@
    letter was copied.
 3. Quoted passages match the original text character for character.
 4. A comment is only set aside as a form letter if it has exactly a template's words.
-5. Every priority above low, and every topic, comes with the passage that earned it. A sentence
-   that was copied unchanged earns nothing.
+5. Every priority above low, and every topic, comes with the passage that earned it. In a copy,
+   a sentence that was left unchanged earns nothing.
+
+## Other rules
+
+- A word is a run of letters, a number such as 1,500 or 3.2, or one symbol such as $, % or an emoji.
+  In Chinese, Japanese, Thai and the like, each character is a word.
+- Hyphens, minus signs typed as hyphens, and apostrophes are punctuation. Ligatures and invisible
+  characters make no difference, but accents do.
+- A sentence ends at a blank line, or at . ! or ? before a space, except after abbreviations such as
+  "Dr." and "U.S.". A single line break doesn't end one.
+- Phrases match whole words, with no stemming, so list "study" and "studies" separately.
+- A section number with several parts, such as 3.2 or 4(b), counts anywhere but in an amount, such
+  as $3.2 or 3.2%. A plain one, such as 4, needs a word like "section" or "§" before it or its list.
+- A citation goes to the most exact section that's listed: 3.2(a)(1) cites 3.2 unless 3.2(a) is
+  listed too. A range cites only its two ends.
+- A copy belongs to one template: the one that it takes the most words from, then the shortest, then
+  the first listed. Text from a second template counts as added.
+- A template of fewer than five words has form letters, but no personalized copies.
+- A copy that only drops, repeats or moves whole sentences is personalized, with low priority and no
+  passages. A comment with no words is an original with low priority.
+- Stray marks, such as a mail program's ">" or a blank line inside a sentence, count as edits, so
+  the reader sees more and never less.
+- Only known templates are recognized. Identical originals are each listed.
+- Within a priority, comments that meet more of the three criteria come first, then those that add
+  more words, and then those given first.
+- A setup is refused if it has an unknown field, two templates with one name, or a template, phrase
+  or section with nothing to match.
