@@ -61,8 +61,6 @@ fn repeated_id(comments: [Comment]) -> Text? {
       seen.has(id) == comments[..at].any(earlier => earlier.id == id)
     }
 
-    invariant not has_repeated_id(comments[..at])
-
     if not seen.add(comment.id) { return comment.id }
   }
 

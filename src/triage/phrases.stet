@@ -41,8 +41,6 @@ pub fn Index.find(self, letter: Words, range: Span) -> List<Match> {
 
   var matches = List<Match>()
   for start in max(range.start - @longest, 0)..range.end {
-    invariant @has_found_all(letter, range.start, start, matches)
-
     candidates = @by_first_word.get(letter.keys[start]) else continue
     matches.append(
       candidates

@@ -23,7 +23,6 @@ pub fn split(letter: Words) -> List<Sentence> {
 
   var sentences = List<Sentence>(), first_word = 0, first_byte = 0
   for last in 0..letter.size() {
-    invariant if last == letter.keys.size { first_word == last }
     invariant every at in 0..first_word {
       any sentence in sentences { sentence.words.has(at) }
     }

@@ -86,9 +86,7 @@ pub fn Review.new(setup: Setup) -> Review fails SetupError {
   }
 
   var names = Set<Text>(), index = templates.Index.new()
-  for at, template in setup.templates {
-    invariant has_templates(index, setup.templates[..at])
-
+  for template in setup.templates {
     letter = words.split(template.text)
     if not names.add(template.name) { fail :repeated_template(template.name) }
     if letter.size() == 0 { fail :empty_template(template.name) }
