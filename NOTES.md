@@ -30,7 +30,8 @@
   characters make no difference, but accents do.
 - A sentence ends at a blank line, or at . ! or ? before a space, except after abbreviations such as
   "Dr." and "U.S.". A single line break doesn't end one.
-- Phrases match whole words, with no stemming, so list "study" and "studies" separately.
+- Phrases match whole words, with no stemming, so list "study" and "studies" separately. A
+  phrase isn't found if a symbol or a hyphenated line break splits it, but its passage is listed.
 - A section number with several parts, such as 3.2 or 4(b), counts anywhere but in an amount, such
   as $3.2 or 3.2%. A plain one, such as 4, needs a word like "section" or "§" before it or its list.
 - A citation goes to the most exact section that's listed: 3.2(a)(1) cites 3.2 unless 3.2(a) is
@@ -40,8 +41,7 @@
 - A template of fewer than five words has form letters, but no personalized copies.
 - A copy that only drops, repeats or moves whole sentences is personalized, with low priority and no
   passages. A comment with no words is an original with low priority.
-- Stray marks, such as a mail program's ">" or a blank line inside a sentence, count as edits, so
-  the reader sees more and never less.
+- Stray marks, such as a mail program's ">" or a blank line inside a sentence, count as edits.
 - Only known templates are recognized. Identical originals are each listed.
 - Within a priority, comments that meet more of the three criteria come first, then those that add
   more words, and then those given first.

@@ -60,8 +60,8 @@ For every call of the library that returns:
   of comments. A batch is refused only if an id is repeated.
 - A comment is a form letter if and only if it has exactly a template's words. Every other comment
   is in the reading order exactly once, and never after one of lower priority.
-- Every sentence of those comments is a passage, unless it's in a copy whose template has the same
-  words in a row. A passage has a finding for every listed phrase in it.
+- Every sentence of those comments is quoted in a passage, with a finding for each listed phrase in
+  the sentence, unless it's in a copy whose template has the same words in a row.
 - A comment has high or medium priority exactly when it has a finding, and its topics are exactly
   the sections in its findings.
 - Every quote is exactly the comment's text between its two offsets.
