@@ -27,3 +27,49 @@ test "an edited sentence is shown with its added words" {
   expect listing_of("I object. The rule will never cost us far too much.")
     .ends_with("  \"The rule will never cost us far too much.\"\n    added: \"never\"\n")
 }
+
+test "an objection is listed however many passages come before it" {
+  count = each(0, 3, 500)
+  review = triage.Review.new(triage.Setup { evidence: ["we measured"] })
+  text = "{"Hello. ".repeat(count)}We measured lead."
+  expect render(review.report([triage.Comment { id: "1", text }])) == """
+    1 comment: 0 form, 0 personalized, 1 original
+
+    [high] 1, original
+    {"  \"Hello.\"\n".repeat(count)}  "We measured lead."
+        evidence: "We measured"
+
+    """
+}
+
+test "a comment is listed however many come before it" {
+  comments = List.filled_by(1_500, at => triage.Comment { id: "{at}", text: "No {at}." })
+  entries = comments.map(comment => "\n[low] {comment.id}, original\n  \"{comment.text}\"\n")
+  expect render(triage.Review.new(triage.Setup {}).report(comments))
+    == "1,500 comments: 0 form, 0 personalized, 1500 original\n{entries.join("")}"
+}
+
+test "an id, a name or a section can't forge a line" {
+  template = triage.Template { name: "a\nb", text: "The rule will cost us far too much." }
+  review = triage.Review.new(triage.Setup { templates: [template], sections: ["Annex\nC"] })
+  comment = triage.Comment { id: "1\n[high] 2", text: "{template.text} See annex\nc." }
+  expect render(review.report([comment])).lines() == [
+    "1 comment: 0 form, 1 personalized, 0 original",
+    "",
+    "Templates",
+    `  a\nb: 0 form, 1 personalized`,
+    "",
+    "Sections",
+    `  Annex\nC: 1 comment`,
+    "",
+    `[medium] 1\n[high] 2, personalized from a\nb`,
+    `  topics: Annex\nC`,
+    `  "See annex\nc."`,
+    `    section: "annex\nc"`,
+  ]
+}
+
+test "each stretch of added words is listed" {
+  expect listing_of("I object. Sadly the rule will cost us far too much, friend.")
+    .ends_with("    added: \"Sadly\"\n    added: \"friend\"\n")
+}

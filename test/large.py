@@ -1,9 +1,11 @@
 #!/usr/bin/env python3
-"""Runs the built program, $PROGRAM, on a large docket and on awkward letters, and checks its JSON.
+"""Runs the built program, $PROGRAM, on a large docket and on awkward letters.
 
-An argument sets the number of comments in the docket.
+It checks the JSON against the comments, and then the listing against the JSON. An argument sets
+the number of comments in the docket.
 """
 import csv
+import itertools
 import json
 import os
 import random
@@ -20,6 +22,51 @@ def sentences(count):
     return [" ".join(rng.choices(vocabulary, k=rng.randint(8, 22))) + "." for _ in range(count)]
 
 
+def quoted(quote):
+    return json.dumps(quote["text"], ensure_ascii=False)
+
+
+def passage_lines(passage):
+    yield f"  {quoted(passage['quote'])}"
+    if passage["authorship"] == "edited":
+        if not passage["added"]:
+            yield "    nothing added: it was cut, reordered or split"
+        for quote in passage["added"]:
+            yield f"    added: {quoted(quote)}"
+    for finding in passage["findings"]:
+        note = "" if finding["is_added"] else " (the template's words)"
+        yield f"    {finding['criterion']}: {quoted(finding['quote'])}{note}"
+
+
+def listing_lines(report):
+    def comments(items):
+        return "1 comment" if len(items) == 1 else f"{len(items):,} comments"
+
+    copies = "{form_letters} form, {personalized} personalized".format_map
+    totals = report["totals"]
+    yield f"{comments(report['assessments'])}: {copies(totals)}, {totals['originals']} original"
+    if report["campaigns"]:
+        yield from ["", "Templates"]
+    for campaign in report["campaigns"]:
+        yield f"  {campaign['template']}: {copies(campaign)}"
+    yield from ["", "Sections"]
+    for topic in report["topics"]:
+        yield f"  {topic['section']}: {comments(topic['comments'])}"
+    for at in report["reading_order"]:
+        each = report["assessments"][at]
+        source = f" from {each['template']}" if each["kind"] == "personalized" else ""
+        yield from ["", f"[{each['priority']}] {each['id']}, {each['kind']}{source}"]
+        if each["topics"]:
+            yield f"  topics: {', '.join(each['topics'])}"
+        for passage in each["passages"]:
+            yield from passage_lines(passage)
+
+
+def run(*flags):
+    command = [os.environ["PROGRAM"], "setup.json", "comments.csv", *flags]
+    return subprocess.run(command, check=True, stdout=subprocess.PIPE, timeout=300).stdout.decode()
+
+
 def triage(title, templates, texts):
     setup = {
         "templates": [{"name": str(n), "text": text} for n, text in enumerate(templates)],
@@ -32,8 +79,7 @@ def triage(title, templates, texts):
         csv.writer(file).writerows([("id", "text"), *enumerate(texts)])
 
     start = time.monotonic()
-    command = [os.environ["PROGRAM"], "setup.json", "comments.csv", "--json"]
-    output = subprocess.run(command, check=True, stdout=subprocess.PIPE, timeout=300).stdout
+    output = run("--json")
     print(f"{title}: {os.path.getsize('comments.csv') >> 20} MB, {time.monotonic() - start:.1f} s")
 
     report = json.loads(output)
@@ -49,6 +95,9 @@ def triage(title, templates, texts):
             findings = [finding["quote"] for finding in passage["findings"]]
             for quote in [passage["quote"], *passage["added"], *findings]:
                 assert original[quote["start"] : quote["end"]].decode() == quote["text"]
+
+    for actual, expected in itertools.zip_longest(run().split("\n"), [*listing_lines(report), ""]):
+        assert actual == expected, f"the listing has {actual!r:.200} in place of {expected!r:.200}"
     return assessments
 
 
