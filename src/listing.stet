@@ -1,7 +1,10 @@
 // Lays a report out as text for a reviewer.
-import ./triage/triage { Assessment, Passage, Report }
+import ./triage/triage { Assessment, Finding, Passage, Report }
 
 pub fn render(report: Report) -> Text {
+  // Each comment in the reading order has an entry, and they come last, in that order.
+  claim result.ends_with(report.reading_order.flat_map(at => entry(report.assessments[at]).bytes))
+
   totals = report.totals
   var out = "{report.assessments.size.with_noun("comment", "comments")}: "
   out.add("{totals.form_letters} form, {totals.personalized} personalized, ")
@@ -18,12 +21,16 @@ pub fn render(report: Report) -> Text {
     out.add("  {escaped(topic.section)}: {topic.comments.size.with_noun("comment", "comments")}\n")
   }
 
-  for at in report.reading_order { add_assessment(edit out, report.assessments[at]) }
+  for at in report.reading_order { out.add(entry(report.assessments[at])) }
   out
 }
 
-fn add_assessment(edit out: Text, assessment: Assessment) {
-  out.add("\n[{assessment.priority.name}] {escaped(assessment.id)}, {assessment.kind.name}")
+fn entry(assessment: Assessment) -> Text {
+  // It names the comment, and goes on to every one of its passages.
+  claim result.starts_with("\n[{assessment.priority.name}] {escaped(assessment.id)}, ")
+  claim result.ends_with(assessment.passages.flat_map(passage => lines_of(passage).bytes))
+
+  var out = "\n[{assessment.priority.name}] {escaped(assessment.id)}, {assessment.kind.name}"
   if assessment.template is some(name) { out.add(" from {escaped(name)}") }
   out.add("\n")
 
@@ -31,7 +38,7 @@ fn add_assessment(edit out: Text, assessment: Assessment) {
     out.add("  topics: {escaped(assessment.topics.join(", "))}\n")
   }
 
-  for passage in assessment.passages { add_passage(edit out, passage) }
+  for passage in assessment.passages { out.add(lines_of(passage)) }
   if assessment.passages.is_empty() {
     out.add(
       if assessment.kind is :original {
@@ -41,10 +48,16 @@ fn add_assessment(edit out: Text, assessment: Assessment) {
       }
     )
   }
+
+  out
 }
 
-fn add_passage(edit out: Text, passage: Passage) {
-  out.add("  \"{escaped(passage.quote.text)}\"\n")
+fn lines_of(passage: Passage) -> Text {
+  // It quotes the whole passage, and goes on to every one of its findings.
+  claim result.starts_with("  \"{escaped(passage.quote.text)}\"\n")
+  claim result.ends_with(passage.findings.flat_map(finding => finding_line(finding).bytes))
+
+  var out = "  \"{escaped(passage.quote.text)}\"\n"
   if passage.authorship is :edited {
     if passage.added.is_empty() {
       out.add("    nothing added: it was cut, reordered or split\n")
@@ -53,10 +66,15 @@ fn add_passage(edit out: Text, passage: Passage) {
     for quote in passage.added { out.add("    added: \"{escaped(quote.text)}\"\n") }
   }
 
-  for finding in passage.findings {
-    out.add("    {finding.criterion.name}: \"{escaped(finding.quote.text)}\"")
-    out.add(if finding.is_added { "\n" } else { " (the template's words)\n" })
-  }
+  for finding in passage.findings { out.add(finding_line(finding)) }
+  out
+}
+
+fn finding_line(finding: Finding) -> Text {
+  claim result.starts_with("    {finding.criterion.name}: \"{escaped(finding.quote.text)}\"")
+
+  note = if finding.is_added { "" } else { " (the template's words)" }
+  "    {finding.criterion.name}: \"{escaped(finding.quote.text)}\"{note}\n"
 }
 
 // Escapes text as JSON does, so that a sender can't forge a line of the report or control the

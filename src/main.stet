@@ -49,6 +49,17 @@ fn read_text(file: cli.File) -> Text {
 }
 
 fn main() -> u8 {
+  // The command only exits with 0 once it has printed the whole of a report.
+  claim if result == 0 {
+    any make_report(options) returned report {
+      if options.as_json {
+        io.printed() == "{json.encode(report)}\n".bytes
+      } else {
+        io.printed() == listing.render(report).bytes
+      }
+    }
+  }
+
   options = cli.read<Options>("triage") catch e { return cli.report(e) }
   report = make_report(options) catch e {
     return io.report(2, "triage: {system.unquoted_line(e.message)}")
