@@ -4,6 +4,7 @@
 It checks the JSON against the comments, and then the listing against the JSON. An argument sets
 the number of comments in the docket.
 """
+import collections
 import csv
 import itertools
 import json
@@ -98,20 +99,37 @@ def triage(title, templates, texts):
 
     for actual, expected in itertools.zip_longest(run().split("\n"), [*listing_lines(report), ""]):
         assert actual == expected, f"the listing has {actual!r:.200} in place of {expected!r:.200}"
-    return assessments
+    return report
 
 
 def large_docket(size):
     templates = [sentences(20) for _ in range(50)]
     kinds = rng.choices(["form_letter", "personalized", "original"], [6, 3, 1], k=size)
+    sources = [None if kind == "original" else rng.randrange(len(templates)) for kind in kinds]
     texts = []
-    for kind in kinds:
-        letter = sentences(20) if kind == "original" else list(rng.choice(templates))
+    for kind, source in zip(kinds, sources):
+        letter = sentences(20) if kind == "original" else list(templates[source])
         if kind == "personalized":
             letter.insert(rng.randint(0, len(letter)), objection)
         texts.append(" ".join(letter))
 
-    assessments = triage(f"{size} comments", [" ".join(each) for each in templates], texts)
+    report = triage(f"{size} comments", [" ".join(each) for each in templates], texts)
+    sent = collections.Counter(zip(kinds, sources))
+    assert report["campaigns"] == [
+        {
+            "template": str(n),
+            "form_letters": sent["form_letter", n],
+            "personalized": sent["personalized", n],
+        }
+        for n in range(len(templates))
+    ]
+
+    objectors = [n for n, kind in enumerate(kinds) if kind == "personalized"]
+    assert report["reading_order"][: len(objectors)] == objectors
+    for topic in report["topics"]:
+        assert topic["comments"] == (objectors if topic["section"] == "3.2" else [])
+
+    assessments = report["assessments"]
     assert [each["kind"] for each in assessments] == kinds
     for each in assessments:
         if each["kind"] == "personalized":

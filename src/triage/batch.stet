@@ -36,12 +36,42 @@ pub fn Review.report(self, comments: [Comment]) -> Report fails RepeatedId {
       == comments.size
   }
 
+  claim if succeeds { result.totals.are_of(result.assessments) }
+
+  // Each template counts its own copies.
+  claim if succeeds {
+    result.campaigns.map(campaign => campaign.template) == @template_names
+  }
+
+  claim if succeeds {
+    result.campaigns.all(campaign => campaign.is_of(result.assessments))
+  }
+
+  // No copy is counted under two templates, or under none.
+  claim if succeeds {
+    result.campaigns.sum(campaign => campaign.form_letters) == result.totals.form_letters
+      and result.campaigns.sum(campaign => campaign.personalized) == result.totals.personalized
+  }
+
+  // Each section lists the comments that have it as a topic, in reading order.
+  claim if succeeds {
+    result.topics.map(topic => topic.section) == @criteria.sections.numbers()
+  }
+
+  claim if succeeds {
+    every topic in result.topics {
+      topic.comments == readers_of(topic.section, result.assessments, result.reading_order)
+    }
+  }
+
   // Every comment but a form letter is read once, and never after one of lower priority.
   claim if succeeds { is_reading_order(result.reading_order, result.assessments) }
 
   if repeated_id(comments) is some(id) { fail RepeatedId { id } }
 
   assessments = comments.map(comment => @assess(comment))
+  proof copies_add_up(@template_names, :form_letter, assessments)
+  proof copies_add_up(@template_names, :personalized, assessments)
   reading_order = in_reading_order(assessments)
   Report {
     totals: totals_of(assessments),
@@ -73,6 +103,51 @@ spec fn has_repeated_id(comments: [Comment]) -> Bool {
   }
 }
 
+spec fn Totals.are_of(self, assessments: [Assessment]) -> Bool {
+  @form_letters == assessments.count(each => each.kind is :form_letter)
+    and @personalized == assessments.count(each => each.kind is :personalized)
+    and @originals == assessments.count(each => each.kind is :original)
+}
+
+spec fn Campaign.is_of(self, assessments: [Assessment]) -> Bool {
+  @form_letters == copies_of(@template, :form_letter, assessments)
+    and @personalized == copies_of(@template, :personalized, assessments)
+}
+
+spec fn copies_of(template: Text, kind: Kind, assessments: [Assessment]) -> Int {
+  assessments.count(each => each.kind == kind and each.template == template)
+}
+
+// If each copy names one of the templates, then their counts add up to the number of copies.
+proof fn copies_add_up(names: [Text], kind: Kind, assessments: [Assessment]) {
+  require every name in names { names.count_of(name) == 1 }
+  require every each in assessments {
+    each.kind != kind or (each.template is some(name) and names.has(name))
+  }
+
+  claim names.sum(name => copies_of(name, kind, assessments))
+    == assessments.count(each => each.kind == kind)
+
+  if assessments.last() is some(last) {
+    earlier = assessments[..assessments.size - 1]
+    copies_add_up(names, kind, earlier)
+    one_more_copy(names, kind, earlier, last)
+    prove assessments == earlier + [last]
+  }
+}
+
+proof fn one_more_copy(names: [Text], kind: Kind, earlier: [Assessment], last: Assessment) {
+  claim names.sum(name => copies_of(name, kind, earlier + [last]))
+    == names.sum(name => copies_of(name, kind, earlier))
+      + if last.kind == kind and last.template is some(name) { names.count_of(name) } else { 0 }
+
+  if names.size > 0 { one_more_copy(names[..names.size - 1], kind, earlier, last) }
+}
+
+spec fn readers_of(section: Text, assessments: [Assessment], order: [Size]) -> [Size] {
+  order.filter(at => assessments.get(at) is some(each) and each.topics.has(section))
+}
+
 fn totals_of(assessments: [Assessment]) -> Totals {
   claim result.form_letters + result.personalized + result.originals == assessments.size
 
@@ -84,6 +159,8 @@ fn totals_of(assessments: [Assessment]) -> Totals {
 }
 
 fn campaign_of(template: Str, assessments: [Assessment]) -> Campaign {
+  claim result.template == template and result.is_of(assessments)
+
   Campaign {
     template,
     form_letters: assessments.count(
@@ -130,10 +207,32 @@ fn rank_of(assessment: Assessment) -> (Int, Int, Int) {
 }
 
 fn topics_in(numbers: [Text], assessments: [Assessment], reading_order: [Size]) -> List<Topic> {
-  var readers = Map<Text, List<Size>>()
-  for at in reading_order {
-    for section in assessments[at].topics { readers.get_or_insert(section, []).push(at) }
+  proved require every each in assessments {
+    every section in each.topics { each.topics.count_of(section) == 1 }
   }
 
-  numbers.map(section => Topic { section, comments: readers.swap_remove(section) else [] })
+  claim result.map(topic => topic.section) == numbers
+  claim every topic in result {
+    topic.comments == readers_of(topic.section, assessments, reading_order)
+  }
+
+  var readers = Map<Text, List<Size>>()
+  for done, at in reading_order {
+    invariant every section: Text {
+      (readers.get(section) else []) == readers_of(section, assessments, reading_order[..done])
+    }
+
+    spec before = readers
+    for cited, topic in assessments[at].topics {
+      invariant every section: Text {
+        (readers.get(section) else [])
+          == (before.get(section) else [])
+            + if assessments[at].topics[..cited].has(section) { [at] } else { [] }
+      }
+
+      readers.get_or_insert(topic, []).push(at)
+    }
+  }
+
+  numbers.map(section => Topic { section, comments: readers.get(section) else [] })
 }

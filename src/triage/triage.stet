@@ -73,10 +73,17 @@ pub type Review {
   templates: templates.Index,
   criteria: passages.Criteria,
 }
+  // Copies are counted by their template's name, so each template needs one of its own.
+  claim @template_names.size == @templates.keys.size
+  claim every name in @template_names { @template_names.count_of(name) == 1 }
 
 pub fn Review.new(setup: Setup) -> Review fails SetupError {
   // The review has the templates that it was given, and every phrase.
   claim if succeeds { has_templates(result.templates, setup.templates) }
+  claim if succeeds {
+    result.template_names == setup.templates.map(template => template.name)
+  }
+
   claim if succeeds {
     has_phrases(result.criteria.phrases, :evidence, setup.evidence)
   }
@@ -86,7 +93,9 @@ pub fn Review.new(setup: Setup) -> Review fails SetupError {
   }
 
   var names = Set<Text>(), index = templates.Index.new()
-  for template in setup.templates {
+  for at, template in setup.templates {
+    invariant names.keys() == setup.templates[..at].map(each => each.name)
+
     letter = words.split(template.text)
     if not names.add(template.name) { fail :repeated_template(template.name) }
     if letter.size() == 0 { fail :empty_template(template.name) }
@@ -139,11 +148,22 @@ pub fn Review.assess(self, comment: Comment) -> Assessment {
   claim (result.kind is :form_letter) == (result.priority is :count_only)
   claim if result.kind is :form_letter { result.passages.is_empty() }
 
+  // A copy names the template that it came from, and an original names none.
+  claim match @templates.origin_of(whole) {
+    :form_letter(at) => result.kind is :form_letter and result.template == @template_names.get(at)
+    :personalized(at) => result.kind is :personalized and result.template == @template_names.get(at)
+    :original => result.kind is :original and result.template is none
+  }
+
+  claim result.kind is :original or (result.template is some(name) and @template_names.has(name))
+
   // Each raised priority and each topic has a finding that earned it, and no finding is ignored.
   claim (result.priority is :high | :medium) == result.passages.any(each => each.findings.size > 0)
   claim every section: Text {
     result.topics.has(section) == cites(result.passages, section)
   }
+
+  claim every section in result.topics { result.topics.count_of(section) == 1 }
 
   // However much was copied, each sentence that the template doesn't have is a passage, with a
   // finding for every listed phrase in it.
@@ -198,6 +218,7 @@ fn has_own_signal(passage: Passage) -> Bool {
 
 fn topics_of(added: [Passage]) -> List<Text> {
   claim every section: Text { result.has(section) == cites(added, section) }
+  claim every section in result { result.count_of(section) == 1 }
 
   citations = added.flat_map(passage => passage.findings.filter(each => each.criterion is :section))
   Set.of(citations.map(citation => citation.listed)).keys()

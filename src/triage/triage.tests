@@ -116,3 +116,43 @@ test "a repeated id is refused, and not counted twice or dropped" {
   comments = ["a", "b", "a"].map(id => Comment { id, text: "No." })
   expect sample_review().report(comments) fails RepeatedId { id: "a" }
 }
+
+test "each template counts only its own copies" {
+  texts = ["Keep our wells clean for the children.", campaign, "Nobody has sent this letter in."]
+  review = Review.new(Setup {
+    templates: List.filled_by(3, at => Template { name: "t{at}", text: texts[at] }),
+  })
+
+  sent = [texts[0], "{texts[0]} Al", "{texts[0]} Bo", campaign, campaign, "{campaign} Cy", "No."]
+  report = review.report(List.filled_by(sent.size, at => Comment { id: "{at}", text: sent[at] }))
+  expect report.totals == Totals { form_letters: 3, personalized: 3, originals: 1 }
+  expect report.campaigns == [
+    Campaign { template: "t0", form_letters: 1, personalized: 2 },
+    Campaign { template: "t1", form_letters: 2, personalized: 1 },
+    Campaign { template: "t2", form_letters: 0, personalized: 0 },
+  ]
+}
+
+test "of two templates with the same words, the first gets all the copies" {
+  review = Review.new(Setup {
+    templates: [Template { name: "z", text: campaign }, Template { name: "a", text: campaign }],
+  })
+
+  comments = [Comment { id: "1", text: campaign }, Comment { id: "2", text: "{campaign} Al" }]
+  expect review.report(comments).campaigns == [
+    Campaign { template: "z", form_letters: 1, personalized: 1 },
+    Campaign { template: "a", form_letters: 0, personalized: 0 },
+  ]
+}
+
+test "within a priority, more criteria come first, then more words, then the first given" {
+  report = report_on([
+    "We measured it.",
+    "We measured it. We measured it again.",
+    "We measured that.",
+    "We measured 3.2.",
+    "We measured 3.2 instead.",
+    "We measured it in a great many ways.",
+  ])
+  expect report.reading_order == [4, 3, 5, 1, 0, 2]
+}
