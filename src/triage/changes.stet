@@ -27,6 +27,8 @@ pub fn in_copy(letter: Words, index: templates.Index, template: Size) -> List<Ch
       or any change in result { change.sentence == sentence }
   }
 
+  claim every change in result { change.sentence.is_in(letter) }
+
   is_copied = index.copied_words(template, letter)
   sentences.split(letter)
     .filter(sentence => not index.has_sentence(template, sentence.keys_in(letter)))

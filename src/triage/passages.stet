@@ -40,23 +40,35 @@ pub spec fn Passage.is_quoted_from(self, text: Str) -> Bool {
 
 pub spec fn Quote.is_from(self, text: Str) -> Bool { text.slice(@start, @end) == @text }
 
-// Whether the passage quotes the whole sentence, and has a finding for each listed phrase that has
-// a word in it.
+// Whether the passage quotes the whole sentence with every one of its words, and has a finding for
+// each listed phrase that has a word in it.
 pub spec fn shows(passage: Passage, letter: Words, sentence: Sentence, criteria: Criteria) -> Bool {
   passage.quote.start <= sentence.bytes.start
     and sentence.bytes.end <= passage.quote.end
+    and letter.are_between(sentence.words, passage.quote.start, passage.quote.end)
     and every phrase: phrases.Phrase {
       every start in 0..sentence.words.end {
         if criteria.phrases.is_at(phrase, letter, start, sentence.words.start) {
-          any finding in passage.findings {
-            finding.listed == phrase.listed and finding.quote.start == letter.spans[start].start
-          }
+          any finding in passage.findings { finding.is_of(phrase, letter, start) }
         }
       }
     }
 }
 
+// Whether this is a finding of the phrase that begins at word `start`, and quotes just its words.
+spec fn Finding.is_of(self, phrase: phrases.Phrase, letter: Words, start: Int) -> Bool {
+  @listed == phrase.listed
+    and match phrase.signal {
+      :evidence => @criterion is :evidence
+      :alternative => @criterion is :alternative
+    }
+    and letter.spans.get(start)?.start == @quote.start
+    and letter.spans.get(start + phrase.keys.size - 1)?.end == @quote.end
+}
+
 pub fn examine(letter: Words, change: Change, criteria: Criteria) -> Passage {
+  proved require change.sentence.is_in(letter)
+
   claim result.is_quoted_from(letter.text)
   claim shows(result, letter, change.sentence, criteria)
 

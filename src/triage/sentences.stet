@@ -10,6 +10,11 @@ pub data Sentence {
 
 pub fn Sentence.keys_in(self, letter: Words) -> [Text] { letter.keys[@words.start..@words.end] }
 
+// Whether the sentence has some words, and its bytes hold them all.
+pub spec fn Sentence.is_in(self, letter: Words) -> Bool {
+  @words.start < @words.end and letter.are_between(@words, @bytes.start, @bytes.end)
+}
+
 const abbreviations: List<Text> = [
   "al", "approx", "cf", "dr", "fig", "inc", "mr", "mrs", "ms", "pp", "prof", "sec", "secs", "st",
   "vol", "vs",
@@ -21,17 +26,29 @@ pub fn split(letter: Words) -> List<Sentence> {
     any sentence in result { sentence.words.has(at) }
   }
 
+  // A sentence's bytes hold all of its words.
+  claim every sentence in result { sentence.is_in(letter) }
+
   var sentences = List<Sentence>(), first_word = 0, first_byte = 0
   for last in 0..letter.size() {
     invariant every at in 0..first_word {
       any sentence in sentences { sentence.words.has(at) }
     }
 
+    invariant first_word <= last
+    invariant first_word == letter.spans.size or first_byte <= letter.spans[first_word].start
+    invariant every sentence in sentences { sentence.is_in(letter) }
+
     end = last + 1
     end_byte = break_before(letter, end) else continue
+    range = Span { start: first_word, end }
     sentences.push(Sentence {
-      words: Span { start: first_word, end },
-      bytes: trimmed(letter.text, Span { start: first_byte, end: end_byte }),
+      words: range,
+      bytes: trimmed(
+        letter.text,
+        Span { start: first_byte, end: end_byte },
+        letter.bytes_of(range),
+      ),
     })
 
     (first_word, first_byte) = (end, end_byte)
@@ -44,6 +61,7 @@ pub fn split(letter: Words) -> List<Sentence> {
 // doesn't end one, because mail programs wrap lines anywhere.
 fn break_before(letter: Words, at: Size) -> Size? {
   claim if at == letter.keys.size { result is not none }
+  claim if result is some(byte) and at < letter.keys.size { byte <= letter.spans[at].start }
 
   if at == letter.size() { return letter.text.size }
 
@@ -71,8 +89,11 @@ fn is_abbreviation(letter: Words, at: Size) -> Bool {
   is_initial or abbreviations.has(key)
 }
 
-fn trimmed(text: Str, bytes: Span) -> Span {
-  (spaces, rest) = unicode.split_prefix_where(text[bytes.start..bytes.end], char => char.is_space())
-  start = bytes.start + spaces.size
-  Span { start, end: start + unicode.trim(rest).size }
+// Drops the spaces at either end of `bytes`, but never any of `kept`.
+fn trimmed(text: Str, bytes: Span, kept: Span) -> Span {
+  claim result.start <= kept.start and kept.end <= result.end
+
+  (leading, _) = unicode.split_prefix_where(text[bytes.start..kept.start], char => char.is_space())
+  (_, trailing) = unicode.split_suffix_where(text[kept.end..bytes.end], char => char.is_space())
+  Span { start: bytes.start + leading.size, end: bytes.end - trailing.size }
 }

@@ -10,6 +10,8 @@ test marked {
   "Dear Sir,\r\n \r\n- I object"  => "Dear Sir,|- I object"
   "Dr. Lee of the U.S. Census read Sec. 3.2. I don't. Go" => "Dr. Lee of the U.S. Census read Sec. 3.2.|I don't.|Go"
   "See example.org now"           => "See example.org now"
+  "\u{a0}(A).\u{3000}- B ?\u{a0}" => "(A).|- B ?"
+  "No! Why? لا؟ नहीं। 否！何？Ok"  => "No!|Why?|لا؟|नहीं।|否！|何？|Ok"
   "反对。研究表明"                => "反对。|研究表明"
 }
 

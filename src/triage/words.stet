@@ -13,6 +13,14 @@ pub type Words {
   pub readonly keys: List<Text>,
   pub readonly spans: List<Span>,
 } where keys.size == spans.size
+  claim are_in_order(@spans)
+
+// Whether each span ends after it starts, and starts no sooner than those before it end.
+pub spec fn are_in_order(spans: [Span]) -> Bool {
+  every later, span in spans {
+    span.start < span.end and every at in 0..later { spans[at].end <= span.start }
+  }
+}
 
 type CharClass =
   | letter
@@ -22,6 +30,12 @@ type CharClass =
   | separator
 
 pub fn split(text: Str) -> Words {
+  // Each key is that of the text at its own span.
+  claim result.text == text
+  claim every at, span in result.spans {
+    text.slice(span.start, span.end) is some(word) and result.keys[at] == key_of(word)
+  }
+
   spans = find_spans(text)
   Words { text, keys: spans.map(span => key_of(text[span.start..span.end])), spans }
 }
@@ -42,7 +56,15 @@ pub fn Words.bytes_of(self, range: Span) -> Span {
   Span { start: @spans[range.start].start, end: @spans[range.end - 1].end }
 }
 
+// Whether every one of these words is wholly between the bytes `start` and `end`.
+pub spec fn Words.are_between(self, range: Span, start: Int, end: Int) -> Bool {
+  range.end <= @spans.size
+    and every at in range.start..range.end { start <= @spans[at].start and @spans[at].end <= end }
+}
+
 fn find_spans(text: Str) -> List<Span> {
+  claim are_in_order(result)
+
   var spans = List<Span>(), previous = CharClass.separator
   for (at, char) in unicode.char_indices(text) {
     class = if previous is :digit and is_inside_number(text, at) { :digit } else { class_of(char) }
