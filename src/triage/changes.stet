@@ -21,10 +21,15 @@ pub fn in_original(letter: Words) -> List<Change> {
 // A sentence is compared as a whole, and not just by its runs of words. When a "not" is removed,
 // every word that's left is still in a copied run.
 pub fn in_copy(letter: Words, index: templates.Index, template: Size) -> List<Change> {
-  // A sentence is only passed over if the template has it.
+  // A sentence is passed over if, and only if, the template has it as a whole.
   claim every sentence in sentences.split(letter) {
-    index.has_sentence(template, sentence.keys_in(letter))
+    index.has_whole(template, sentence.keys_in(letter))
       or any change in result { change.sentence == sentence }
+  }
+
+  claim every change in result {
+    sentences.split(letter).has(change.sentence)
+      and not index.has_whole(template, change.sentence.keys_in(letter))
   }
 
   claim every change in result { change.sentence.is_in(letter) }

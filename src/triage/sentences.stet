@@ -29,13 +29,22 @@ pub fn split(letter: Words) -> List<Sentence> {
   // A sentence's bytes hold all of its words.
   claim every sentence in result { sentence.is_in(letter) }
 
+  // A sentence only starts or ends at an end of the text, or at a stop or a line break.
+  claim every sentence in result {
+    may_break(letter, sentence.words.start) and may_break(letter, sentence.words.end)
+  }
+
   var sentences = List<Sentence>(), first_word = 0, first_byte = 0
   for last in 0..letter.size() {
     invariant every at in 0..first_word {
       any sentence in sentences { sentence.words.has(at) }
     }
 
-    invariant first_word <= last
+    invariant first_word <= last and may_break(letter, first_word)
+    invariant every sentence in sentences {
+      may_break(letter, sentence.words.start) and may_break(letter, sentence.words.end)
+    }
+
     invariant first_word == letter.spans.size or first_byte <= letter.spans[first_word].start
     invariant every sentence in sentences { sentence.is_in(letter) }
 
@@ -57,17 +66,33 @@ pub fn split(letter: Words) -> List<Sentence> {
   sentences
 }
 
+spec fn may_break(letter: Words, at: Int) -> Bool {
+  not 0 < at < letter.keys.size or any char in letter.gap_before(at).chars {
+    char is '.' | '!' | '?' | '؟' | '।' | '。' | '！' | '？' | '\n'
+  }
+}
+
 // Returns the byte at which a sentence ends, if one does just before word `at`. A single line break
 // doesn't end one, because mail programs wrap lines anywhere.
 fn break_before(letter: Words, at: Size) -> Size? {
   claim if at == letter.keys.size { result is not none }
+  claim if result is not none { may_break(letter, at) }
   claim if result is some(byte) and at < letter.keys.size { byte <= letter.spans[at].start }
 
   if at == letter.size() { return letter.text.size }
 
   gap_start = letter.spans[at - 1].end
-  var has_stop = false, line_breaks = 0
-  for (offset, char) in unicode.char_indices(letter.gap_before(at)) {
+  gap = letter.gap_before(at)
+  var has_stop = false, line_breaks = 0, offset = 0
+  for char in gap.chars {
+    invariant offset + _rest.size == gap.size
+    invariant if has_stop or line_breaks > 0 { may_break(letter, at) }
+    invariant every later in _rest.chars {
+      any each in gap.chars { each == later }
+    }
+
+    prove any each in gap.chars { each == char }
+
     match char {
       '.' => if offset > 0 or not is_abbreviation(letter, at - 1) { has_stop = true }
       '!' | '?' | '؟' | '।' => has_stop = true
@@ -77,6 +102,7 @@ fn break_before(letter: Words, at: Size) -> Size? {
     }
 
     if char.is_space() and (has_stop or line_breaks == 2) { return gap_start + offset }
+    offset += char.utf8_size()
   }
 
   none

@@ -9,15 +9,18 @@ pub const run_size = 5
 pub type Origin = form_letter(Size) | personalized(Size) | original
 
 pub type Index {
-  pub readonly keys: List<List<Text>> = [],  // each template's words
-  breaks: List<Set<Size>> = [],  // the positions at which each one's sentences start and end
+  pub readonly keys: List<List<Text>> = [],      // each template's words
+  pub readonly breaks: List<Set<Size>> = [],     // where each one's sentences start and end
   holders: Map<List<Text>, List<Size>> = Map(),  // the templates that have each run of words
 }
+  claim @breaks.size == @keys.size
 
 pub fn Index.new() -> Index { Index {} }
 
 pub fn Index.add(edit self, template: Words) {
   claim @keys == old @keys + [template.keys]
+  claim @has_breaks_of(@keys.size - 1, template)
+  claim every earlier in 0..(old @keys).size { identical(@breaks[earlier], (old @breaks)[earlier]) }
 
   position = @keys.size
   for start in 0..run_count(template) {
@@ -27,6 +30,13 @@ pub fn Index.add(edit self, template: Words) {
 
   @keys.push(template.keys)
   @breaks.push(Set.of([0] + sentences.split(template).map(sentence => sentence.words.end)))
+}
+
+// Whether this template's breaks are its start and the ends of the letter's sentences.
+pub spec fn Index.has_breaks_of(self, template: Int, letter: Words) -> Bool {
+  @breaks.get(template) is some(breaks) and every at: Size {
+    breaks.has(at) == (at == 0 or sentences.split(letter).any(each => each.words.end == at))
+  }
 }
 
 pub fn Index.origin_of(self, letter: Words) -> Origin {
@@ -77,17 +87,21 @@ pub fn Index.copied_words(self, template: Size, letter: Words) -> List<Bool> {
 // Whether these words are one of the template's sentences, or several in a row, since pasting a
 // letter often loses the breaks between its paragraphs.
 pub fn Index.has_sentence(self, template: Size, sentence: [Text]) -> Bool {
-  claim if result {
-    any start: Int {
-      @keys[template].slice(start, start + sentence.size) == sentence
-    }
-  }
+  claim result == @has_whole(template, sentence)
 
   breaks = @breaks[template]
   breaks.any(start => {
     end = start + sentence.size
     @keys[template].slice(start, end) == sentence and breaks.has(end)
   })
+}
+
+// Whether these are all of the template's words from one break between sentences to another. Part
+// of a sentence won't do: "Support the rule" isn't a copy of "We do not support the rule".
+pub spec fn Index.has_whole(self, template: Int, sentence: [Text]) -> Bool {
+  0 <= template < @keys.size and any start in @breaks[template] {
+    any end in @breaks[template] { @keys[template].slice(start, end) == sentence }
+  }
 }
 
 fn run_count(letter: Words) -> Size { max(letter.size() - run_size + 1, 0) }

@@ -95,6 +95,7 @@ pub fn Review.new(setup: Setup) -> Review fails SetupError {
   var names = Set<Text>(), index = templates.Index.new()
   for at, template in setup.templates {
     invariant names.keys() == setup.templates[..at].map(each => each.name)
+    invariant has_templates(index, setup.templates[..at])
 
     letter = words.split(template.text)
     if not names.add(template.name) { fail :repeated_template(template.name) }
@@ -126,8 +127,10 @@ fn add_phrases(edit index: phrases.Index, signal: phrases.Signal, list: [Text]) 
 }
 
 spec fn has_templates(index: templates.Index, list: [Template]) -> Bool {
-  index.keys.size == list.size
-    and every at, template in list { index.keys[at] == words.split(template.text).keys }
+  index.keys.size == list.size and every at, template in list {
+    letter = words.split(template.text)
+    index.keys[at] == letter.keys and index.has_breaks_of(at, letter)
+  }
 }
 
 spec fn has_phrases(index: phrases.Index, signal: phrases.Signal, list: [Text]) -> Bool {
@@ -165,11 +168,18 @@ pub fn Review.assess(self, comment: Comment) -> Assessment {
 
   claim every section in result.topics { result.topics.count_of(section) == 1 }
 
-  // However much was copied, each sentence that the template doesn't have is a passage, with a
-  // finding for every listed phrase in it.
+  // However much was copied, each sentence that the template doesn't have as a whole is a passage,
+  // with a finding for every listed phrase in it.
   claim every sentence in sentences.split(whole) {
     @is_copied(whole, sentence)
       or any passage in result.passages { passages.shows(passage, whole, sentence, @criteria) }
+  }
+
+  // And there are no other passages, so a sentence that was left unchanged earns nothing.
+  claim every passage in result.passages {
+    any sentence in sentences.split(whole) {
+      not @is_copied(whole, sentence) and passages.shows(passage, whole, sentence, @criteria)
+    }
   }
 
   letter = words.split(comment.text)
@@ -198,7 +208,7 @@ pub fn Review.assess(self, comment: Comment) -> Assessment {
 spec fn Review.is_copied(self, letter: words.Words, sentence: sentences.Sentence) -> Bool {
   match @templates.origin_of(letter) {
     :form_letter(_) => true
-    :personalized(at) => @templates.has_sentence(at, sentence.keys_in(letter))
+    :personalized(at) => @templates.has_whole(at, sentence.keys_in(letter))
     :original => false
   }
 }

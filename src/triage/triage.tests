@@ -50,6 +50,22 @@ test "a removed word reaches a reader, under the section that it's about" {
   expect result.quotes() == ["Please do adopt section 4 as it is written."]
 }
 
+test "no part of a template's sentence passes for the whole of it" {
+  stance = ["We", "do", "not", "support", "the", "rule"]
+  review = Review.new(Setup {
+    templates: [Template { name: "t", text: "{opening} {stance.join(" ")}. {ending}" }],
+  })
+
+  for start in 0..stance.size {
+    for end in start + 1..=stance.size {
+      part = "{stance[start..end].join(" ")}."
+      result = review.assess(Comment { id: "c", text: "{opening} {part} {ending} Al" })
+      expect result.kind == :personalized
+      expect result.quotes() == if end - start == stance.size { ["Al"] } else { [part, "Al"] }
+    }
+  }
+}
+
 test "a filled-in blank beside the template's phrase is only of medium priority" {
   expect assess(campaign.replace("my county", "Polk County")).priority == :medium
 }
