@@ -1,4 +1,6 @@
 // Quotes each sentence that a sender wrote or edited, and tests it against the review criteria.
+part proofs/own_words
+
 import ./changes { Authorship, Change }
 import ./phrases
 import ./sections
@@ -41,18 +43,90 @@ pub spec fn Passage.is_quoted_from(self, text: Str) -> Bool {
 pub spec fn Quote.is_from(self, text: Str) -> Bool { text.slice(@start, @end) == @text }
 
 // Whether the passage quotes the whole sentence with every one of its words, and has a finding for
-// each listed phrase that has a word in it.
+// each listed phrase that has a word in it, and for no other.
 pub spec fn shows(passage: Passage, letter: Words, sentence: Sentence, criteria: Criteria) -> Bool {
   passage.quote.start <= sentence.bytes.start
     and sentence.bytes.end <= passage.quote.end
     and letter.are_between(sentence.words, passage.quote.start, passage.quote.end)
-    and every phrase: phrases.Phrase {
-      every start in 0..sentence.words.end {
-        if criteria.phrases.is_at(phrase, letter, start, sentence.words.start) {
-          any finding in passage.findings { finding.is_of(phrase, letter, start) }
-        }
+    and has_every_phrase(passage.findings, letter, sentence.words, criteria.phrases)
+    and has_only_phrases(passage.findings, letter, sentence.words, criteria.phrases)
+}
+
+spec fn has_every_phrase(
+  findings: [Finding],
+  letter: Words,
+  range: Span,
+  index: phrases.Index,
+) -> Bool {
+  every phrase: phrases.Phrase {
+    every start in 0..range.end {
+      if index.is_at(phrase, letter, start, range.start) {
+        any finding in findings { finding.is_of(phrase, letter, start) }
       }
     }
+  }
+}
+
+spec fn has_only_phrases(
+  findings: [Finding],
+  letter: Words,
+  range: Span,
+  index: phrases.Index,
+) -> Bool {
+  every finding in findings {
+    finding.criterion is :section or any phrase: phrases.Phrase {
+      any start in 0..range.end {
+        index.is_at(phrase, letter, start, range.start) and finding.is_of(phrase, letter, start)
+      }
+    }
+  }
+}
+
+// Whether a listed phrase has a word in the sentence that's the sender's own, or has any word in a
+// sentence that's at least half theirs.
+pub spec fn has_own_phrase(
+  letter: Words,
+  sentence: Sentence,
+  is_copied: [Bool],
+  criteria: Criteria,
+) -> Bool {
+  opaque
+
+  range = sentence.words
+  any phrase: phrases.Phrase {
+    any start in 0..range.end {
+      criteria.phrases.is_at(phrase, letter, start, range.start)
+        and (changes.is_half_own(is_copied, range) or any at in start..start + phrase.keys.size {
+          range.has(at) and is_copied.get(at) == false
+        })
+    }
+  }
+}
+
+// The same, by what a change says that the sender added.
+pub spec fn adds_phrase(letter: Words, change: Change, index: phrases.Index) -> Bool {
+  opaque
+
+  range = change.sentence.words
+  any phrase: phrases.Phrase {
+    any start in 0..range.end {
+      index.is_at(phrase, letter, start, range.start)
+        and (change.authorship is :written
+          or touches(change.added, start, start + phrase.keys.size))
+    }
+  }
+}
+
+spec fn touches(spans: [Span], start: Int, end: Int) -> Bool {
+  any span in spans { span.start < end and start < span.end }
+}
+
+// The template's own phrase doesn't count in a sentence that was only edited. If it did, every
+// sender who filled in a blank there would rank with those who have something new to say.
+pub fn Passage.has_own_signal(self) -> Bool {
+  @findings.any(finding => {
+    finding.criterion is not :section and (finding.is_added or @authorship is :written)
+  })
 }
 
 // Whether this is a finding of the phrase that begins at word `start`, and quotes just its words.
@@ -67,19 +141,14 @@ spec fn Finding.is_of(self, phrase: phrases.Phrase, letter: Words, start: Int) -
 }
 
 pub fn examine(letter: Words, change: Change, criteria: Criteria) -> Passage {
-  proved require change.sentence.is_in(letter)
+  proved require change.sentence.is_in(letter) and words.are_in_order(change.added)
 
   claim result.is_quoted_from(letter.text)
   claim shows(result, letter, change.sentence, criteria)
+  claim result.has_own_signal() == adds_phrase(letter, change, criteria.phrases)
 
   sentence = change.sentence
-  signals = criteria.phrases.find(letter, sentence.words).map(found => Finding {
-    criterion: if found.phrase.signal is :evidence { :evidence } else { :alternative },
-    listed: found.phrase.listed,
-    quote: quote_of(letter.text, letter.bytes_of(found.words)),
-    is_added: overlaps(change.added, found.words),
-  })
-
+  signals = signals_in(letter, change, criteria.phrases)
   citations = criteria.sections.find(letter, sentence.words).map(found => Finding {
     criterion: :section,
     listed: found.listed,
@@ -98,14 +167,45 @@ pub fn examine(letter: Words, change: Change, criteria: Criteria) -> Passage {
   }
 }
 
+fn signals_in(letter: Words, change: Change, index: phrases.Index) -> List<Finding> {
+  proved require change.sentence.is_in(letter) and words.are_in_order(change.added)
+
+  claim result.all(
+    finding => finding.quote.is_from(letter.text) and finding.criterion is not :section
+  )
+  claim has_every_phrase(result, letter, change.sentence.words, index)
+  claim has_only_phrases(result, letter, change.sentence.words, index)
+  claim result.any(finding => finding.is_added or change.authorship is :written)
+    == adds_phrase(letter, change, index)
+
+  matches = index.find(letter, change.sentence.words)
+  signals = matches.map(found => Finding {
+    criterion: if found.phrase.signal is :evidence { :evidence } else { :alternative },
+    listed: found.phrase.listed,
+    quote: quote_of(letter.text, letter.bytes_of(found.words)),
+    is_added: overlaps(change.added, found.words),
+  })
+
+  prove every at, found in matches {
+    signals[at].is_of(found.phrase, letter, found.words.start)
+      and signals[at].is_added
+        == touches(change.added, found.words.start, found.words.start + found.phrase.keys.size)
+  }
+
+  signals
+}
+
 fn quote_of(text: Str, bytes: Span) -> Quote {
   claim result.is_from(text)
 
   Quote { start: bytes.start, end: bytes.end, text: text[bytes.start..bytes.end] }
 }
 
-// `spans` are in order, and don't overlap each other.
 fn overlaps(spans: [Span], range: Span) -> Bool {
+  proved require words.are_in_order(spans)
+
+  claim result == touches(spans, range.start, range.end)
+
   next = spans.partition_point(span => span.end <= range.start)
   spans.get(next) is some(span) and span.start < range.end
 }

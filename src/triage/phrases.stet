@@ -8,8 +8,8 @@ pub data Phrase { signal: Signal, listed: Text, keys: List<Text> } where keys.si
 pub data Match { phrase: Phrase, words: Span }
 
 pub type Index { by_first_word: Map<Text, List<Phrase>> = Map(), longest: Size = 0 }
-  claim every _, phrases in @by_first_word {
-    every phrase in phrases { phrase.keys.size <= @longest }
+  claim every first, phrases in @by_first_word {
+    every phrase in phrases { phrase.keys[0] == first and phrase.keys.size <= @longest }
   }
 
 pub fn Index.new() -> Index { Index {} }
@@ -19,10 +19,7 @@ pub spec fn Index.has(self, phrase: Phrase) -> Bool {
 }
 
 pub fn Index.add(edit self, phrase: Phrase) {
-  claim @has(phrase)
-  claim every other: Phrase {
-    if (old self).has(other) { @has(other) }
-  }
+  claim every other: Phrase { @has(other) == (other == phrase or (old self).has(other)) }
 
   @longest = max(@longest, phrase.keys.size)
   @by_first_word.get_or_insert(phrase.keys[0], []).push_unique(phrase)
@@ -36,7 +33,9 @@ pub fn Index.find(self, letter: Words, range: Span) -> List<Match> {
   // No phrase is missed, and none is made up.
   claim @has_found_all(letter, range.start, range.end, result)
   claim every found in result {
-    letter.keys.slice(found.words.start, found.words.end) == found.phrase.keys
+    @is_at(found.phrase, letter, found.words.start, range.start)
+      and found.words.start < range.end
+      and found.words.size() == found.phrase.keys.size
   }
 
   var matches = List<Match>()

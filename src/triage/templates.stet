@@ -14,6 +14,17 @@ pub type Index {
   holders: Map<List<Text>, List<Size>> = Map(),  // the templates that have each run of words
 }
   claim @breaks.size == @keys.size
+  claim every run: List<Text> {
+    every template: Size {
+      (@holders.get(run) is some(holders) and holders.has(template))
+        == (@keys.get(template) is some(keys) and has_run(keys, run))
+    }
+  }
+
+// Whether `run` has `run_size` words, and `keys` has them in a row.
+spec fn has_run(keys: [Text], run: [Text]) -> Bool {
+  any start in 0..keys.size - run_size + 1 { keys[start..start + run_size] == run }
+}
 
 pub fn Index.new() -> Index { Index {} }
 
@@ -24,6 +35,15 @@ pub fn Index.add(edit self, template: Words) {
 
   position = @keys.size
   for start in 0..run_count(template) {
+    invariant every run: List<Text> {
+      every each: Size {
+        (@holders.get(run) is some(holders) and holders.has(each))
+          == (((old @holders).get(run) is some(holders) and holders.has(each))
+            or (each == position
+              and any at in 0..start { template.keys[at..at + run_size] == run }))
+      }
+    }
+
     edit holders = @holders.get_or_insert(template.keys[start..start + run_size], [])
     if holders.last() != position { holders.push(position) }
   }
@@ -75,13 +95,35 @@ fn Index.count_copied(self, letter: Words) -> List<Int> {
 
 // For each of the letter's words, says whether it's in a run that this template has too.
 pub fn Index.copied_words(self, template: Size, letter: Words) -> List<Bool> {
+  claim result == @in_runs(template, letter)
+
   var is_copied = List.filled(letter.size(), false)
   for start in 0..run_count(letter) {
+    invariant is_copied.size == letter.keys.size
+    invariant every at, flag in is_copied {
+      flag == any first in 0..start {
+        first <= at < first + run_size and @shares_run(template, letter, first)
+      }
+    }
+
     holders = @holders.get(letter.keys[start..start + run_size]) else continue
     if holders.has(template) { is_copied[start..start + run_size].fill(true) }
   }
 
   is_copied
+}
+
+// The same, with no index. A word that's in no such run is the sender's own.
+pub spec fn Index.in_runs(self, template: Int, letter: Words) -> [Bool] {
+  range_list(0, letter.keys.size).map(at => any first in 0..letter.keys.size {
+    first <= at < first + run_size and @shares_run(template, letter, first)
+  })
+}
+
+spec fn Index.shares_run(self, template: Int, letter: Words, first: Int) -> Bool {
+  @keys.get(template) is some(keys)
+    and letter.keys.slice(first, first + run_size) is some(run)
+    and has_run(keys, run)
 }
 
 // Whether these words are one of the template's sentences, or several in a row, since pasting a

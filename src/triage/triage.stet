@@ -92,6 +92,18 @@ pub fn Review.new(setup: Setup) -> Review fails SetupError {
     has_phrases(result.criteria.phrases, :alternative, setup.alternatives)
   }
 
+  // It has no other phrases.
+  claim if succeeds {
+    every phrase: phrases.Phrase {
+      if result.criteria.phrases.has(phrase) {
+        is_listed(
+          phrase,
+          if phrase.signal is :evidence { setup.evidence } else { setup.alternatives },
+        )
+      }
+    }
+  }
+
   var names = Set<Text>(), index = templates.Index.new()
   for at, template in setup.templates {
     invariant names.keys() == setup.templates[..at].map(each => each.name)
@@ -119,6 +131,12 @@ fn add_phrases(edit index: phrases.Index, signal: phrases.Signal, list: [Text]) 
     if (old index).has(other) { index.has(other) }
   }
 
+  claim every other: phrases.Phrase {
+    if index.has(other) {
+      (old index).has(other) or (other.signal == signal and is_listed(other, list))
+    }
+  }
+
   for listed in list {
     keys = words.split(listed).keys
     if keys.is_empty() { fail SetupError.empty_phrase(listed) }
@@ -137,6 +155,12 @@ spec fn has_phrases(index: phrases.Index, signal: phrases.Signal, list: [Text]) 
   every listed in list {
     keys = words.split(listed).keys
     keys.size > 0 and index.has(phrases.Phrase { signal, listed, keys })
+  }
+}
+
+spec fn is_listed(phrase: phrases.Phrase, list: [Text]) -> Bool {
+  any listed in list {
+    phrase.listed == listed and phrase.keys == words.split(listed).keys
   }
 }
 
@@ -182,6 +206,12 @@ pub fn Review.assess(self, comment: Comment) -> Assessment {
     }
   }
 
+  // A phrase of the sender's own earns high priority, and nothing else does.
+  claim (result.priority is :high) == any sentence in sentences.split(whole) {
+    not @is_copied(whole, sentence)
+      and passages.has_own_phrase(whole, sentence, @copied_words(whole), @criteria)
+  }
+
   letter = words.split(comment.text)
   origin = @templates.origin_of(letter)
   (kind, changed) = match origin {
@@ -191,6 +221,19 @@ pub fn Review.assess(self, comment: Comment) -> Assessment {
   }
 
   added = changed.map(change => passages.examine(letter, change, @criteria))
+  if kind is not :form_letter {
+    prove every change in changed {
+      passages.adds_phrase(letter, change, @criteria.phrases)
+        == passages.has_own_phrase(letter, change.sentence, @copied_words(letter), @criteria)
+    } by {
+      passages.added_is_own(letter, change, @copied_words(letter), @criteria)
+    }
+
+    prove every at, change in changed {
+      added[at].has_own_signal() == passages.adds_phrase(letter, change, @criteria.phrases)
+    }
+  }
+
   Assessment {
     id: comment.id,
     kind,
@@ -213,17 +256,19 @@ spec fn Review.is_copied(self, letter: words.Words, sentence: sentences.Sentence
   }
 }
 
-fn priority_of(added: [Passage]) -> Priority {
-  if added.any(has_own_signal) { return :high }
-  if added.any(passage => not passage.findings.is_empty()) { :medium } else { :low }
+spec fn Review.copied_words(self, letter: words.Words) -> [Bool] {
+  match @templates.origin_of(letter) {
+    :form_letter(_) => letter.keys.map(_ => true)
+    :personalized(at) => @templates.in_runs(at, letter)
+    :original => letter.keys.map(_ => false)
+  }
 }
 
-// The template's own phrase doesn't count in a sentence that was only edited. If it did, every
-// sender who filled in a blank there would rank with those who have something new to say.
-fn has_own_signal(passage: Passage) -> Bool {
-  passage.findings.any(finding => {
-    finding.criterion is not :section and (finding.is_added or passage.authorship is :written)
-  })
+fn priority_of(added: [Passage]) -> Priority {
+  claim (result is :high) == added.any(passage => passage.has_own_signal())
+
+  if added.any(passage => passage.has_own_signal()) { return :high }
+  if added.any(passage => not passage.findings.is_empty()) { :medium } else { :low }
 }
 
 fn topics_of(added: [Passage]) -> List<Text> {

@@ -75,6 +75,24 @@ test "the template's phrase counts in a sentence that the sender wrote" {
   expect result.priority == :high
 }
 
+test "a sentence is the sender's once half of its words are" {
+  expect assess("{campaign} Studies show that family farms will soon go broke.").priority == :medium
+  expect assess("{campaign} Studies show that family farms will very soon go broke.").priority
+    == :high
+}
+
+test "a phrase that's made only by removing words is quoted, with medium priority" {
+  template = "For many years now our data do not show any harm to the rivers."
+  review = Review.new(Setup {
+    templates: [Template { name: "t", text: template }],
+    evidence: ["our data show"],
+  })
+
+  result = review.assess(Comment { id: "c", text: template.replace("do not ", "") })
+  expect result.priority == :medium
+  expect result.passages[0].findings.map(finding => finding.quote.text) == ["our data show"]
+}
+
 test "an original is tested whole" {
   result = assess("Keep 5.1 and § 4. Test yearly instead. Thanks, and keep 5.1!")
   expect (result.kind, result.priority) == (:original, :high) and result.template is none
