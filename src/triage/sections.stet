@@ -117,15 +117,24 @@ fn follows_marker(letter: Words, at: Size) -> Bool {
   before = letter.keys[at - 1]
   if not section_words.has(before) and not division_words.has(before) { return false }
 
-  gap = letter.gap_before(at)
-  before is "sec" | "secs" or not gap.bytes.any(byte => byte is '.' | ',' | ';' | '!' | '?')
+  before is "sec" | "secs" or continues_clause(letter, at)
 }
 
 // True for the numbers in $3.2, 3.2% and PM2.5.
 fn is_amount(letter: Words, number: Span) -> Bool {
-  if letter.keys.get(number.end) is some(after) and amount_words.has(after) { return true }
-  if number.start == 0 { return false }
+  if letter.keys.get(number.end) is some(after)
+      and amount_words.has(after)
+      and continues_clause(letter, number.end) {
+    return true
+  }
+
+  if number.start == 0 or not continues_clause(letter, number.start) { return false }
 
   before = letter.keys[number.start - 1]
   currencies.has(before) or (before[0].is_letter() and letter.gap_before(number.start).is_empty())
+}
+
+// Whether this word is in the same clause as the one before it.
+fn continues_clause(letter: Words, at: Size) -> Bool {
+  not letter.gap_before(at).bytes.any(byte => byte is '.' | ',' | ';' | '!' | '?')
 }

@@ -43,6 +43,11 @@ test "other numbers aren't citations" {
   expect cited("section 3, 4 percent") == "3=3"
 }
 
+test "a sign or a word in another clause doesn't make an amount" {
+  expect cited(each("I pay 500 €. 3.2 is unfair", "Under 3.2, percent limits fail")) == "3.2=3.2"
+  expect cited("I oppose 3.2. Million-dollar farms don't") == "3.2=3.2"
+}
+
 test "a section needs a number" {
   var index = Index.new()
   expect not index.add(each("", " . ", "§", "Section"))
