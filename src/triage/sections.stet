@@ -100,10 +100,11 @@ fn citation_of(listed: Str, letter: Words, range: Span) -> Citation {
   Citation { listed, words: range, bytes }
 }
 
-// Spells the punctuation between two parts of a number in one way.
+// Spells the punctuation between two parts of a number in one way. Parts that touch get a space
+// of no width, so that 4 with the footnote ¹ isn't spelled as 41 is.
 fn joiner(gap: Str) -> Str {
   match unicode.trim(gap.trim_prefix(")")) {
-    "" => if gap.is_empty() { "" } else { " " }
+    "" => if gap.is_empty() { "\u{200b}" } else { " " }
     "(" => "("
     "-" | "\u{2010}" | "\u{2011}" | "\u{2013}" => "-"
     else => gap

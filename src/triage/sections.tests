@@ -1,9 +1,11 @@
+const numbers: List<Text> = [
+  "3", "4", "41", "IV", "3.2", "3.21", "3.2(a)", "§ 2.5", "52.212-4", "Appendix B", "Part 4",
+]
+
 // Returns each citation as LISTED=QUOTE.
 fn cited(text: Str) -> Text {
   var index = Index.new()
-  for listed in ["3", "4", "IV", "3.2", "3.2(a)", "§ 2.5", "52.212-4", "Appendix B", "Part 4"] {
-    _ = index.add(listed)
-  }
+  for listed in numbers { _ = index.add(listed) }
 
   letter = words.split(text)
   index.find(letter, Span { start: 0, end: letter.size() })
@@ -46,6 +48,11 @@ test "other numbers aren't citations" {
 test "a sign or a word in another clause doesn't make an amount" {
   expect cited(each("I pay 500 €. 3.2 is unfair", "Under 3.2, percent limits fail")) == "3.2=3.2"
   expect cited("I oppose 3.2. Million-dollar farms don't") == "3.2=3.2"
+}
+
+test "a footnote's mark isn't another digit" {
+  expect cited("section 4¹ and 3.2¹") == "4=4 | 3.2=3.2"
+  expect cited("section 41 and 3.21") == "41=41 | 3.21=3.21"
 }
 
 test "a section needs a number" {
