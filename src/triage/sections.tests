@@ -55,6 +55,11 @@ test "a footnote's mark isn't another digit" {
   expect cited("section 41 and 3.21") == "41=41 | 3.21=3.21"
 }
 
+test "a list needs no spaces after its commas" {
+  expect cited("3.2,2.5") == "3.2=3.2 | § 2.5=2.5"
+  expect cited("sections 3,4,41") == "3=3 | 4=4 | 41=41"
+}
+
 test "a section needs a number" {
   var index = Index.new()
   expect not index.add(each("", " . ", "§", "Section"))

@@ -86,10 +86,16 @@ fn find_spans(text: Str) -> List<Span> {
   spans
 }
 
-// 1.5 and 1,500 are each one word.
+// 1.5 and 1,500 are each one word, but 3,4 is a list.
 fn is_inside_number(text: Str, at: Size) -> Bool {
-  text[at] is '.' | ',' and text.get(at + 1) is some(next) and next.is_digit()
+  match text[at] {
+    '.' => is_digit_at(text, at + 1)
+    ',' => [1, 2, 3].all(ahead => is_digit_at(text, at + ahead)) and not is_digit_at(text, at + 4)
+    else => false
+  }
 }
+
+fn is_digit_at(text: Str, at: Int) -> Bool { text.get(at) is some(byte) and byte.is_digit() }
 
 fn class_of(char: Char) -> CharClass {
   match char {

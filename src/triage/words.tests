@@ -1,18 +1,19 @@
 fn keys_of(text: Str) -> Text { split(text).keys.join("|") }
 
 test keys_of {
-  ""                             => ""
-  " ... !"                       => ""
-  "Peer-reviewed,\r\n  DATA."    => "peer|reviewed|data"
-  "don't don’t don\u{2bc}t"      => "don|t|don|t|don|t"
-  "§3.2(a), 1,500. 4"            => "§|3.2|a|1,500|4"
-  "$5 < 5%"                      => "$|5|<|5|%"
-  "PM2.5 study¹"                 => "pm|2.5|study|1"
-  "ﬁndings STRASSE Straße"       => "findings|strasse|strasse"
-  "cafe\u{301} CAFÉ"             => "café|café"
-  "al\u{ad}ternative a\u{200b}b" => "alternative|a|b"
-  "\u{feff}no\u{a0}way 👎👎"     => "no|way|👎|👎"
-  "研究表明"                     => "研|究|表|明"
+  ""                                => ""
+  " ... !"                          => ""
+  "Peer-reviewed,\r\n  DATA."       => "peer|reviewed|data"
+  "don't don’t don\u{2bc}t"         => "don|t|don|t|don|t"
+  "§3.2(a), 1,500. 4"               => "§|3.2|a|1,500|4"
+  "1,500,000 3,4 3,41 3,4100 3,410" => "1,500,000|3|4|3|41|3|4100|3,410"
+  "$5 < 5%"                         => "$|5|<|5|%"
+  "PM2.5 study¹"                    => "pm|2.5|study|1"
+  "ﬁndings STRASSE Straße"          => "findings|strasse|strasse"
+  "cafe\u{301} CAFÉ"                => "café|café"
+  "al\u{ad}ternative a\u{200b}b"    => "alternative|a|b"
+  "\u{feff}no\u{a0}way 👎👎"        => "no|way|👎|👎"
+  "研究表明"                        => "研|究|表|明"
 }
 
 test "a word's span holds it as it was written" {
