@@ -37,6 +37,7 @@
   as $3.2 or 3.2%. A plain one, such as 4, needs a word like "section" or "§" before it or its list.
 - A citation goes to the most exact section that's listed: 3.2(a)(1) cites 3.2 unless 3.2(a) is
   listed too. A range cites only its two ends.
+- A phrase or a citation that spans two sentences, as "Art. 5" seems to, is quoted whole in each.
 - A copy belongs to one template: the one that it takes the most words from, then the shortest, then
   the first listed. Text from a second template counts as added.
 - A template of fewer than five words has form letters, but no personalized copies.

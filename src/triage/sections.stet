@@ -8,6 +8,7 @@ pub data Citation { listed: Text, words: Span, bytes: Span }
 pub type Index {
   listed: Map<Text, Text> = Map(),  // by spelling, such as 3.2(a for "§ 3.2 (A)"
   prefixes: Set<Text> = Set(),      // each spelling up to each of its words, and up to each period
+  most_words: Size = 0,             // in any one number
 }
 
 // These mean only "section", so a listed number is the same with one or without.
@@ -37,6 +38,7 @@ pub fn Index.add(edit self, listed: Str) -> Bool {
     }
   }
 
+  @most_words = max(@most_words, number.size() - first)
   if not @listed.has(spelling) { @listed[spelling] = listed }
   true
 }
@@ -44,15 +46,22 @@ pub fn Index.add(edit self, listed: Str) -> Bool {
 // The sections in the order that they were added, each once.
 pub fn Index.numbers(self) -> List<Text> { @listed.values() }
 
-// Finds the citations that begin in a sentence.
+// Finds the citations that have a word in a sentence. One may begin before it, so a period that was
+// mistaken for the end of a sentence, as in "Art. 5", can't hide it.
 pub fn Index.find(self, letter: Words, sentence: Span) -> List<Citation> {
-  var citations = List<Citation>(), is_in_list = false, at = sentence.start
+  var citations = List<Citation>()
+  for start in max(sentence.start + 1 - @most_words, 0)..sentence.start {
+    if @citation_at(letter, start, follows_marker(letter, start), false) is some(citation)
+        and citation.words.end > sentence.start {
+      citations.push(citation)
+    }
+  }
+
+  var is_in_list = false, at = sentence.start
   while at < sentence.end {
     is_announced = follows_marker(letter, at)
     is_subdivision = at > 0 and letter.gap_before(at).ends_with("(")
-    accepts_plain = is_announced or (is_in_list and not is_subdivision)
-    if @longest_at(letter, at, accepts_plain) is some(citation)
-        and (is_announced or not is_amount(letter, citation.words)) {
+    if @citation_at(letter, at, is_announced, is_in_list and not is_subdivision) is some(citation) {
       is_in_list = is_in_list or is_announced
       at = citation.words.end
       citations.push(citation)
@@ -65,6 +74,17 @@ pub fn Index.find(self, letter: Words, sentence: Span) -> List<Citation> {
   }
 
   citations
+}
+
+fn Index.citation_at(
+  self,
+  letter: Words,
+  start: Size,
+  is_announced: Bool,
+  is_in_list: Bool,
+) -> Citation? {
+  citation = try @longest_at(letter, start, is_announced or is_in_list)
+  if is_announced or not is_amount(letter, citation.words) { citation } else { none }
 }
 
 // Returns the most exact section that's spelled from word `start` on, so 3.2(a)(1) cites 3.2 unless
@@ -106,6 +126,7 @@ fn joiner(gap: Str) -> Str {
   match unicode.trim(gap.trim_prefix(")")) {
     "" => if gap.is_empty() { "\u{200b}" } else { " " }
     "(" => "("
+    "." if not gap.ends_with(".") => ". "
     "-" | "\u{2010}" | "\u{2011}" | "\u{2013}" => "-"
     else => gap
   }

@@ -1,5 +1,6 @@
 const numbers: List<Text> = [
   "3", "4", "41", "IV", "3.2", "3.21", "3.2(a)", "§ 2.5", "52.212-4", "Appendix B", "Part 4",
+  "Art. 5",
 ]
 
 // Returns each citation as LISTED=QUOTE.
@@ -58,6 +59,12 @@ test "a footnote's mark isn't another digit" {
 test "a list needs no spaces after its commas" {
   expect cited("3.2,2.5") == "3.2=3.2 | § 2.5=2.5"
   expect cited("sections 3,4,41") == "3=3 | 4=4 | 41=41"
+}
+
+test "any spaces may follow a period in a number, if it's listed with one" {
+  written = each("Art. 5", "art.\r\n5", "ART.\u{a0} 5")
+  expect cited(written) == "Art. 5={written}"
+  expect cited("I have 3. 2 are sick") == ""
 }
 
 test "a section needs a number" {

@@ -66,6 +66,20 @@ test "no part of a template's sentence passes for the whole of it" {
   }
 }
 
+test "a citation is found even if it begins in a sentence that's unchanged" {
+  template = "I ask you to look again at Art. 4 and at what it costs us."
+  review = Review.new(Setup {
+    templates: [Template { name: "t", text: template }],
+    sections: ["Art. 4", "Art. 5"],
+  })
+
+  result = review.assess(Comment { id: "c", text: template.replace("4", "5") })
+  expect result.priority == :medium and result.topics == ["Art. 5"]
+  expect result.quotes() == ["Art. 5 and at what it costs us."]
+  expect review.assess(Comment { id: "c", text: "See Art. 5. Thanks." }).quotes()
+    == ["See Art. 5", "Art. 5.", "Thanks."]
+}
+
 test "a filled-in blank beside the template's phrase is only of medium priority" {
   expect assess(campaign.replace("my county", "Polk County")).priority == :medium
 }
