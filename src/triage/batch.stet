@@ -70,12 +70,10 @@ pub fn Review.report(self, comments: [Comment]) -> Report fails RepeatedId {
   if repeated_id(comments) is some(id) { fail RepeatedId { id } }
 
   assessments = comments.map(comment => @assess(comment))
-  proof copies_add_up(@template_names, :form_letter, assessments)
-  proof copies_add_up(@template_names, :personalized, assessments)
   reading_order = in_reading_order(assessments)
   Report {
     totals: totals_of(assessments),
-    campaigns: @template_names.map(name => campaign_of(name, assessments)),
+    campaigns: campaigns_of(@template_names, assessments),
     topics: topics_in(@criteria.sections.numbers(), assessments, reading_order),
     reading_order,
     assessments,
@@ -118,32 +116,6 @@ spec fn copies_of(template: Text, kind: Kind, assessments: [Assessment]) -> Int 
   assessments.count(each => each.kind == kind and each.template == template)
 }
 
-// If each copy names one of the templates, then their counts add up to the number of copies.
-proof fn copies_add_up(names: [Text], kind: Kind, assessments: [Assessment]) {
-  require every name in names { names.count_of(name) == 1 }
-  require every each in assessments {
-    each.kind != kind or (each.template is some(name) and names.has(name))
-  }
-
-  claim names.sum(name => copies_of(name, kind, assessments))
-    == assessments.count(each => each.kind == kind)
-
-  if assessments.last() is some(last) {
-    earlier = assessments[..assessments.size - 1]
-    copies_add_up(names, kind, earlier)
-    one_more_copy(names, kind, earlier, last)
-    prove assessments == earlier + [last]
-  }
-}
-
-proof fn one_more_copy(names: [Text], kind: Kind, earlier: [Assessment], last: Assessment) {
-  claim names.sum(name => copies_of(name, kind, earlier + [last]))
-    == names.sum(name => copies_of(name, kind, earlier))
-      + if last.kind == kind and last.template is some(name) { names.count_of(name) } else { 0 }
-
-  if names.size > 0 { one_more_copy(names[..names.size - 1], kind, earlier, last) }
-}
-
 spec fn readers_of(section: Text, assessments: [Assessment], order: [Size]) -> [Size] {
   order.filter(at => assessments.get(at) is some(each) and each.topics.has(section))
 }
@@ -156,6 +128,24 @@ fn totals_of(assessments: [Assessment]) -> Totals {
     personalized: assessments.count(each => each.kind is :personalized),
     originals: assessments.count(each => each.kind is :original),
   }
+}
+
+fn campaigns_of(names: [Text], assessments: [Assessment]) -> List<Campaign> {
+  proved require every name in names { names.count_of(name) == 1 }
+  proved require every each in assessments {
+    each.kind is :original or (each.template is some(name) and names.has(name))
+  }
+
+  claim result.map(campaign => campaign.template) == names
+  claim result.all(campaign => campaign.is_of(assessments))
+  claim result.sum(campaign => campaign.form_letters)
+    == assessments.count(each => each.kind is :form_letter)
+  claim result.sum(campaign => campaign.personalized)
+    == assessments.count(each => each.kind is :personalized)
+
+  proof copies_add_up(names, :form_letter, assessments)
+  proof copies_add_up(names, :personalized, assessments)
+  names.map(name => campaign_of(name, assessments))
 }
 
 fn campaign_of(template: Str, assessments: [Assessment]) -> Campaign {

@@ -5,11 +5,17 @@ import ./words { Span, Words }
 // `listed` is the section's number as the reviewers wrote it.
 pub data Citation { listed: Text, words: Span, bytes: Span }
 
+// A section's number, spelled in one way, such as 3.2(a for "§ 3.2 (A)".
+pub type Spelling = List<u8>
+
 pub type Index {
-  listed: Map<Text, Text> = Map(),  // by spelling, such as 3.2(a for "§ 3.2 (A)"
-  prefixes: Set<Text> = Set(),      // each spelling up to each of its words, and up to each period
+  pub readonly listed: Map<Spelling, Text> = Map(),
+  prefixes: Set<Spelling> = Set(),  // all that a spelling starts with, to end a search early
   most_words: Size = 0,             // in any one number
 }
+  claim every spelling, _ in @listed {
+    every size in 0..spelling.size + 1 { @prefixes.has(spelling[..size]) }
+  }
 
 // These mean only "section", so a listed number is the same with one or without.
 const section_words: List<Text> = ["§", "section", "sections", "sec", "secs"]
@@ -26,21 +32,56 @@ pub fn Index.new() -> Index { Index {} }
 
 // Returns false, and adds nothing, if `listed` holds no number.
 pub fn Index.add(edit self, listed: Str) -> Bool {
+  claim result == (number_in(words.split(listed)) is not none)
+
+  // If two are spelled alike, the first is kept.
+  claim every spelling: Spelling {
+    @listed.get(spelling)
+      == if (old @listed).has(spelling) or number_in(words.split(listed)) != spelling {
+        (old @listed).get(spelling)
+      } else {
+        listed
+      }
+  }
+
   number = words.split(listed)
   first = number.keys.find_where(key => not section_words.has(key)) else return false
 
-  var spelling = ""
+  var spelling = Spelling()
   for at in first..number.size() {
-    if at > first { spelling.add(joiner(number.gap_before(at))) }
-    for index, part in number.keys[at].split('.').list() {
-      spelling.add(if index > 0 { ".{part}" } else { "{part}" })
-      _ = @prefixes.add(spelling)
-    }
+    invariant spelling == spelling_of(number, first, at)
+
+    if at > first { spelling.extend(joiner(number.gap_before(at))) }
+    spelling.extend(number.keys[at])
+  }
+
+  for size in 0..spelling.size + 1 {
+    invariant every shorter in 0..size { @prefixes.has(spelling[..shorter]) }
+    invariant every prefix in old @prefixes { @prefixes.has(prefix) }
+
+    _ = @prefixes.add(spelling[..size])
   }
 
   @most_words = max(@most_words, number.size() - first)
   if not @listed.has(spelling) { @listed[spelling] = listed }
   true
+}
+
+// The spelling of a section that the reviewers listed, without any "section" in front.
+pub spec fn number_in(listed: Words) -> [u8]? {
+  first = try listed.keys.find_where(key => not section_words.has(key))
+  spelling_of(listed, first, listed.keys.size)
+}
+
+spec fn spelling_of(letter: Words, start: Int, end: Int) -> [u8] {
+  decreases end
+
+  if not 0 <= start < end <= letter.keys.size { return [] }
+  last = end - 1
+  if last == start { return letter.keys[last].bytes }
+
+  gap = letter.text.slice(letter.spans[last - 1].end, letter.spans[last].start) else ""
+  spelling_of(letter, start, last) + joiner(gap).bytes + letter.keys[last].bytes
 }
 
 // The sections in the order that they were added, each once.
@@ -90,21 +131,20 @@ fn Index.citation_at(
 // Returns the most exact section that's spelled from word `start` on, so 3.2(a)(1) cites 3.2 unless
 // 3.2(a) is listed too. A plain number, such as 4 or IV, has too many other uses to count anywhere.
 fn Index.longest_at(self, letter: Words, start: Size, accepts_plain: Bool) -> Citation? {
-  var spelling = "", longest: Citation? = none
+  var spelling = Spelling(), longest: Citation? = none
   for at in start..letter.size() {
-    if at > start { spelling.add(joiner(letter.gap_before(at))) }
-    var is_first_part = true
-    for part in letter.keys[at].split('.') {
-      if not is_first_part { spelling.push('.') }
-      spelling.add(part)
-      if not @prefixes.has(spelling) { return longest }
+    if at > start { spelling.extend(joiner(letter.gap_before(at))) }
+    word_start = spelling.size
+    spelling.extend(letter.keys[at])
+    for size in word_start..spelling.size + 1 {
+      if size < spelling.size and spelling[size] != '.' { continue }
+      number = spelling[..size]
+      if not @prefixes.has(number) { return longest }
 
-      is_plain = at == start and is_first_part
-      if @listed.get(spelling) is some(listed) and (accepts_plain or not is_plain) {
+      is_plain = at == start and not number.has('.')
+      if @listed.get(number) is some(listed) and (accepts_plain or not is_plain) {
         longest = citation_of(listed, letter, Span { start, end: at + 1 })
       }
-
-      is_first_part = false
     }
   }
 
@@ -123,6 +163,9 @@ fn citation_of(listed: Str, letter: Words, range: Span) -> Citation {
 // Spells the punctuation between two parts of a number in one way. Parts that touch get a space
 // of no width, so that 4 with the footnote ¹ isn't spelled as 41 is.
 fn joiner(gap: Str) -> Str {
+  claim never panics
+  claim terminates
+
   match unicode.trim(gap.trim_prefix(")")) {
     "" => if gap.is_empty() { "\u{200b}" } else { " " }
     "(" => "("

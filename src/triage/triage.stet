@@ -2,7 +2,7 @@
 // criteria to what each sender added. This module is the library's whole interface.
 pub module
 
-part batch
+part batch, proofs/copies
 
 import json { Json }
 import ./changes
@@ -104,6 +104,9 @@ pub fn Review.new(setup: Setup) -> Review fails SetupError {
     }
   }
 
+  // It has every section, and no others.
+  claim if succeeds { has_sections(result.criteria.sections, setup.sections) }
+
   var names = Set<Text>(), index = templates.Index.new()
   for at, template in setup.templates {
     invariant names.keys() == setup.templates[..at].map(each => each.name)
@@ -115,13 +118,10 @@ pub fn Review.new(setup: Setup) -> Review fails SetupError {
     index.add(letter)
   }
 
-  var criteria = passages.Criteria { phrases: phrases.Index.new(), sections: sections.Index.new() }
-  add_phrases(edit criteria.phrases, :evidence, setup.evidence)
-  add_phrases(edit criteria.phrases, :alternative, setup.alternatives)
-  for listed in setup.sections {
-    if not criteria.sections.add(listed) { fail :empty_section(listed) }
-  }
-
+  var signals = phrases.Index.new()
+  add_phrases(edit signals, :evidence, setup.evidence)
+  add_phrases(edit signals, :alternative, setup.alternatives)
+  criteria = passages.Criteria { phrases: signals, sections: index_sections(setup.sections) }
   Review { template_names: names.keys(), templates: index, criteria }
 }
 
@@ -142,6 +142,30 @@ fn add_phrases(edit index: phrases.Index, signal: phrases.Signal, list: [Text]) 
     if keys.is_empty() { fail SetupError.empty_phrase(listed) }
     index.add(phrases.Phrase { signal, listed, keys })
   }
+}
+
+fn index_sections(list: [Text]) -> sections.Index {
+  claim if succeeds { has_sections(result, list) }
+
+  var index = sections.Index.new()
+  for at, listed in list {
+    invariant has_sections(index, list[..at])
+
+    if not index.add(listed) { fail SetupError.empty_section(listed) }
+  }
+
+  index
+}
+
+spec fn has_sections(index: sections.Index, list: [Text]) -> Bool {
+  (every listed in list {
+    any spelling, _ in index.listed { sections.number_in(words.split(listed)) == spelling }
+  })
+    and every spelling, kept in index.listed {
+      any listed in list {
+        listed == kept and sections.number_in(words.split(listed)) == spelling
+      }
+    }
 }
 
 spec fn has_templates(index: templates.Index, list: [Template]) -> Bool {

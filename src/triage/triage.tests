@@ -129,6 +129,13 @@ test "a setup that couldn't work as meant is refused" {
   expect Review.new(Setup { alternatives: ["-"] }) fails :empty_phrase("-")
 }
 
+test "a review keeps every section, and one that's listed twice only once" {
+  numbers = List.filled_by(300, at => "{at / 10 + 1}.{at % 10}")
+  review = Review.new(Setup { sections: numbers + ["§ 1.0", "Section 30.9"] })
+  report = review.report(numbers.map(number => Comment { id: number, text: "Drop {number}." }))
+  expect report.topics == List.filled_by(300, at => Topic { section: numbers[at], comments: [at] })
+}
+
 fn report_on(texts: [Text]) -> Report {
   sample_review().report(List.filled_by(texts.size, at => Comment { id: "{at}", text: texts[at] }))
 }
