@@ -11,7 +11,7 @@ const template_texts: List<Text> = [
 ]
 
 const signals: List<Text> = ["studies show", "data", "instead"]
-const section_numbers: List<Text> = ["3.2", "5.1"]
+const section_numbers: List<Text> = ["3.2", "5.1", "9.4"]
 
 table Word       | text: Str {
   the            | "the"
@@ -184,4 +184,14 @@ test "an objection reaches a reader wherever it's put" (draft: Draft, place: u8,
   expect report.assessments[1].passages.any(passage => {
     passage.quote.text.contains("my data says otherwise")
   })
+}
+
+test "a citation reaches a reader wherever it's put" (draft: Draft, place: u8) {
+  var all = flat(draft.letter())
+  all.insert(Int(place) % (all.size + 1), "fix 9.4(c) first")
+
+  report = review().report([Comment { id: "a", text: all.join(draft.layout.space) }])
+  expect report.assessments[0].priority is :high | :medium
+  expect report.topics[2] == triage.Topic { section: "9.4", comments: [0] }
+  expect report.assessments[0].passages.any(passage => passage.quote.text.contains("9.4(c) first"))
 }

@@ -43,13 +43,15 @@ pub spec fn Passage.is_quoted_from(self, text: Str) -> Bool {
 pub spec fn Quote.is_from(self, text: Str) -> Bool { text.slice(@start, @end) == @text }
 
 // Whether the passage quotes the whole sentence with every one of its words, and has a finding for
-// each listed phrase that has a word in it, and for no other.
+// each listed phrase and each citation in it, and for nothing else.
 pub spec fn shows(passage: Passage, letter: Words, sentence: Sentence, criteria: Criteria) -> Bool {
   passage.quote.start <= sentence.bytes.start
     and sentence.bytes.end <= passage.quote.end
     and letter.are_between(sentence.words, passage.quote.start, passage.quote.end)
     and has_every_phrase(passage.findings, letter, sentence.words, criteria.phrases)
     and has_only_phrases(passage.findings, letter, sentence.words, criteria.phrases)
+    and has_every_citation(passage.findings, letter, sentence.words, criteria.sections)
+    and has_only_citations(passage.findings, letter, sentence.words, criteria.sections)
 }
 
 spec fn has_every_phrase(
@@ -78,6 +80,45 @@ spec fn has_only_phrases(
       any start in 0..range.end {
         index.is_at(phrase, letter, start, range.start) and finding.is_of(phrase, letter, start)
       }
+    }
+  }
+}
+
+// A citation may also be inside a longer one that began before it, as 4.1 is in "Table 4.1".
+spec fn has_every_citation(
+  findings: [Finding],
+  letter: Words,
+  range: Span,
+  index: sections.Index,
+) -> Bool {
+  every place: sections.Place {
+    if range.start <= place.start < range.end and index.is_cited_at(letter, place) {
+      word = letter.spans[place.start]
+      any finding in findings {
+        finding.criterion is :section
+          and word.end <= finding.quote.end
+          and (finding.quote.start < word.start
+            or (finding.quote.start == word.start
+              and index.section_at(letter, place) == finding.listed))
+      }
+    }
+  }
+}
+
+spec fn has_only_citations(
+  findings: [Finding],
+  letter: Words,
+  range: Span,
+  index: sections.Index,
+) -> Bool {
+  every finding in findings {
+    finding.criterion is not :section or any place: sections.Place {
+      index.section_at(letter, place) == finding.listed
+        and place.start < range.end
+        and range.start < place.end
+        and letter.spans.get(place.start)?.start == finding.quote.start
+        and letter.spans.get(place.end - 1) is some(last)
+        and last.end <= finding.quote.end
     }
   }
 }
@@ -149,13 +190,7 @@ pub fn examine(letter: Words, change: Change, criteria: Criteria) -> Passage {
 
   sentence = change.sentence
   signals = signals_in(letter, change, criteria.phrases)
-  citations = criteria.sections.find(letter, sentence.words).map(found => Finding {
-    criterion: :section,
-    listed: found.listed,
-    quote: quote_of(letter.text, found.bytes),
-    is_added: overlaps(change.added, found.words),
-  })
-
+  citations = citations_in(letter, change, criteria.sections)
   findings = signals + citations
 
   Passage {
@@ -193,6 +228,21 @@ fn signals_in(letter: Words, change: Change, index: phrases.Index) -> List<Findi
   }
 
   signals
+}
+
+fn citations_in(letter: Words, change: Change, index: sections.Index) -> List<Finding> {
+  proved require change.sentence.is_in(letter) and words.are_in_order(change.added)
+
+  claim result.all(finding => finding.quote.is_from(letter.text) and finding.criterion is :section)
+  claim has_every_citation(result, letter, change.sentence.words, index)
+  claim has_only_citations(result, letter, change.sentence.words, index)
+
+  index.find(letter, change.sentence.words).map(found => Finding {
+    criterion: :section,
+    listed: found.listed,
+    quote: quote_of(letter.text, found.bytes),
+    is_added: overlaps(change.added, found.words),
+  })
 }
 
 fn quote_of(text: Str, bytes: Span) -> Quote {

@@ -1,4 +1,6 @@
 // Finds where a comment cites the proposal's sections.
+part proofs/spellings
+
 import unicode
 import ./words { Span, Words }
 
@@ -80,16 +82,115 @@ spec fn spelling_of(letter: Words, start: Int, end: Int) -> [u8] {
   last = end - 1
   if last == start { return letter.keys[last].bytes }
 
-  gap = letter.text.slice(letter.spans[last - 1].end, letter.spans[last].start) else ""
-  spelling_of(letter, start, last) + joiner(gap).bytes + letter.keys[last].bytes
+  spelling_of(letter, start, last) + joiner(gap_at(letter, last)).bytes + letter.keys[last].bytes
+}
+
+spec fn gap_at(letter: Words, at: Int) -> Str {
+  if not 0 < at < letter.keys.size { return "" }
+  letter.text.slice(letter.spans[at - 1].end, letter.spans[at].start) else ""
 }
 
 // The sections in the order that they were added, each once.
 pub fn Index.numbers(self) -> List<Text> { @listed.values() }
 
+// A number as it stands in a letter. It's the first `size` bytes of the spelling of the words from
+// `start` up to `end`, since 3.2.1 has the numbers 3 and 3.2 in it too.
+pub spec data Place { start: Int, end: Int, size: Int }
+
+// The listed section that's spelled at this place, which has to end with a word or at a period.
+pub spec fn Index.section_at(self, letter: Words, place: Place) -> Text? {
+  if not 0 <= place.start < place.end <= letter.keys.size { return none }
+
+  spelling = spelling_of(letter, place.start, place.end)
+  last_word = spelling.size - letter.keys[place.end - 1].size
+  if not max(last_word, 0) <= place.size <= spelling.size { return none }
+  if place.size < spelling.size and spelling[place.size] != '.' { return none }
+  @listed.get(spelling[..place.size])
+}
+
+spec fn has_parts(letter: Words, place: Place) -> Bool {
+  place.end > place.start + 1
+    or (spelling_of(letter, place.start, place.end).slice(0, place.size) is some(number)
+      and number.has('.'))
+}
+
+spec fn has_marker(letter: Words, start: Int) -> Bool {
+  letter.keys.get(start - 1) is some(before)
+    and (section_words.has(before) or division_words.has(before))
+    and (before is "sec" | "secs" or is_unbroken(gap_at(letter, start)))
+}
+
+spec fn has_unit(letter: Words, start: Int, end: Int) -> Bool {
+  (letter.keys.get(end) is some(after)
+      and amount_words.has(after)
+      and is_unbroken(gap_at(letter, end)))
+    or (letter.keys.get(start - 1) is some(before)
+      and ((currencies.has(before) and is_unbroken(gap_at(letter, start)))
+        or (before.get(0) is some(first)
+          and first.is_letter()
+          and gap_at(letter, start).size == 0)))
+}
+
+spec fn is_unbroken(gap: Str) -> Bool {
+  every byte in gap.bytes { byte is not '.' | ',' | ';' | '!' | '?' }
+}
+
+spec fn Place.is_shorter_than(self, other: Place) -> Bool {
+  @end < other.end or (@end == other.end and @size < other.size)
+}
+
+// Whether the most exact section from a word on is spelled here, and it either follows a word like
+// "section", or has several parts and isn't an amount. This leaves out the plain numbers that come
+// later in a list, such as the 4 of "sections 3 and 4".
+pub spec fn Index.is_cited_at(self, letter: Words, place: Place) -> Bool {
+  0 <= place.start < place.end <= letter.keys.size
+    and @section_at(letter, place) is not none
+    and (has_marker(letter, place.start)
+      or (has_parts(letter, place) and not has_unit(letter, place.start, place.end)))
+    and every other: Place {
+      if other.start == place.start and place.is_shorter_than(other) {
+        @section_at(letter, other) is none
+      }
+    }
+}
+
+// Whether the citation's section is listed, and is spelled by its words.
+pub spec fn Index.is_spelled(self, letter: Words, citation: Citation) -> Bool {
+  citation.words.start < citation.words.end <= letter.keys.size
+    and citation.bytes.start == letter.spans[citation.words.start].start
+    and citation.bytes.end >= letter.spans[citation.words.end - 1].end
+    and any place: Place {
+      place.start == citation.words.start
+        and place.end == citation.words.end
+        and @section_at(letter, place) == citation.listed
+    }
+}
+
+// Whether the citation is of the section at this place, or else is one that began before it and
+// takes it in, as "Part 4" does its 4.
+pub spec fn Index.accounts_for(self, letter: Words, citation: Citation, place: Place) -> Bool {
+  (citation.words.start == place.start and @section_at(letter, place) == citation.listed)
+    or citation.words.start < place.start < citation.words.end
+}
+
 // Finds the citations that have a word in a sentence. One may begin before it, so a period that was
 // mistaken for the end of a sentence, as in "Art. 5", can't hide it.
 pub fn Index.find(self, letter: Words, sentence: Span) -> List<Citation> {
+  proved require sentence.start < sentence.end <= letter.keys.size
+
+  // No citation is missed, and none is made up.
+  claim every place: Place {
+    if sentence.start <= place.start < sentence.end and @is_cited_at(letter, place) {
+      any citation in result { @accounts_for(letter, citation, place) }
+    }
+  }
+
+  claim every citation in result {
+    @is_spelled(letter, citation)
+      and citation.words.start < sentence.end
+      and sentence.start < citation.words.end
+  }
+
   var citations = List<Citation>()
   for start in max(sentence.start + 1 - @most_words, 0)..sentence.start {
     if @citation_at(letter, start, follows_marker(letter, start), false) is some(citation)
@@ -100,6 +201,19 @@ pub fn Index.find(self, letter: Words, sentence: Span) -> List<Citation> {
 
   var is_in_list = false, at = sentence.start
   while at < sentence.end {
+    invariant at >= sentence.start
+    invariant every place: Place {
+      if sentence.start <= place.start < at and @is_cited_at(letter, place) {
+        any citation in citations { @accounts_for(letter, citation, place) }
+      }
+    }
+
+    invariant every citation in citations {
+      @is_spelled(letter, citation)
+        and citation.words.start < sentence.end
+        and sentence.start < citation.words.end
+    }
+
     is_announced = follows_marker(letter, at)
     is_subdivision = at > 0 and letter.gap_before(at).ends_with("(")
     if @citation_at(letter, at, is_announced, is_in_list and not is_subdivision) is some(citation) {
@@ -124,6 +238,18 @@ fn Index.citation_at(
   is_announced: Bool,
   is_in_list: Bool,
 ) -> Citation? {
+  proved require start < letter.keys.size and is_announced == has_marker(letter, start)
+
+  claim if result is some(citation) {
+    citation.words.start == start and @is_spelled(letter, citation)
+  }
+
+  claim every place: Place {
+    if place.start == start and @is_cited_at(letter, place) {
+      result is some(citation) and @section_at(letter, place) == citation.listed
+    }
+  }
+
   citation = try @longest_at(letter, start, is_announced or is_in_list)
   if is_announced or not is_amount(letter, citation.words) { citation } else { none }
 }
@@ -131,15 +257,41 @@ fn Index.citation_at(
 // Returns the most exact section that's spelled from word `start` on, so 3.2(a)(1) cites 3.2 unless
 // 3.2(a) is listed too. A plain number, such as 4 or IV, has too many other uses to count anywhere.
 fn Index.longest_at(self, letter: Words, start: Size, accepts_plain: Bool) -> Citation? {
+  claim @is_longest(letter, start, accepts_plain, result, letter.keys.size + 1, 0)
+
   var spelling = Spelling(), longest: Citation? = none
   for at in start..letter.size() {
+    invariant spelling == spelling_of(letter, start, at)
+    invariant @is_longest(letter, start, accepts_plain, longest, at + 1, 0)
+
     if at > start { spelling.extend(joiner(letter.gap_before(at))) }
     word_start = spelling.size
     spelling.extend(letter.keys[at])
+    prove spelling == spelling_of(letter, start, at + 1)
     for size in word_start..spelling.size + 1 {
+      invariant @is_longest(letter, start, accepts_plain, longest, at + 1, size)
+
+      spec here = Place { start, end: at + 1, size }
+      prove every place: Place {
+        if place.start == start and place.end == at + 1 and place.size == size { place == here }
+      }
+
       if size < spelling.size and spelling[size] != '.' { continue }
       number = spelling[..size]
-      if not @prefixes.has(number) { return longest }
+      if not @prefixes.has(number) {
+        prove every place: Place {
+          if place.start == start and not place.is_shorter_than(here) {
+            @section_at(letter, place) is none
+          }
+        } by {
+          nothing_longer(self, letter, here, place)
+        }
+
+        return longest
+      }
+
+      prove @section_at(letter, here) == @listed.get(number)
+      prove has_parts(letter, here) == (at > start or number.has('.'))
 
       is_plain = at == start and not number.has('.')
       if @listed.get(number) is some(listed) and (accepts_plain or not is_plain) {
@@ -152,6 +304,12 @@ fn Index.longest_at(self, letter: Words, start: Size, accepts_plain: Bool) -> Ci
 }
 
 fn citation_of(listed: Str, letter: Words, range: Span) -> Citation {
+  proved require range.start < range.end <= letter.keys.size
+
+  claim result.listed == listed and result.words == range
+  claim result.bytes.start == letter.spans[range.start].start
+  claim result.bytes.end >= letter.spans[range.end - 1].end
+
   var bytes = letter.bytes_of(range)
   if letter.text[bytes.start..bytes.end].has('(') and letter.text.get(bytes.end) == ')' {
     bytes.end += 1
@@ -177,6 +335,8 @@ fn joiner(gap: Str) -> Str {
 
 // Whether the word before this one is "section" or the like, and in the same clause.
 fn follows_marker(letter: Words, at: Size) -> Bool {
+  claim if at < letter.keys.size { result == has_marker(letter, at) }
+
   if at == 0 { return false }
 
   before = letter.keys[at - 1]
@@ -187,6 +347,8 @@ fn follows_marker(letter: Words, at: Size) -> Bool {
 
 // True for the numbers in $3.2, 3.2% and PM2.5.
 fn is_amount(letter: Words, number: Span) -> Bool {
+  claim result == has_unit(letter, number.start, number.end)
+
   if letter.keys.get(number.end) is some(after)
       and amount_words.has(after)
       and continues_clause(letter, number.end) {

@@ -217,7 +217,7 @@ pub fn Review.assess(self, comment: Comment) -> Assessment {
   claim every section in result.topics { result.topics.count_of(section) == 1 }
 
   // However much was copied, each sentence that the template doesn't have as a whole is a passage,
-  // with a finding for every listed phrase in it.
+  // with a finding for every listed phrase and every citation in it.
   claim every sentence in sentences.split(whole) {
     @is_copied(whole, sentence)
       or any passage in result.passages { passages.shows(passage, whole, sentence, @criteria) }
