@@ -126,6 +126,21 @@ spec fn Index.shares_run(self, template: Int, letter: Words, first: Int) -> Bool
     and has_run(keys, run)
 }
 
+pub proof fn unknown_word_is_not_copied(index: Index, template: Int, letter: Words, at: Size) {
+  require at < letter.keys.size
+  require every keys in index.keys { not keys.has(letter.keys[at]) }
+
+  claim not index.in_runs(template, letter)[at]
+
+  prove every first in 0..letter.keys.size {
+    if first <= at < first + run_size { not index.shares_run(template, letter, first) }
+  } by {
+    prove if letter.keys.slice(first, first + run_size) is some(run) {
+      run[at - first] == letter.keys[at]
+    }
+  }
+}
+
 // Whether these words are one of the template's sentences, or several in a row, since pasting a
 // letter often loses the breaks between its paragraphs.
 pub fn Index.has_sentence(self, template: Size, sentence: [Text]) -> Bool {

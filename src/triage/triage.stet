@@ -2,7 +2,7 @@
 // criteria to what each sender added. This module is the library's whole interface.
 pub module
 
-part batch, proofs/copies
+part batch, harms, proofs/copies, proofs/new_words
 
 import json { Json }
 import ./changes

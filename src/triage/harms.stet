@@ -1,0 +1,87 @@
+// What must never happen to a sender. These speak only of the setup, the comments and the report,
+// and not of how the library tells what was copied, so a slip in those rules can't hide in them.
+part of triage
+
+// If a comment has a listed phrase with a word that's in no template, it's read with high priority,
+// and the reader is shown that word.
+pub proof fn a_new_phrase_is_never_buried(
+  setup: Setup,
+  comments: [Comment],
+  at: Size,
+  listed: Text,
+  start: Size,
+  word: Size,
+) {
+  require at < comments.size
+  require setup.evidence.has(listed) or setup.alternatives.has(listed)
+
+  claim if Review.new(setup) returns review {
+    if review.report(comments) returns report {
+      letter = words.split(comments[at].text)
+      phrase = words.split(listed).keys
+      if letter.keys.slice(start, start + phrase.size) == phrase
+          and start <= word < start + phrase.size
+          and is_new(letter.keys[word], setup.templates) {
+        report.assessments[at].priority is :high and is_shown(report, at, letter.spans[word])
+      }
+    }
+  }
+
+  a_new_word_is_never_dropped(setup, comments, at, word)
+  if Review.new(setup) returns review {
+    if review.report(comments) returns report {
+      letter = words.split(comments[at].text)
+      keys = words.split(listed).keys
+      if letter.keys.slice(start, start + keys.size) == keys
+          and start <= word < start + keys.size
+          and is_new(letter.keys[word], setup.templates) {
+        prove report.assessments[at] == review.assess(comments[at])
+        prove every each in review.templates.keys { not each.has(letter.keys[word]) }
+        signal = if setup.evidence.has(listed) { phrases.Signal.evidence } else { :alternative }
+        prove keys.size > 0
+        phrase = phrases.Phrase { signal, listed, keys }
+        prove review.criteria.phrases.has(phrase)
+        new_phrase_is_high(review, comments[at], phrase, start, word)
+      }
+    }
+  }
+}
+
+// A word that's in no template is always shown to a reader, whether or not it meets the criteria.
+pub proof fn a_new_word_is_never_dropped(setup: Setup, comments: [Comment], at: Size, word: Size) {
+  require at < comments.size
+
+  claim if Review.new(setup) returns review {
+    if review.report(comments) returns report {
+      letter = words.split(comments[at].text)
+      if letter.keys.get(word) is some(key) and is_new(key, setup.templates) {
+        is_shown(report, at, letter.spans[word])
+      }
+    }
+  }
+
+  if Review.new(setup) returns review {
+    if review.report(comments) returns report {
+      letter = words.split(comments[at].text)
+      if letter.keys.get(word) is some(key) and is_new(key, setup.templates) {
+        prove report.assessments[at] == review.assess(comments[at])
+        prove every each in review.templates.keys { not each.has(key) }
+        new_word_is_quoted(review, comments[at], word)
+        prove report.reading_order.count_of(at) == 1
+      }
+    }
+  }
+}
+
+spec fn is_new(key: Text, list: [Template]) -> Bool {
+  every template in list { not words.split(template.text).keys.has(key) }
+}
+
+// Whether comment `at` is in the reading order, with a passage that holds these bytes of it.
+spec fn is_shown(report: Report, at: Size, bytes: words.Span) -> Bool {
+  report.reading_order.has(at)
+    and report.assessments.get(at) is some(assessment)
+    and any passage in assessment.passages {
+      passage.quote.start <= bytes.start and bytes.end <= passage.quote.end
+    }
+}
