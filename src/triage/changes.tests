@@ -49,3 +49,8 @@ test "all of an original is written by its sender" {
   expect in_original(words.split("One two. Three")).map(change => change.added)
     == [[Span { start: 0, end: 2 }], [Span { start: 2, end: 3 }]]
 }
+
+test "five copied words in a new sentence are enough to be the template's" {
+  expect changes_in("Withdraw it at once and pay us back for our wells.")
+    == "written(pay us back for our wells)"
+}

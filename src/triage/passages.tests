@@ -54,3 +54,14 @@ test "a phrase that crosses a period is quoted whole in each sentence" {
   expect passages_in("See the Univ. study of wells.").map(passage => passage.quote.text)
     == ["See the Univ. study", "Univ. study of wells."]
 }
+
+test "every stretch of added words is quoted and counted" {
+  passage = passages_in(
+    "Now we ask that you keep only 3.2, not section 3.2 instead of the old rule, sir."
+  )[0]
+  expect passage.authorship == :edited
+  expect passage.added.map(quote => quote.text) == ["Now", "only 3.2, not", "sir"]
+  expect passage.added_words == 5
+  expect passage.findings.map(finding => (finding.listed, finding.is_added))
+    == [("instead", false), ("3.2", true), ("3.2", false)]
+}

@@ -67,6 +67,37 @@ test "any spaces may follow a period in a number, if it's listed with one" {
   expect cited("I have 3. 2 are sick") == ""
 }
 
+test "each word for a section announces a plain number" {
+  marker = each("section", "subsection", "paragraph", "article", "part", "sec")
+  expect cited("{marker}{each("", "s")} 3") == "3=3"
+}
+
+test "each joining word carries a list on" {
+  expect cited("sections 3 {each("and", "or", "to", "through", "&")} 4") == "3=3 | 4=4"
+}
+
+test "each currency and unit makes an amount" {
+  expect cited("{each("$", "€", "£")}3.2") == ""
+  expect cited("3.2 {each("%", "percent", "thousand", "million", "billion", "trillion")}") == ""
+}
+
+test "each kind of hyphen is the same" {
+  written = "52.212{each("-", "\u{2010}", "\u{2011}", "\u{2013}")}4"
+  expect cited(written) == "52.212-4={written}"
+}
+
+test "a citation needs only one word in the sentence" {
+  var index = Index.new()
+  _ = index.add("Annex B 2")
+  _ = index.add("3.2")
+
+  letter = words.split("x Annex B 2 3.2 x")
+  expect index.find(letter, Span { start: 0, end: 1 }).is_empty()
+  expect index.find(letter, Span { start: 0, end: 2 }).map(found => found.listed) == ["Annex B 2"]
+  expect index.find(letter, Span { start: 3, end: 4 }).map(found => found.listed) == ["Annex B 2"]
+  expect index.find(letter, Span { start: 5, end: 6 }).is_empty()
+}
+
 test "a section needs a number" {
   var index = Index.new()
   expect not index.add(each("", " . ", "§", "Section"))

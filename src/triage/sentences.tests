@@ -28,3 +28,26 @@ test "sentences take each word once, and hold its bytes" (pieces: List<Text>, st
 
   expect done == letter.size()
 }
+
+test "an abbreviation's period doesn't end a sentence, but a later one does" {
+  word = each(
+    "al",
+    "approx",
+    "cf",
+    "Dr",
+    "Fig",
+    "Inc",
+    "Mr",
+    "Mrs",
+    "Ms",
+    "pp",
+    "Prof",
+    "Sec",
+    "Secs",
+    "St",
+    "vol",
+    "vs",
+  )
+  expect marked("See {word}. Lee") == "See {word}. Lee"
+  expect marked("See ({word}.). Lee") == "See ({word}.).|Lee"
+}

@@ -48,3 +48,8 @@ test "copied words are those in a run from that template" {
   is_copied = index.copied_words(0, words.split("a a b c d e f v w x y z a b"))
   expect is_copied.map(flag => if flag { "c" } else { "." }).join("") == ".cccccc......."
 }
+
+test "of two templates that a copy takes as much from, it belongs to the shorter" {
+  index = index_of(["{first} m n o p q r", first, first])
+  expect index.origin_of(words.split("{first} x")) == :personalized(1)
+}

@@ -33,3 +33,16 @@ test "words are in order, and leave out no letter or digit" (text: Text) {
 
   expect not text[done..].bytes.any(byte => byte.is_letter() or byte.is_digit())
 }
+
+// If one were dropped, a comment that added it would be set aside as a form letter.
+test "a letter, number or symbol of any kind is a word" {
+  expect split(
+    "a {each("é", "ж", "ب", "ก", "٣", "３", "Ⅳ", "½", "≠", "₹", "©", "&", "\u{e000}", "\u{378}")} b"
+  ).size() == 3
+}
+
+test "a vowel sign belongs to its word, and changes it" { expect keys_of("कम काम") == "कम|काम" }
+
+test "each character is a word in a script that has no spaces" {
+  expect split(each("反对", "いや", "ダメ", "กข", "ກຂ", "កខ", "ကခ")).size() == 2
+}
