@@ -34,6 +34,19 @@ fn read_review(file: cli.File) -> triage.Review {
 }
 
 fn make_report(options: Options) -> triage.Report {
+  // Every row that's read is reported, under its own id and with quotes from its own text.
+  claim if succeeds {
+    any read_text(file) returned contents {
+      file == options.comments
+        and if csv.decode<Row>(contents, ',') returns rows {
+          result.assessments.size == rows.size and every at, row in rows {
+            result.assessments[at].id == row.id
+              and result.assessments[at].passages.all(passage => passage.is_quoted_from(row.text))
+          }
+        }
+    }
+  }
+
   review = read_review(options.setup)
   text = read_text(options.comments)
   {

@@ -48,6 +48,21 @@ test "a quote survives the trip from CSV to JSON" with scenarios {
   })
 }
 
+test "a row with no id is counted, and offsets take in a text's spaces" with scenarios {
+  with_samples(() => {
+    write_file("comments.csv", "id,text\n,  No. \n")
+    [assessment] = run_json().assessments else panic("not counted once")
+    expect assessment.passages[0].quote == triage.Quote { start: 2, end: 5, text: "No." }
+  })
+}
+
+test "a setup may begin with a byte order mark" with scenarios {
+  with_samples(() => {
+    write_file("setup.json", concat(["\u{feff}", sample_setup]))
+    expect run_command("setup.json comments.csv").stdout == sample_report.utf8_lossy()
+  })
+}
+
 table BadComments | contents: Str           | reason: Str {
   repeated_id     | "id,text\n1,a\n1,b\n"   | `two comments have the id "1"`
   short_row       | "id,text\n1,a\n2\n"     | "a row has a different number of cells than the header, on line 3"

@@ -12,3 +12,11 @@ code=0
 test "$code" = 2
 test ! -s out
 grep -qF 'no such file or folder' err
+
+# A report that couldn't be written mustn't pass for a whole one.
+if [ -c /dev/full ]; then
+  code=0
+  "$PROGRAM" "$examples/setup.json" "$examples/comments.csv" > /dev/full 2> err || code=$?
+  test "$code" = 3
+  grep -qF 'the report is incomplete' err
+fi
