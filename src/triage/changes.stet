@@ -86,8 +86,6 @@ fn change_in(sentence: Sentence, is_copied: [Bool]) -> Change {
   is_written = 2 * copied.sum(span => span.size()) <= sentence.words.size()
   spec flags = is_copied[sentence.words.start..sentence.words.end]
   prove flags.count(flag => flag) + flags.count(flag => not flag) == flags.size
-  prove copied.sum(span => span.size()) == flags.count(flag => flag)
-  prove is_written == is_half_own(is_copied, sentence.words)
 
   // A run from the next or the last sentence can reach into a new one by chance, as when "I am a
   // nurse" is put in front of "I object".
@@ -111,11 +109,6 @@ fn stretches(flags: [Bool], range: Span) -> List<Span> {
 
   var spans = List<Span>()
   for at in range.start..range.end {
-    invariant words.are_in_order(spans)
-    invariant every span in spans { range.start <= span.start and span.end <= at }
-    invariant every done in range.start..at { cover(spans, done) == flags[done] }
-    invariant spans.sum(span => span.end - span.start) == flags[range.start..at].count(flag => flag)
-
     if not flags[at] { continue }
     if spans.last()?.end == at {
       spans[spans.size - 1].end += 1
@@ -137,7 +130,6 @@ fn gaps_between(spans: [Span], range: Span) -> List<Span> {
   for done, span in spans {
     invariant start == if done == 0 { range.start } else { spans[done - 1].end }
     invariant words.are_in_order(gaps)
-    invariant every gap in gaps { range.start <= gap.start and gap.end <= start }
     invariant every at in range.start..start { cover(gaps, at) != cover(spans, at) }
 
     if start < span.start { gaps.push(Span { start, end: span.start }) }

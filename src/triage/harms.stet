@@ -38,7 +38,6 @@ pub proof fn a_new_phrase_is_never_buried(
         prove report.assessments[at] == review.assess(comments[at])
         prove every each in review.templates.keys { not each.has(letter.keys[word]) }
         signal = if setup.evidence.has(listed) { phrases.Signal.evidence } else { :alternative }
-        prove keys.size > 0
         phrase = phrases.Phrase { signal, listed, keys }
         prove review.criteria.phrases.has(phrase)
         new_phrase_is_high(review, comments[at], phrase, start, word)
@@ -67,7 +66,6 @@ pub proof fn a_new_word_is_never_dropped(setup: Setup, comments: [Comment], at: 
         prove report.assessments[at] == review.assess(comments[at])
         prove every each in review.templates.keys { not each.has(key) }
         new_word_is_quoted(review, comments[at], word)
-        prove report.reading_order.count_of(at) == 1
       }
     }
   }

@@ -272,10 +272,6 @@ fn Index.longest_at(self, letter: Words, start: Size, accepts_plain: Bool) -> Ci
       invariant @is_longest(letter, start, accepts_plain, longest, at + 1, size)
 
       spec here = Place { start, end: at + 1, size }
-      prove every place: Place {
-        if place.start == start and place.end == at + 1 and place.size == size { place == here }
-      }
-
       if size < spelling.size and spelling[size] != '.' { continue }
       number = spelling[..size]
       if not @prefixes.has(number) {

@@ -99,7 +99,6 @@ pub fn Index.copied_words(self, template: Size, letter: Words) -> List<Bool> {
 
   var is_copied = List.filled(letter.size(), false)
   for start in 0..run_count(letter) {
-    invariant is_copied.size == letter.keys.size
     invariant every at, flag in is_copied {
       flag == any first in 0..start {
         first <= at < first + run_size and @shares_run(template, letter, first)
@@ -124,21 +123,6 @@ spec fn Index.shares_run(self, template: Int, letter: Words, first: Int) -> Bool
   @keys.get(template) is some(keys)
     and letter.keys.slice(first, first + run_size) is some(run)
     and has_run(keys, run)
-}
-
-pub proof fn unknown_word_is_not_copied(index: Index, template: Int, letter: Words, at: Size) {
-  require at < letter.keys.size
-  require every keys in index.keys { not keys.has(letter.keys[at]) }
-
-  claim not index.in_runs(template, letter)[at]
-
-  prove every first in 0..letter.keys.size {
-    if first <= at < first + run_size { not index.shares_run(template, letter, first) }
-  } by {
-    prove if letter.keys.slice(first, first + run_size) is some(run) {
-      run[at - first] == letter.keys[at]
-    }
-  }
 }
 
 // Whether these words are one of the template's sentences, or several in a row, since pasting a

@@ -109,6 +109,7 @@ pub fn Review.new(setup: Setup) -> Review fails SetupError {
 
   var names = Set<Text>(), index = templates.Index.new()
   for at, template in setup.templates {
+    // The templates so far have been kept, each at its own position.
     invariant names.keys() == setup.templates[..at].map(each => each.name)
     invariant has_templates(index, setup.templates[..at])
 

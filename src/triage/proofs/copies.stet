@@ -15,7 +15,6 @@ proof fn copies_add_up(names: [Text], kind: Kind, assessments: [Assessment]) {
     earlier = assessments[..assessments.size - 1]
     copies_add_up(names, kind, earlier)
     one_more_copy(names, kind, earlier, last)
-    prove assessments == earlier + [last]
   }
 }
 

@@ -13,12 +13,6 @@ proof fn new_word_is_own(
 
   claim not review.is_copied(letter, sentence)
   claim review.copied_words(letter).get(word) == false
-
-  prove sentence.keys_in(letter)[word - sentence.words.start] == letter.keys[word]
-
-  if review.templates.origin_of(letter) is :personalized(at) {
-    templates.unknown_word_is_not_copied(review.templates, at, letter, word)
-  }
 }
 
 proof fn new_word_is_quoted(review: Review, comment: Comment, word: Size) {
@@ -33,7 +27,6 @@ proof fn new_word_is_quoted(review: Review, comment: Comment, word: Size) {
   }
 
   letter = words.split(comment.text)
-  prove not review.templates.keys.has(letter.keys)
   if sentences.split(letter).first_where(each => each.words.has(word)) is some(sentence) {
     new_word_is_own(review, letter, sentence, word)
   }

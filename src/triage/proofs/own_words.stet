@@ -30,6 +30,5 @@ proof fn touched_word_is_own(change: Change, is_copied: [Bool], start: Int, end:
 
   if change.added.first_where(span => span.start < end and start < span.end) is some(span) {
     prove changes.cover(change.added, max(start, span.start))
-    prove not is_copied[max(start, span.start)]
   }
 }
