@@ -55,7 +55,7 @@ pub fn Review.report(self, comments: [Comment]) -> Report fails RepeatedId {
 
   // Each section lists the comments that have it as a topic, in reading order.
   claim if succeeds {
-    result.topics.map(topic => topic.section) == @criteria.sections.numbers()
+    result.topics.map(topic => topic.section) == @criteria.sections.listed.values()
   }
 
   claim if succeeds {

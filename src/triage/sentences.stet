@@ -8,7 +8,11 @@ pub data Sentence {
   bytes: Span,  // This takes in the punctuation around the words.
 }
 
-pub fn Sentence.keys_in(self, letter: Words) -> [Text] { letter.keys[@words.start..@words.end] }
+pub fn Sentence.keys_in(self, letter: Words) -> [Text] {
+  claim letter.keys.slice(@words.start, @words.end) == result
+
+  letter.keys[@words.start..@words.end]
+}
 
 // Whether the sentence has some words, and its bytes hold them all.
 pub spec fn Sentence.is_in(self, letter: Words) -> Bool {
