@@ -11,6 +11,8 @@
 - **Do the criteria apply to a template's sentence that the sender edited?** Here they do, since one
   added or removed "not" can reverse it. The template's own phrases there earn only medium priority,
   so that thousands of filled-in blanks can't bury a new objection.
+- **Is a phrase the sender's own if they made it only by removing words?** Cutting "our data do not
+  show" to "our data show" adds no word, so here it's quoted with medium priority, and not high.
 
 ## Rules that must always hold
 
@@ -18,9 +20,11 @@
 2. An added passage that meets the review criteria always reaches a reader, however much of the
    letter was copied.
 3. Quoted passages match the original text character for character.
-4. A comment is only set aside as a form letter if it has exactly a template's words.
+4. A comment is only set aside as a form letter if it has exactly a template's words. In a copy, a
+   sentence is only passed over if the template has it as a whole.
 5. Every priority above low, and every topic, comes with the passage that earned it. In a copy,
    a sentence that was left unchanged earns nothing.
+6. The listing shows every comment in the reading order, with all of its passages.
 
 ## Other rules
 
@@ -35,8 +39,10 @@
   phrase isn't found if a symbol or a hyphenated line break splits it, but its passage is listed.
 - A section number with several parts, such as 3.2 or 4(b), counts anywhere but in an amount, such
   as $3.2 or 3.2%. A plain one, such as 4, needs a word like "section" or "§" before it or its list.
+  A sign or a unit in another clause doesn't make an amount, and a footnote's mark isn't a digit.
 - A citation goes to the most exact section that's listed: 3.2(a)(1) cites 3.2 unless 3.2(a) is
   listed too. A range cites only its two ends.
+- A section that's listed twice, as 3.2 and § 3.2, is one topic, under the first of those names.
 - A phrase or a citation that spans two sentences, as "Art. 5" seems to, is quoted whole in each.
 - A copy belongs to one template: the one that it takes the most words from, then the shortest, then
   the first listed. Text from a second template counts as added.

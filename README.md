@@ -54,27 +54,68 @@ or output. `Review.new(setup)` indexes a setup, `review.report(comments)` handle
 
 ## What's proved
 
-For every call of the library that returns:
+These hold for every call that returns. They take a text's words as the library splits them.
 
-- A report has one assessment for each comment, in order, and its three totals add up to the number
-  of comments. A batch is refused only if an id is repeated.
+**Nothing is lost or counted twice.**
+
+- A review has all of the templates, phrases and sections that it was given, and no others.
+- A report has one assessment for each comment, in order. A batch is refused only if an id is
+  repeated.
+- Each total counts the comments of its kind, and the three add up to the number of comments. Each
+  template counts just its own copies, and the templates' counts add up to the totals.
 - A comment is a form letter if and only if it has exactly a template's words. Every other comment
   is in the reading order exactly once, and never after one of lower priority.
-- Every sentence of those comments is quoted in a passage, with a finding for each listed phrase in
-  the sentence, unless it's in a copy whose template has the same words in a row.
+- Each section lists exactly the comments that have it as a topic, in reading order.
+
+**What a sender added reaches a reader.**
+
+- A word that's in no template is always quoted, in a comment that's in the reading order. If the
+  word is part of a listed phrase, the comment has high priority.
+- A sentence is passed over only if it's in a form letter, or is one or more whole sentences of the
+  template that was copied. So "Support the rule" doesn't pass for "We do not support the rule".
+  Every other sentence is a passage, and nothing else is.
+- Every word is in a sentence. A sentence ends only at the end of the text, or where there's a line
+  break or a stop such as . ! or ? before the next word.
+- A passage has a finding for each listed phrase in its sentence.
+- It has one for each citation that begins there, of the most exact section listed, if the number
+  follows a word like "section", or has several parts and isn't an amount. One that starts inside
+  an earlier citation gets no finding of its own.
+- Every finding is of a listed phrase or section that has a word in that sentence.
 - A comment has high or medium priority exactly when it has a finding, and its topics are exactly
   the sections in its findings.
-- Every quote is exactly the comment's text between its two offsets.
+- It has high priority exactly when a passage has a listed phrase with one of the sender's own words
+  in it, or has a listed phrase and is at least half the sender's. A word is the sender's unless
+  it's in a run of words that the copied template has too.
+
+**Quotes are exact.**
+
+- Every quote is exactly the comment's text between its two offsets. A passage's quote holds every
+  word of its sentence, and each of its findings.
+
+**The command passes it all on.**
+
+- Its report has every row that the CSV reader returned, under that row's id, with quotes from that
+  row's text.
+- It exits with 0 only after it has printed the whole listing, or the whole JSON.
+- The listing has an entry for each comment in the reading order, in that order, with its priority,
+  its id, every passage and every finding.
 
 ## What's only tested
 
-- Where words and sentences begin and end, and which words count as the same.
-- Finding citations of sections.
-- Telling a personalized copy from an original, choosing its template, and which words were added.
-- That unchanged sentences earn nothing, and the choice between high and medium.
-- The separate counts for each kind, template and section, and the order within a priority.
+- Where words begin and end, and which count as the same. What the splitter takes for punctuation
+  is outside every proof above.
+- Which stops and line breaks end a sentence, in a comment or in a template.
+- Telling a personalized copy from an original, choosing its template, and that a run is five words.
+- For citations: the plain numbers later in a list, as in "sections 3 and 4"; one that begins in the
+  sentence before; the lists of words like "section" and "percent"; which punctuation in a number
+  counts as the same; and that an amount or a bare plain number is never taken for a citation.
+- The stretches that a passage shows as added, and a finding's note that its words are the
+  template's.
+- The order of a comment's passages and topics, and the order within a priority.
+- Which setups are refused, and that the others are accepted.
+- Reading the setup and the CSV, writing JSON, escaping a quote, the listing's counts and other
+  lines, and the exit codes for failures.
 - That the library doesn't panic. Its indexes and sums are checked at run time.
-- The command's reading and printing.
 
 The tests include a slow model that's compared on generated edits of letters, and a docket of 20,000
-comments that's run through the built command.
+comments that's run through the built command, whose listing is checked line by line.
