@@ -50,6 +50,15 @@ test "a removed word reaches a reader, under the section that it's about" {
   expect result.quotes() == ["Please do adopt section 4 as it is written."]
 }
 
+test "a point, a minus or a per-mille sign keeps a copy from being set aside" {
+  template = "Please set the limit for all of our wells at 5 and no lower."
+  review = Review.new(Setup { templates: [Template { name: "t", text: template }] })
+
+  text = template.replace("5", each(".5", "-5", "5‰"))
+  result = review.assess(Comment { id: "c", text })
+  expect result.kind == :personalized and result.quotes() == [text]
+}
+
 test "no part of a template's sentence passes for the whole of it" {
   stance = ["We", "do", "not", "support", "the", "rule"]
   review = Review.new(Setup {
