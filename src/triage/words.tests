@@ -41,6 +41,32 @@ test "a letter, number or symbol of any kind is a word" {
   ).size() == 3
 }
 
+// If two had the same words, a copy that changed one to the other would pass for a form letter.
+test "different amounts have different words" {
+  before = each("", "at ", "at\n", "at\u{a0}", "(", "“", "\"", "<")
+  minus = each("-", "\u{2013}", "\u{2212}")
+  var seen = Map<Text, Text>()
+  for sign in ["", minus] {
+    for currency in ["", "$", "€"] {
+      for number in ["5", ".5", "0.5", "5.5", "55", ".55", "5,555", "5.555"] {
+        for unit in ["", "%", "‰", "‱", "٪", "°"] {
+          amount = "{sign}{currency}{number}{unit}"
+          expect seen.get_or_insert(keys_of("{before}{amount}"), amount) == amount
+        }
+      }
+    }
+  }
+}
+
+test "a wide or a small form of a character is the same word" {
+  for (first, last) in [(0xfe50, 0xfe6b), (0xff01, 0xff5e)] {
+    for code in first..=last {
+      char = Char.of(u32(code)) else panic("not a character")
+      expect keys_of("{char}") == keys_of(unicode.nfkc("{char}"))
+    }
+  }
+}
+
 test "a vowel sign belongs to its word, and changes it" { expect keys_of("कम काम") == "कम|काम" }
 
 test "each character is a word in a script that has no spaces" {
