@@ -28,10 +28,10 @@
 
 ## Other rules
 
-- A word is a run of letters, a number such as 1,500 or 3.2, or one symbol such as $, % or an emoji.
-  In Chinese, Japanese, Thai and the like, each character is a word. A comma is only part of a
-  number before exactly three digits, so "sections 3,4" cites two.
-- Hyphens, minus signs typed as hyphens, and apostrophes are punctuation. Ligatures and invisible
+- A word is a run of letters, a number such as 1,500, 3.2 or .5, or one symbol such as $, % or an
+  emoji. In Chinese, Japanese, Thai and the like, each character is a word. A comma is only part of
+  a number before exactly three digits, so "sections 3,4" cites two.
+- Hyphens and apostrophes are punctuation, but the minus of -5 is a word. Ligatures and invisible
   characters make no difference, but accents do.
 - A sentence ends at a blank line, or at . ! or ? before a space, except after abbreviations such as
   "Dr." and "U.S.". A single line break doesn't end one.

@@ -26,7 +26,9 @@ const division_words: List<Text> = [
   "subsection", "subsections", "part", "parts", "paragraph", "paragraphs", "article", "articles",
 ]
 
-const list_words: List<Text> = ["and", "or", "to", "through", "&"]
+// The dash of "sections 3 -4" is a word, since it looks like a minus.
+const list_words: List<Text> = ["and", "or", "to", "through", "&", "-", "\u{2013}"]
+
 const currencies: List<Text> = ["$", "€", "£"]
 const amount_words: List<Text> = ["%", "percent", "thousand", "million", "billion", "trillion"]
 

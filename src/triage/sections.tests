@@ -28,7 +28,7 @@ test "a plain number counts only after a word such as section" {
 
 test "one such word covers a list" {
   expect cited("sections 3, 9(b), and 4 hurt 3 towns") == "3=3 | 4=4"
-  expect cited("§§ 3-4") == "3=3 | 4=4"
+  expect cited(each("§§ 3-4", "§§ 3 -4", "§§ 3 –4", "sections:\n-3\n-4")) == "3=3 | 4=4"
   expect cited("section 3(4)") == "3=3"
 }
 

@@ -67,7 +67,13 @@ fn find_spans(text: Str) -> List<Span> {
 
   var spans = List<Span>(), previous = CharClass.separator
   for (at, char) in unicode.char_indices(text) {
-    class = if previous is :digit and is_inside_number(text, at) { :digit } else { class_of(char) }
+    class = match char {
+      '.' | ',' if previous is :digit and is_inside_number(text, at) => CharClass.digit
+      '.' if is_leading_point(text, at) => :digit
+      '-' | '\u{2013}' if is_minus(text, at, char) => :symbol
+      else => class_of(char)
+    }
+
     end = at + char.utf8_size()
     is_same_word = match class {
       :letter | :digit => class == previous
@@ -95,6 +101,36 @@ fn is_inside_number(text: Str, at: Size) -> Bool {
   }
 }
 
+// True for the point of .5 and $.50, but not of "Wait...5" or 3(a).1.
+fn is_leading_point(text: Str, at: Size) -> Bool {
+  is_digit_at(text, at + 1)
+    and (may_start_amount(text, at) or char_before(text, at) is some('-' | '\u{2013}'))
+}
+
+// True for the dash of -5, -.5 and -$5, but not of 3-5 or "- 5".
+fn is_minus(text: Str, at: Size, dash: Char) -> Bool {
+  if not may_start_amount(text, at) { return false }
+
+  (_, number) = unicode.split_prefix_where(
+    text[at + dash.utf8_size()..],
+    char => unicode.category(char) is :currency_symbol,
+  )
+  is_digit_at(number.trim_prefix("."), 0)
+}
+
+fn may_start_amount(text: Str, at: Size) -> Bool {
+  before = char_before(text, at) else return true
+  before.is_space()
+    or before is '"' | '\''
+    or unicode.category(before) is :open_punctuation | :initial_punctuation
+    or unicode.category(before) is :currency_symbol | :math_symbol
+}
+
+fn char_before(text: Str, at: Size) -> Char? {
+  var before = text[..at]
+  before.next_back()
+}
+
 fn is_digit_at(text: Str, at: Int) -> Bool { text.get(at) is some(byte) and byte.is_digit() }
 
 fn class_of(char: Char) -> CharClass {
@@ -102,7 +138,7 @@ fn class_of(char: Char) -> CharClass {
     'a'..='z' | 'A'..='Z' => return :letter
     ' ' | '\u{200b}' => return :separator
     // Unicode calls these punctuation, but they stand for words.
-    '%' | '§' | '&' => return :symbol
+    '%' | '％' | '﹪' | '٪' | '‰' | '‱' | '§' | '&' | '＆' | '﹠' => return :symbol
     // This letter is often typed for an apostrophe.
     '\u{2bc}' => return :separator
     else => {}

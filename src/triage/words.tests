@@ -8,6 +8,8 @@ test keys_of {
   "§3.2(a), 1,500. 4"               => "§|3.2|a|1,500|4"
   "1,500,000 3,4 3,41 3,4100 3,410" => "1,500,000|3|4|3|41|3|4100|3,410"
   "$5 < 5%"                         => "$|5|<|5|%"
+  "-.5 (-$.50)"                     => "-|.5|-|$|.50"
+  "3-5 - 5 a--5 a...5 3(a).1"       => "3|5|5|a|5|a|5|3|a|1"
   "PM2.5 study¹"                    => "pm|2.5|study|1"
   "ﬁndings STRASSE Straße"          => "findings|strasse|strasse"
   "cafe\u{301} CAFÉ"                => "café|café"
