@@ -122,6 +122,21 @@ test "an original is tested whole" {
   expect result.topics == ["5.1", "4"] and result.passages.size == 3
 }
 
+test "naming the rule many times doesn't make a comment part of a campaign" {
+  rule = "the National Primary Drinking Water Regulation"
+  short = "Keep our wells clean for the children."
+  review = Review.new(Setup {
+    templates: [
+      Template { name: "against", text: "I oppose {rule}. {campaign}" },
+      Template { name: "for", text: short },
+    ],
+  })
+
+  own = "Our lab has data of its own that bear on {rule}. ".repeat(4)
+  expect review.assess(Comment { id: "c", text: own }).kind == :original
+  expect review.assess(Comment { id: "c", text: "{short} {own}" }).template == "for"
+}
+
 test "a comment with no words is still read" {
   result = assess(each("", " \n", "???"))
   expect (result.kind, result.priority) == (:original, :low)
