@@ -97,8 +97,9 @@ fn model_origin(letter: Letter) -> (Kind, Letter) {
   for source in [template(false), template(true)].sorted_by(each => flat(each).size) {
     if flat(source) == flat(letter) { return (:form_letter, source) }
     copied = copied_from(source, letter).count(flag => flag)
-    is_half = 2 * copied >= flat(letter).size or 2 * copied >= flat(source).size
-    if is_half and copied > most { (best, most) = (source, copied) }
+    taken = min(copied, copied_from(letter, source).count(flag => flag))
+    is_half = 2 * copied >= flat(letter).size or 2 * taken >= flat(source).size
+    if is_half and taken > most { (best, most) = (source, taken) }
   }
 
   (if most > 0 { :personalized } else { :original }, best)

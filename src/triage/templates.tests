@@ -53,3 +53,28 @@ test "of two templates that a copy takes as much from, it belongs to the shorter
   index = index_of(["{first} m n o p q r", first, first])
   expect index.origin_of(words.split("{first} x")) == :personalized(1)
 }
+
+// Five to eight words in a row, from one of two templates that have no word in common.
+data Excerpt { is_second: Bool, start: u8, size: u8, times: u8 }
+
+test "a template's word is taken once, however often it's repeated" (excerpts: List<Excerpt>) {
+  texts = [0, 100].map(base => List.filled_by(20, at => "{base + at}"))
+  var letter = "", taken = [Set<Text>(), Set<Text>()]
+  for excerpt in excerpts {
+    start = Int(excerpt.start) % 13
+    part = texts[Int(excerpt.is_second)][start..start + 5 + Int(excerpt.size) % 4]
+    taken[Int(excerpt.is_second)].extend(part)
+
+    // Most of the letter is the sender's own.
+    letter.add("{part.join(" ")} {"x ".repeat(9)}".repeat(1 + Int(excerpt.times) % 4))
+  }
+
+  most = if taken[1].size > taken[0].size { 1 } else { 0 }
+  expect index_of([texts[0].join(" "), texts[1].join(" ")]).origin_of(words.split(letter))
+    == if taken[most].size >= 10 { :personalized(most) } else { :original }
+}
+
+test "a template's refrain, quoted once, isn't half of the template" {
+  index = index_of(["a b c d e. ".repeat(4)])
+  expect index.origin_of(words.split("a b c d e{" x".repeat(100)}")) == :original
+}
