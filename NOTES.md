@@ -45,7 +45,8 @@
 - A section that's listed twice, as 3.2 and § 3.2, is one topic, under the first of those names.
 - A phrase or a citation that spans two sentences, as "Art. 5" seems to, is quoted whole in each.
 - A copy belongs to one template: the one that it takes the most words from, then the shortest, then
-  the first listed. Text from a second template counts as added.
+  the first listed. Text from a second template counts as added. Repeating a template's words, such
+  as the rule's name, takes no more of them.
 - A template of fewer than five words has form letters, but no personalized copies.
 - A copy that only drops, repeats or moves whole sentences is personalized, with low priority and no
   passages. A comment with no words is an original with low priority.

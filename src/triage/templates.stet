@@ -8,10 +8,13 @@ pub const run_size = 5
 // Where a comment came from. A number is a template's position in the index.
 pub type Origin = form_letter(Size) | personalized(Size) | original
 
+data Place { template: Size, start: Size }
+
 pub type Index {
   pub readonly keys: List<List<Text>> = [],      // each template's words
   pub readonly breaks: List<Set<Size>> = [],     // where each one's sentences start and end
   holders: Map<List<Text>, List<Size>> = Map(),  // the templates that have each run of words
+  places: List<List<Place>> = [],                // where each run is, by its position in `holders`
 }
   claim @breaks.size == @keys.size
   claim every run: List<Text> {
@@ -44,7 +47,15 @@ pub fn Index.add(edit self, template: Words) {
       }
     }
 
-    edit holders = @holders.get_or_insert(template.keys[start..start + run_size], [])
+    keys = template.keys[start..start + run_size]
+    place = Place { template: position, start }
+    if @holders.position(keys) is some(known) {
+      @places[known].push(place)
+    } else {
+      @places.push([place])
+    }
+
+    edit holders = @holders.get_or_insert(keys, [])
     if holders.last() != position { holders.push(position) }
   }
 
@@ -66,31 +77,54 @@ pub fn Index.origin_of(self, letter: Words) -> Origin {
 
   if @keys.find(letter.keys) is some(template) { return :form_letter(template) }
 
-  copied = @count_copied(letter)
+  overlaps = @overlaps_with(letter)
   closest = List
     .filled_by(@keys.size, template => template)
-    .filter(template => is_copy(copied[template], letter.size(), @keys[template].size))
-    .min_by(template => (-copied[template], @keys[template].size))
+    .filter(template => is_copy(overlaps[template], letter.size(), @keys[template].size))
+    .min_by(template => (-overlaps[template].taken(), @keys[template].size))
   if closest is some(template) { :personalized(template) } else { :original }
 }
 
+// How many of a letter's words, and how many of a template's, are in runs that both have.
+data Overlap { in_letter: Int, in_template: Int }
+
+// Either text may repeat a run, such as the rule's name, and that takes nothing more.
+fn Overlap.taken(self) -> Int { min(@in_letter, @in_template) }
+
 // Half of either is enough, so that a long addition doesn't hide the letter that it was added to.
-fn is_copy(copied: Int, letter_size: Size, template_size: Size) -> Bool {
-  copied > 0 and 2 * copied >= min(letter_size, template_size)
+fn is_copy(overlap: Overlap, letter_size: Size, template_size: Size) -> Bool {
+  overlap.in_letter > 0
+    and (2 * overlap.in_letter >= letter_size or 2 * overlap.taken() >= template_size)
 }
 
-// For each template, counts the letter's words that are in a run that it has too.
-fn Index.count_copied(self, letter: Words) -> List<Int> {
-  var counts = List.filled(@keys.size, 0), counted_until = List.filled(@keys.size, 0)
+// Returns one for each template.
+fn Index.overlaps_with(self, letter: Words) -> List<Overlap> {
+  var letter_starts = List.filled(@keys.size, List<Size>())
+  var template_starts = List.filled(@keys.size, List<Size>())
+  var seen = Set<Int>()
   for start in 0..run_count(letter) {
-    end = start + run_size
-    for template in @holders.get(letter.keys[start..end]) else continue {
-      counts[template] += end - max(start, counted_until[template])
-      counted_until[template] = end
+    run = @holders.position(letter.keys[start..start + run_size]) else continue
+    for template in @holders.value_at(run) { letter_starts[template].push(start) }
+    if seen.add(run) {
+      for place in @places[run] { template_starts[place.template].push(place.start) }
     }
   }
 
-  counts
+  List.filled_by(@keys.size, template => Overlap {
+    in_letter: count_covered(letter_starts[template]),
+    in_template: count_covered(template_starts[template].sorted()),
+  })
+}
+
+// Counts the words in the runs that begin at `starts`, which are in order.
+fn count_covered(starts: [Size]) -> Int {
+  var count = 0, counted_until = 0
+  for start in starts {
+    count += start + run_size - max(start, counted_until)
+    counted_until = start + run_size
+  }
+
+  count
 }
 
 // For each of the letter's words, says whether it's in a run that this template has too.
