@@ -49,6 +49,7 @@ test "other numbers aren't citations" {
 test "a sign or a word in another clause doesn't make an amount" {
   expect cited(each("I pay 500 €. 3.2 is unfair", "Under 3.2, percent limits fail")) == "3.2=3.2"
   expect cited("I oppose 3.2. Million-dollar farms don't") == "3.2=3.2"
+  expect cited(each("I pay 500 €\n\n3.2 is unfair", "Drop 3.2 (percent removal)")) == "3.2=3.2"
 }
 
 test "a footnote's mark isn't another digit" {
