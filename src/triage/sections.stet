@@ -125,12 +125,17 @@ spec fn has_marker(letter: Words, start: Int) -> Bool {
 spec fn has_unit(letter: Words, start: Int, end: Int) -> Bool {
   (letter.keys.get(end) is some(after)
       and amount_words.has(after)
-      and is_unbroken(gap_at(letter, end)))
+      and is_close(gap_at(letter, end)))
     or (letter.keys.get(start - 1) is some(before)
-      and ((currencies.has(before) and is_unbroken(gap_at(letter, start)))
+      and ((currencies.has(before) and is_close(gap_at(letter, start)))
         or (before.get(0) is some(first)
           and first.is_letter()
           and gap_at(letter, start).size == 0)))
+}
+
+// Only a hyphen, or spaces within a paragraph, can come between a number and its unit.
+spec fn is_close(gap: Str) -> Bool {
+  gap == "-" or (unicode.trim(gap).size == 0 and gap.bytes.count(byte => byte == '\n') <= 1)
 }
 
 spec fn is_unbroken(gap: Str) -> Bool {

@@ -52,6 +52,14 @@ test "a sign or a word in another clause doesn't make an amount" {
   expect cited(each("I pay 500 €\n\n3.2 is unfair", "Drop 3.2 (percent removal)")) == "3.2=3.2"
 }
 
+test "a number and its unit have only spaces or a hyphen between them" {
+  space = each("", " ", "\u{a0}", "\r\n")
+  expect cited("${space}3.2 or 3.2{space}% or 3.2-million") == ""
+  for mark in ".,;:!?()[]/\"”—…。，".chars {
+    expect cited("500 €{mark} 3.2{space}{mark} percent") == "3.2=3.2"
+  }
+}
+
 test "a footnote's mark isn't another digit" {
   expect cited("section 4¹ and 3.2¹") == "4=4 | 3.2=3.2"
   expect cited("section 41 and 3.21") == "41=41 | 3.21=3.21"
