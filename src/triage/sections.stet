@@ -354,14 +354,19 @@ fn is_amount(letter: Words, number: Span) -> Bool {
 
   if letter.keys.get(number.end) is some(after)
       and amount_words.has(after)
-      and continues_clause(letter, number.end) {
+      and joins_unit(letter.gap_before(number.end)) {
     return true
   }
 
-  if number.start == 0 or not continues_clause(letter, number.start) { return false }
+  if number.start == 0 or not joins_unit(letter.gap_before(number.start)) { return false }
 
   before = letter.keys[number.start - 1]
   currencies.has(before) or (before[0].is_letter() and letter.gap_before(number.start).is_empty())
+}
+
+// True for the gaps in "$ 3.2" and "3.2-million", but not in "3.2 (percent removal)".
+fn joins_unit(gap: Str) -> Bool {
+  gap == "-" or (unicode.trim(gap).is_empty() and gap.bytes.count(byte => byte == '\n') < 2)
 }
 
 // Whether this word is in the same clause as the one before it.
