@@ -4,9 +4,9 @@ const numbers: List<Text> = [
 ]
 
 // Returns each citation as LISTED=QUOTE.
-fn cited(text: Str) -> Text {
+fn cited(text: Str, among: [Text] = numbers) -> Text {
   var index = Index.new()
-  for listed in numbers { _ = index.add(listed) }
+  for listed in among { _ = index.add(listed) }
 
   letter = words.split(text)
   index.find(letter, Span { start: 0, end: letter.size() })
@@ -63,6 +63,8 @@ test "a number and its unit have only spaces or a hyphen between them" {
 test "a footnote's mark isn't another digit" {
   expect cited("section 4¹ and 3.2¹") == "4=4 | 3.2=3.2"
   expect cited("section 41 and 3.21") == "41=41 | 3.21=3.21"
+  expect cited("I oppose section 4.¹", among: ["4", "4.1"]) == "4=4"
+  expect cited("I oppose this section²", among: ["2"]) == ""
 }
 
 test "a list needs no spaces after its commas" {
