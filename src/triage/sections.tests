@@ -67,6 +67,17 @@ test "a footnote's mark isn't another digit" {
   expect cited("I oppose this section²", among: ["2"]) == ""
 }
 
+test "a footnote changes nothing that a clause cites, whichever sections are listed" {
+  (mark, digits) =
+    each(("¹", "1"), ("²", "2"), ("³", "3"), ("⁴⁵", "45"), ("⁶⁷", "67"), ("⁸", "8"), ("⁹⁰", "90"))
+  among: List<Text> = ["4", "3.2", "5(a)", digits, "4.{digits}", "3.2.{digits}", "5(a).{digits}"]
+  for clause in ["this section", "section 4", "I have 4", "3.2", "5(a)", "sections 3.2 and 4"] {
+    for stop in ["", ".", ",", ".”", ")", " "] {
+      expect cited("{clause}{stop}{mark} It is", among) == cited(clause, among)
+    }
+  }
+}
+
 test "a list needs no spaces after its commas" {
   expect cited("3.2,2.5") == "3.2=3.2 | § 2.5=2.5"
   expect cited("sections 3,4,41") == "3=3 | 4=4 | 41=41"
