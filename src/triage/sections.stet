@@ -56,7 +56,7 @@ pub fn Index.add(edit self, listed: Str) -> Bool {
     invariant spelling == spelling_of(number, first, at)
 
     if at > first { spelling.extend(joiner(number.gap_before(at))) }
-    spelling.extend(number.keys[at])
+    spelling.extend(spelled(number, at))
   }
 
   for size in 0..spelling.size + 1 {
@@ -82,9 +82,11 @@ spec fn spelling_of(letter: Words, start: Int, end: Int) -> [u8] {
 
   if not 0 <= start < end <= letter.keys.size { return [] }
   last = end - 1
-  if last == start { return letter.keys[last].bytes }
+  if last == start { return spelled(letter, last).bytes }
 
-  spelling_of(letter, start, last) + joiner(gap_at(letter, last)).bytes + letter.keys[last].bytes
+  spelling_of(letter, start, last)
+    + joiner(gap_at(letter, last)).bytes
+    + spelled(letter, last).bytes
 }
 
 spec fn gap_at(letter: Words, at: Int) -> Str {
@@ -104,7 +106,7 @@ pub spec fn Index.section_at(self, letter: Words, place: Place) -> Text? {
   if not 0 <= place.start < place.end <= letter.keys.size { return none }
 
   spelling = spelling_of(letter, place.start, place.end)
-  last_word = spelling.size - letter.keys[place.end - 1].size
+  last_word = spelling.size - spelled(letter, place.end - 1).size
   if not max(last_word, 0) <= place.size <= spelling.size { return none }
   if place.size < spelling.size and spelling[place.size] != '.' { return none }
   @listed.get(spelling[..place.size])
@@ -273,7 +275,7 @@ fn Index.longest_at(self, letter: Words, start: Size, accepts_plain: Bool) -> Ci
 
     if at > start { spelling.extend(joiner(letter.gap_before(at))) }
     word_start = spelling.size
-    spelling.extend(letter.keys[at])
+    spelling.extend(spelled(letter, at))
     prove spelling == spelling_of(letter, start, at + 1)
     for size in word_start..spelling.size + 1 {
       invariant @is_longest(letter, start, accepts_plain, longest, at + 1, size)
@@ -321,8 +323,19 @@ fn citation_of(listed: Str, letter: Words, range: Span) -> Citation {
   Citation { listed, words: range, bytes }
 }
 
+// Spells one part of a number. A footnote's mark has a plain digit's key, so it's left as written.
+fn spelled(letter: Words, at: Size) -> Str {
+  require at < letter.keys.size
+
+  claim never panics
+  claim terminates
+
+  word = letter.written(at)
+  if "⁰¹²³⁴⁵⁶⁷⁸⁹".contains(word) { word } else { letter.keys[at] }
+}
+
 // Spells the punctuation between two parts of a number in one way. Parts that touch get a space
-// of no width, so that 4 with the footnote ¹ isn't spelled as 41 is.
+// of no width, so that 4① isn't spelled as 41 is.
 fn joiner(gap: Str) -> Str {
   claim never panics
   claim terminates

@@ -78,6 +78,10 @@ test "a footnote changes nothing that a clause cites, whichever sections are lis
   }
 }
 
+test "a section may be listed with a raised digit" {
+  expect cited("§ 4¹ and § 4", among: ["4", "4¹"]) == "4¹=4¹ | 4=4"
+}
+
 test "a list needs no spaces after its commas" {
   expect cited("3.2,2.5") == "3.2=3.2 | § 2.5=2.5"
   expect cited("sections 3,4,41") == "3=3 | 4=4 | 41=41"

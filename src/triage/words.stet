@@ -14,6 +14,7 @@ pub type Words {
   pub readonly spans: List<Span>,
 } where keys.size == spans.size
   claim are_in_order(@spans)
+  claim every span in @spans { @text.slice(span.start, span.end) is not none }
 
 // Whether each span ends after it starts, and starts no sooner than those before it end.
 pub spec fn are_in_order(spans: [Span]) -> Bool {
@@ -41,6 +42,15 @@ pub fn split(text: Str) -> Words {
 }
 
 pub fn Words.size(self) -> Size { @keys.size }
+
+// Word `at` as it stands in the text.
+pub fn Words.written(self, at: Size) -> Str {
+  require at < @keys.size
+
+  claim never panics
+
+  @text[@spans[at].start..@spans[at].end]
+}
 
 // The spaces and punctuation between word `at` and the one before it.
 pub fn Words.gap_before(self, at: Size) -> Str {
