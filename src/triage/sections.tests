@@ -30,6 +30,7 @@ test "one such word covers a list" {
   expect cited("sections 3, 9(b), and 4 hurt 3 towns") == "3=3 | 4=4"
   expect cited(each("§§ 3-4", "§§ 3 -4", "§§ 3 –4", "sections:\n-3\n-4")) == "3=3 | 4=4"
   expect cited("section 3(4)") == "3=3"
+  expect cited("sections 3 (well testing) and 4 (fees)") == "3=3 | 4=4"
 }
 
 test "the most exact listed section is the one cited" {
