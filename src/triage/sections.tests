@@ -103,6 +103,30 @@ test "each joining word carries a list on" {
   expect cited("sections 3 {each("and", "or", "to", "through", "&")} 4") == "3=3 | 4=4"
 }
 
+// What can stand in a list. Some have a 4 or an A in them, but none cites those.
+table Item   | text: Str {
+  listed     | "3"
+  unlisted   | "9"
+  lettered   | "9a"
+  dotted     | "9.A"
+  roman      | "XII"
+  roman_part | "II.4"
+  letter     | "B"
+  divided    | "9(a)(4)"
+  two_parts  | "9(2, 4)"
+  titled     | "9 (well testing)"
+  explained  | "9 (which shuts 4 farms)"
+  footnoted  | "9⁴"
+  endnoted   | "9[4]"
+}
+
+test "a list cites its last section, whatever items come before" (items: List<Item>) {
+  joint = each(", ", " and ", "; ")
+  list = items.map(item => "{item.text}{joint}").join("")
+  expect cited("sections {list}41 hurt 4 farms", among: ["3", "4", "41", "A"])
+    == "{"3=3 | ".repeat(items.count(item => item is :listed))}41=41"
+}
+
 test "each currency and unit makes an amount" {
   expect cited("{each("$", "€", "£")}3.2") == ""
   expect cited("3.2 {each("%", "percent", "thousand", "million", "billion", "trillion")}") == ""
