@@ -208,7 +208,7 @@ pub fn Index.find(self, letter: Words, sentence: Span) -> List<Citation> {
     }
   }
 
-  var is_in_list = false, at = sentence.start
+  var list = ListState.outside, at = sentence.start
   while at < sentence.end {
     invariant at >= sentence.start
     invariant every place: Place {
@@ -224,20 +224,51 @@ pub fn Index.find(self, letter: Words, sentence: Span) -> List<Citation> {
     }
 
     is_announced = follows_marker(letter, at)
-    is_subdivision = at > 0 and letter.gap_before(at).ends_with("(")
-    if @citation_at(letter, at, is_announced, is_in_list and not is_subdivision) is some(citation) {
-      is_in_list = is_in_list or is_announced
+    list = if is_announced { :among_items } else { list.on_reaching(letter, at) }
+    is_item = list is :among_items and not is_attached(letter, at)
+    if @citation_at(letter, at, is_announced, is_item) is some(citation) {
       at = citation.words.end
       citations.push(citation)
     } else {
-      key = letter.keys[at]
-      continues_list = is_subdivision or key[0].is_digit() or list_words.has(key)
-      is_in_list = (is_in_list or is_announced) and continues_list
+      if is_item and not is_label(letter, at) and not list_words.has(letter.keys[at]) {
+        list = :outside
+      }
+
       at += 1
     }
   }
 
   citations
+}
+
+// Where a word stands in a list such as "sections 3 (well testing), 9a and 4".
+type ListState = outside | among_items | in_brackets
+
+fn ListState.on_reaching(self, letter: Words, at: Size) -> ListState {
+  if self is :outside { return :outside }
+
+  gap = letter.gap_before(at)
+  if gap.ends_with("(") or gap is "[" | ".[" | ",[" {
+    // The list goes on inside the brackets of "section 3 (and 4)".
+    goes_on =
+      list_words.has(letter.keys[at]) and at + 1 < letter.size() and is_label(letter, at + 1)
+    return if goes_on { :among_items } else { :in_brackets }
+  }
+
+  if gap.has(')') or gap.has(']') { :among_items } else { self }
+}
+
+// Whether this word is the rest of the item before it, as in 9a and II.4.
+fn is_attached(letter: Words, at: Size) -> Bool {
+  letter.gap_before(at) is "" | "." and not list_words.has(letter.keys[at - 1])
+}
+
+// Whether this word could number a section, as 9, B and XII could.
+fn is_label(letter: Words, at: Size) -> Bool {
+  key = letter.keys[at]
+  key.get(0) is some('0'..='9')
+    or key.bytes.all(byte => byte is 'i' | 'v' | 'x')
+    or letter.written(at).bytes is ['A'..='Z']
 }
 
 fn Index.citation_at(

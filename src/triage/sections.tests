@@ -31,6 +31,8 @@ test "one such word covers a list" {
   expect cited(each("§§ 3-4", "§§ 3 -4", "§§ 3 –4", "sections:\n-3\n-4")) == "3=3 | 4=4"
   expect cited("section 3(4)") == "3=3"
   expect cited("sections 3 (well testing) and 4 (fees)") == "3=3 | 4=4"
+  expect cited(each("section 3 (and 4)", "sections [3] and [4]", "§§3&4")) == "3=3 | 4=4"
+  expect cited(each("section 3 and a 4 year delay", "section 3's 4 tests")) == "3=3"
 }
 
 test "the most exact listed section is the one cited" {
