@@ -39,6 +39,7 @@ test "the most exact listed section is the one cited" {
   expect cited("3.2(a)(1) and 3.2 (A)") == "3.2(a)=3.2(a) | 3.2(a)=3.2 (A)"
   expect cited("3.2(b), 3.2.1, 3.2a") == "3.2=3.2 | 3.2=3.2.1 | 3.2=3.2"
   expect cited("under 3.2 a farmer pays") == "3.2=3.2"
+  expect cited("Section 3.2 (a rule I oppose) is bad") == "3.2=3.2"
   expect cited("section 3.9") == "3=3.9"
   expect cited("part 4") == "Part 4=part 4"
 }
