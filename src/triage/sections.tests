@@ -44,6 +44,25 @@ test "the most exact listed section is the one cited" {
   expect cited("part 4") == "Part 4=part 4"
 }
 
+test "brackets name a subsection only if they hold labels, and not a remark" {
+  label = each("a", "I", "i", "2")
+  opening = "3.2{each(" ", "\n", "\u{a0}")}({label}"
+  among: List<Text> = ["3.2", "3.2({label})"]
+  for rest in [
+    " rule", " think so", "'m sure", ".e. the fee", ", for one", "-year delay", " 5% fee",
+    " and my wife",
+  ] {
+    expect cited("{opening}{rest}) is bad", among) == "3.2=3.2"
+  }
+
+  for rest in [
+    "", ")", " ) is bad", ") is bad", ")(1)", ", b)", "-c)", "–4)", " and b)", ", ii, and iii)",
+    ", and c)",
+  ] {
+    expect cited("{opening}{rest}", among).starts_with("3.2({label})={opening}")
+  }
+}
+
 test "other numbers aren't citations" {
   expect cited(each("13.2", "3.25", "1.3.2", "section 30", "section 3,000", "3.9")) == ""
   expect cited(each("$3.2", "3.2%", "3.2 million", "PM2.5")) == ""
