@@ -43,7 +43,7 @@
 - A list of sections goes on past what's in brackets, and past sections that aren't listed.
 - A footnote's raised digit is no part of a section's number, unless the section is listed with it.
 - A citation goes to the most exact section that's listed: 3.2(a)(1) cites 3.2 unless 3.2(a) is
-  listed too. A range cites only its two ends.
+  listed too. A remark such as "3.2 (a bad rule)" names no subsection. A range cites only its ends.
 - A section that's listed twice, as 3.2 and § 3.2, is one topic, under the first of those names.
 - A phrase or a citation that spans two sentences, as "Art. 5" seems to, is quoted whole in each.
 - A copy belongs to one template: the one that it takes the most words from, then the shortest, then

@@ -55,7 +55,7 @@ pub fn Index.add(edit self, listed: Str) -> Bool {
   for at in first..number.size() {
     invariant spelling == spelling_of(number, first, at)
 
-    if at > first { spelling.extend(joiner(number.gap_before(at))) }
+    if at > first { spelling.extend(joiner(number, at)) }
     spelling.extend(spelled(number, at))
   }
 
@@ -84,9 +84,7 @@ spec fn spelling_of(letter: Words, start: Int, end: Int) -> [u8] {
   last = end - 1
   if last == start { return spelled(letter, last).bytes }
 
-  spelling_of(letter, start, last)
-    + joiner(gap_at(letter, last)).bytes
-    + spelled(letter, last).bytes
+  spelling_of(letter, start, last) + joiner(letter, last).bytes + spelled(letter, last).bytes
 }
 
 spec fn gap_at(letter: Words, at: Int) -> Str {
@@ -304,7 +302,7 @@ fn Index.longest_at(self, letter: Words, start: Size, accepts_plain: Bool) -> Ci
     invariant spelling == spelling_of(letter, start, at)
     invariant @is_longest(letter, start, accepts_plain, longest, at + 1, 0)
 
-    if at > start { spelling.extend(joiner(letter.gap_before(at))) }
+    if at > start { spelling.extend(joiner(letter, at)) }
     word_start = spelling.size
     spelling.extend(spelled(letter, at))
     prove spelling == spelling_of(letter, start, at + 1)
@@ -365,19 +363,35 @@ fn spelled(letter: Words, at: Size) -> Str {
   if "⁰¹²³⁴⁵⁶⁷⁸⁹".contains(word) { word } else { letter.keys[at] }
 }
 
-// Spells the punctuation between two parts of a number in one way. Parts that touch get a space
+// Spells the punctuation before word `at` of a number in one way. Parts that touch get a space
 // of no width, so that 4① isn't spelled as 41 is.
-fn joiner(gap: Str) -> Str {
+fn joiner(letter: Words, at: Size) -> Str {
+  require 0 < at < letter.keys.size
+
   claim never panics
   claim terminates
 
+  gap = letter.gap_before(at)
   match unicode.trim(gap.trim_prefix(")")) {
     "" => if gap.is_empty() { "\u{200b}" } else { " " }
-    "(" => "("
+    "(" => if gap is not "(" | ")(" and begins_remark(letter, at) { " (" } else { "(" }
     "." if not gap.ends_with(".") => ". "
     "-" | "\u{2010}" | "\u{2011}" | "\u{2013}" => "-"
     else => gap
   }
+}
+
+// True for the first word of "(a rule I oppose)", but not of (a), (a-c) or (a and b).
+fn begins_remark(letter: Words, at: Size) -> Bool {
+  next = at + 1
+  if next >= letter.size() or letter.gap_before(next).has(')') { return false }
+
+  has_list_word = list_words.has(letter.keys[next]) and next + 1 < letter.size()
+  has_list_mark = unicode.trim(letter.gap_before(next)) is "," | ";" | "/" | "-" | "\u{2013}"
+  if not has_list_word and not has_list_mark { return true }
+
+  item = if has_list_word { next + 1 } else { next }
+  letter.keys[item].size > 1 and not is_label(letter, item)
 }
 
 // Whether the word before this one is "section" or the like, and in the same clause.

@@ -56,6 +56,9 @@ pub fn Words.written(self, at: Size) -> Str {
 pub fn Words.gap_before(self, at: Size) -> Str {
   require 0 < at < @keys.size
 
+  claim never panics
+  claim @text.slice(@spans[at - 1].end, @spans[at].start) == result
+
   @text[@spans[at - 1].end..@spans[at].start]
 }
 
