@@ -25,6 +25,16 @@ Row is csv.Csv
 type BadInput { message: Text }
 
 fn read_review(file: cli.File) -> triage.Review {
+  // The review is of the whole setup that the file holds.
+  claim if succeeds {
+    any read_text(from) returned contents {
+      from == file
+        and if json.decode_strict<triage.Setup>(contents.trim_prefix("\u{feff}")) returns setup {
+          if triage.Review.new(setup) returns review { identical(result, review) }
+        }
+    }
+  }
+
   text = read_text(file)
 
   // Strict, since a list with a misspelled name would otherwise be left out without a word.
@@ -44,6 +54,21 @@ fn make_report(options: Options) -> triage.Report {
               and result.assessments[at].passages.all(passage => passage.is_quoted_from(row.text))
           }
         }
+    }
+  }
+
+  // It's the library's report on that setup and on the whole text of each row, with nothing
+  // changed.
+  claim if succeeds {
+    any read_review(setup_file) returned given {
+      any read_text(file) returned contents {
+        setup_file == options.setup
+          and file == options.comments
+          and if csv.decode<Row>(contents, ',') returns rows {
+            comments = rows.map(row => triage.Comment { id: row.id, text: row.text })
+            if given.report(comments) returns report { result == report }
+          }
+      }
     }
   }
 
