@@ -13,7 +13,7 @@ gives each comment a priority and topics, with the exact passages that earned th
 - [The setup](examples/setup.json) is JSON, with `templates` (each a `name` and a `text`), the
   proposal's `sections`, and the phrases that signal `evidence` or `alternatives`.
 - [The comments](examples/comments.csv) are a UTF-8 CSV with the columns `id` and `text`. Other
-  columns are ignored.
+  columns are ignored, but no two may have the same name.
 
 It prints the counts, and then every comment but the form letters, the most pressing first, as in
 [this report](examples/report.txt):
@@ -26,7 +26,8 @@ It prints the counts, and then every comment but the form letters, the most pres
 
 Quotes are escaped as in JSON, so a line break shows as `\n`. `--json` lists the form letters too,
 and gives each quote's `start` and `end` in bytes. It exits with 2 for input that it refuses, and
-with 3 if the report couldn't be written. 100,000 comments (150 MB) take about 5 seconds.
+with 3 if the report couldn't be written, or 141 if that's because a pipe was closed. 100,000
+comments (150 MB) take about 5 seconds and 600 MB of memory.
 
 | Kind | The comment |
 |-|-|
@@ -79,7 +80,8 @@ These hold for every call that returns. They take a text's words as the library 
 - A passage has a finding for each listed phrase in its sentence.
 - It has one for each citation that begins there, of the most exact section listed, if the number
   follows a word like "section", or has several parts and isn't an amount. One that starts inside
-  an earlier citation gets no finding of its own.
+  an earlier citation gets no finding of its own. A number only passes for an amount if it touches
+  a letter before it, or has a currency or a unit with just spaces or a hyphen between them.
 - Every finding is of a listed phrase or section that has a word in that sentence.
 - A comment has high or medium priority exactly when it has a finding, and its topics are exactly
   the sections in its findings.
@@ -95,7 +97,8 @@ These hold for every call that returns. They take a text's words as the library 
 **The command passes it all on.**
 
 - Its report has every row that the CSV reader returned, under that row's id, with quotes from that
-  row's text.
+  row's text. It's exactly the library's report on those whole texts, and on the whole setup that
+  the JSON reader returned.
 - It exits with 0 only after it has printed the whole listing, or the whole JSON.
 - The listing has an entry for each comment in the reading order, in that order, with its priority,
   its id, every passage and every finding.
@@ -108,7 +111,8 @@ These hold for every call that returns. They take a text's words as the library 
 - Telling a personalized copy from an original, choosing its template, and that a run is five words.
 - For citations: the plain numbers later in a list, as in "sections 3 and 4"; one that begins in the
   sentence before; the lists of words like "section" and "percent"; which punctuation in a number
-  counts as the same; and that an amount or a bare plain number is never taken for a citation.
+  counts as the same; telling a footnote or a remark in brackets from part of a number; and that
+  the amounts above, and bare plain numbers, aren't taken for citations.
 - The stretches that a passage shows as added, and a finding's note that its words are the
   template's.
 - The order of a comment's passages and topics, and the order within a priority.

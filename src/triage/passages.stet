@@ -17,7 +17,7 @@ pub data Finding {
   criterion: Criterion,
   listed: Text,  // the phrase or the section number, as the reviewers listed it
   quote: Quote,
-  is_added: Bool,  // false if the template has these words too
+  is_added: Bool,  // false if none of its words is in the passage's `added`
 }
 
 // A sentence that the sender wrote or edited.

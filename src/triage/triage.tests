@@ -93,6 +93,19 @@ test "a filled-in blank beside the template's phrase is only of medium priority"
   expect assess(campaign.replace("my county", "Polk County")).priority == :medium
 }
 
+test "fewer than five of the template's words between two blanks count as the sender's" {
+  template = "I am a JOB and studies show that TOWN will suffer under this rule for years to come."
+  review = Review.new(Setup {
+    templates: [Template { name: "t", text: template }],
+    evidence: ["studies show"],
+  })
+
+  text = template.replace("JOB", "nurse").replace("TOWN", "Ames")
+  result = review.assess(Comment { id: "c", text })
+  expect (result.kind, result.priority) == (:personalized, :high)
+  expect result.passages[0].added[0].text == "I am a nurse and studies show that Ames"
+}
+
 test "the template's phrase counts in a sentence that the sender wrote" {
   result = assess("{campaign} Studies show that family farms near us lost half their wells to it.")
   expect result.priority == :high
