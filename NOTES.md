@@ -2,29 +2,12 @@
 
 ## Open questions about the spec
 
-- **Is a signed form letter still a form letter?** Here it's a personalized copy, because no count
-  of words tells "Jane Doe" from "I disagree". It gets low priority, and sorts near the end.
-- **What if two submissions have the same id?** That may be one submission exported twice, or two
-  different ones. Either guess could miscount, so the whole batch is refused and the id is named.
-- **What is a topic?** Here it's one of the proposal's section numbers. A section that only the
-  template's unchanged sentences cite isn't a topic of its copies, so a form letter has no topics.
-- **Do the criteria apply to a template's sentence that the sender edited?** Here they do, since one
-  added or removed "not" can reverse it. A phrase in its copied runs earns only medium priority, so
-  that a filled-in blank doesn't rank with a new objection.
 - **Should a template mark its blanks?** Here it takes five words in a row to count as copied. So
   everyone who fills in "I am a ___ and studies show that ___" gets high priority for the template's
   phrase, and a large campaign can crowd the top of the list. Marked blanks would prevent that.
 - **Is a phrase the sender's own if they made it only by removing words?** Cutting "our data do not
   show" to "our data show" adds no word, so here it's quoted with medium priority, and not high.
-- **How much should punctuation matter in a phrase?** Here it's ignored, so "the first phase. In
-  2020" earns high priority for "phase in", and "we can't" for "we can". But a phrase that's split
-  by a symbol, a footnote's mark or a hyphenated line break isn't found, though its passage is
-  listed. Text that's taken from a PDF may need its hyphens mended first.
-- **Should shorthand citations count?** Here "3.2(a) and (b)" cites only 3.2(a). "Articles 5 and 6"
-  doesn't cite a section that's listed as "Article 5", and "¶ 4", "40CFR3.2" and "sections 101,102"
-  cite nothing. Their passages are still listed.
-- **Is a doubtful citation better kept or dropped?** Here it's kept: "3.2 mg/L" cites 3.2, "under
-  section 3, 4 farms closed" cites 4 too, and "for my part I agree" cites a section I.
+- **Should shorthand citations count?** Here "3.2(a) and (b)" cites only 3.2(a).
 
 ## Rules that must always hold
 
@@ -40,6 +23,14 @@
 
 ## Other rules
 
+- A signed form letter is a personalized copy, because no count of words tells "Jane Doe" from "I
+  disagree". It gets low priority, and sorts near the end.
+- A repeated id refuses the whole batch, and is named. It may be one submission exported twice, or
+  two different ones, and either guess could miscount.
+- A topic is a listed section that a passage cites. One that only the template's unchanged sentences
+  cite isn't a topic of its copies, so a form letter has no topics.
+- The criteria apply to a template's sentence that the sender edited, since one added or removed
+  "not" can reverse it.
 - A word is a run of letters, a number such as 1,500, 3.2 or .5, or one symbol such as $, % or an
   emoji. In Chinese, Japanese, Thai and the like, each character is a word. A comma is only part of
   a number before exactly three digits, so "sections 3,4" cites two.
@@ -48,6 +39,10 @@
 - A sentence ends at a blank line, or at . ! or ? before a space, except after abbreviations such as
   "Dr." and "U.S.". A single line break doesn't end one. A line break is LF or CR LF.
 - Phrases match whole words, with no stemming, so list "study" and "studies" separately.
+- Punctuation doesn't matter in a phrase, so "the first phase. In 2020" has "phase in", and "we
+  can't" has "we can".
+- A doubtful citation is kept: "3.2 mg/L" cites 3.2, "under section 3, 4 farms closed" cites 4 too,
+  and "for my part I agree" cites a section I.
 - A section number with several parts, such as 3.2 or 4(b), counts anywhere but in an amount, such
   as $3.2 or 3.2%. A plain one, such as 4, needs a word like "section" or "§" before it or its list.
   A sign or a unit makes an amount only across spaces or a hyphen, and never across a blank line.

@@ -44,6 +44,15 @@ A *passage* is a sentence that the sender wrote or edited.
 | `low` | neither. The comment is still listed, with all of its passages |
 | `count_only` | a form letter. Read its template once |
 
+### Limits
+
+A passage is listed even if a phrase or a citation in it isn't found.
+
+- A phrase isn't found if it's split by a symbol, a footnote's mark or a hyphenated line break. Text
+  that's taken from a PDF may need its hyphens mended first.
+- Shorthand such as "¶ 4", "40CFR3.2" and "sections 101,102" cites nothing.
+- "Articles 5 and 6" doesn't cite a section that's listed as "Article 5", so it's best listed as 5.
+
 [NOTES.md](NOTES.md) has the finer rules.
 
 ## The library
