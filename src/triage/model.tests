@@ -5,9 +5,21 @@ import ./triage { Comment, Kind, Priority }
 type Sentence = List<Text>
 type Letter = List<Sentence>
 
+const blank = "___"
+
+// A sentence may fit several of these, and in more than one way.
+const with_blanks: List<Text> = [
+  "the ___ studies show ___ rule",
+  "___ show the ___",
+  "___ rule ___ data",
+  "the ___ show ___ the rule ___",
+]
+
 const template_texts: List<Text> = [
-  "we oppose the rule as written. studies show the rule costs too much. drop 3.2 at once. thanks",
-  "we support the rule as written. the rule costs too little. keep 5.1 instead of the old one",
+  "we oppose the rule as written. studies show the rule costs too much. drop 3.2 at once. "
+    + "{with_blanks.join(". ")}. thanks",
+  "we support the rule as written. the rule costs too little. keep 5.1 instead of the old one. "
+    + "{with_blanks[1]}",
 ]
 
 const signals: List<Text> = ["studies show", "data", "instead"]
@@ -31,6 +43,7 @@ type Edit =
   | insert_sentence(u8, Word, List<Word>)
   | remove_sentence(u8)
   | borrow_sentence(u8, Bool, u8)
+  | fill_blanks(u8, u8, [List<Word>; 3])
 
 table Layout | space: Str | stop: Str {
   plain      | " "        | ". "
@@ -40,8 +53,12 @@ table Layout | space: Str | stop: Str {
 
 data Draft { is_second: Bool, edits: List<Edit>, layout: Layout, is_upper: Bool }
 
-fn template(is_second: Bool) -> Letter {
+fn marked_template(is_second: Bool) -> Letter {
   template_texts[Int(is_second)].split_text(". ").map(sentence => words_of(sentence))
+}
+
+fn template(is_second: Bool) -> Letter {
+  marked_template(is_second).map(sentence => sentence.filter(word => word != blank))
 }
 
 fn words_of(text: Str) -> Sentence { text.words().map(word => Text(word)) }
@@ -65,6 +82,18 @@ fn Draft.letter(self) -> Letter {
       :borrow_sentence(at, is_second, which) => {
         source = template(is_second)
         letter.insert(Int(at) % (letter.size + 1), source[Int(which) % source.size])
+      }
+      :fill_blanks(at, which, fillings) => {
+        var text = ""
+        for done, piece in with_blanks[Int(which) % with_blanks.size].split_text(blank).list() {
+          if done > 0 {
+            text.add(fillings[done - 1].map(word => word.text).join(" "))
+          }
+
+          text.add(piece)
+        }
+
+        letter.insert(Int(at) % (letter.size + 1), words_of(text))
       }
     }
   }
@@ -115,6 +144,31 @@ fn is_unchanged(sentence: Sentence, source: Letter) -> Bool {
   false
 }
 
+// Which of the sentence's words are at the blanks of `marked`, if it fills them.
+fn at_blanks(sentence: [Text], marked: [Text]) -> List<Bool>? {
+  first = marked.first() else return if sentence.is_empty() { [] } else { none }
+  if first != blank {
+    if sentence.first() != first { return none }
+    return [false] + (try at_blanks(sentence[1..], marked[1..]))
+  }
+
+  for size in 0..=sentence.size {
+    rest = at_blanks(sentence[size..], marked[1..]) else continue
+    return List.filled(size, true) + rest
+  }
+
+  none
+}
+
+fn filled_in(sentence: Sentence, source: Letter) -> List<Bool>? {
+  is_second = try [false, true].first_where(each => template(each) == source)
+  marked_template(is_second)
+    .filter(marked => marked.has(blank))
+    .sorted_by(marked => -marked.count(word => word != blank))
+    .filter_map(marked => at_blanks(sentence, marked))
+    .first()
+}
+
 data Expected { kind: Kind, priority: Priority, topics: List<Text>, sentences: Letter }
 
 fn model(letter: Letter) -> Expected {
@@ -133,12 +187,14 @@ fn model(letter: Letter) -> Expected {
 
     start = flat(letter[..index]).size
     end = start + sentence.size
-    is_written = 2 * is_copied[start..end].count(flag => not flag) >= sentence.size
+    filled = filled_in(sentence, source)
+    is_own = filled else is_copied[start..end].map(flag => not flag)
+    is_written = filled is none and 2 * is_own.count(flag => flag) >= sentence.size
     for phrase in signals.map(signal => words_of(signal)) {
       for place in places_of(phrase, flat(letter)) {
         for at in max(place, start)..min(place + phrase.size, end) {
           has_signal = true
-          if is_written or not is_copied[at] { has_own_signal = true }
+          if is_written or is_own[at - start] { has_own_signal = true }
         }
       }
     }
@@ -195,4 +251,40 @@ test "a citation reaches a reader wherever it's put" (draft: Draft, place: u8) {
   expect report.assessments[0].priority is :high | :medium
   expect report.topics[2] == triage.Topic { section: "9.4", comments: [0] }
   expect report.assessments[0].passages.any(passage => passage.quote.text.contains("9.4(c) first"))
+}
+
+// The template's words and the signer's have nothing in common, so there's no doubt whose each is.
+data Slot { template_words: u8, has_phrase: Bool, filling_words: u8 }
+
+test "a signer is quoted for every filling, and earns nothing high from the template" (
+  slots: List<Slot>,
+  starts_blank: Bool,
+  ends_blank: Bool,
+  layout: Layout,
+) {
+  var marked = List<Text>(), signed = List<Text>(), fillings = List<Text>()
+  for at, slot in slots + [Slot { template_words: 0, has_phrase: true, filling_words: 1 }] {
+    piece = List.filled(1 + Int(slot.template_words) % 6, "word{at}")
+      + words_of(if slot.has_phrase { "studies show" } else { "" })
+    filling = List.filled(Int(slot.filling_words) % 12, "mine").join(layout.space)
+    if at > 0 or not starts_blank {
+      marked.extend(piece)
+      signed.extend(piece)
+    }
+
+    marked.push("_".repeat(3 + at))
+    signed.push(filling)
+    if filling != "" { fillings.push(filling) }
+  }
+
+  ending = if ends_blank and marked.size > 1 { "" } else { " studies show" }
+  opening = "we oppose the rule as written. ".repeat(marked.size)
+  template = triage.Template { name: "t", text: "{opening}{marked.join(" ")}{ending}. thanks" }
+  text = "{opening}{signed.join(layout.space)}{ending}{layout.stop}thanks"
+
+  result = triage.Review.new(triage.Setup { templates: [template], evidence: signals })
+    .assess(Comment { id: "c", text })
+  expect result.priority == :medium
+  expect result.passages.map(passage => passage.authorship) == [:edited]
+  expect result.passages[0].added.map(quote => quote.text) == fillings
 }
