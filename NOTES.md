@@ -2,9 +2,10 @@
 
 ## Open questions about the spec
 
-- **Should a template mark its blanks?** Here it takes five words in a row to count as copied. So
-  everyone who fills in "I am a ___ and studies show that ___" gets high priority for the template's
-  phrase, and a large campaign can crowd the top of the list. Marked blanks would prevent that.
+- **Should a filling be allowed to end a sentence, or to hide the end of one?** Here only one
+  sentence can fill one sentence. So "Ft. Dodge" in a blank, which seems to split it, or "Acme Inc."
+  in a last blank, which seems to join it to the next, is judged as if there were no blanks. That
+  signer can still get high priority for the template's phrase.
 - **Is a phrase the sender's own if they made it only by removing words?** Cutting "our data do not
   show" to "our data show" adds no word, so here it's quoted with medium priority, and not high.
 - **Should shorthand citations count?** Here "3.2(a) and (b)" cites only 3.2(a).
@@ -20,6 +21,8 @@
 5. Every priority above low, and every topic, comes with the passage that earned it. In a copy,
    a sentence that was left unchanged earns nothing.
 6. The listing shows every comment in the reading order, with all of its passages.
+7. Filling in a blank never earns high priority for a phrase that's wholly the template's, and every
+   word of a filling is quoted to a reader.
 
 ## Other rules
 
@@ -55,6 +58,12 @@
 - A copy belongs to one template: the one that it takes the most words from, then the shortest, then
   the first listed. Text from a second template counts as added. Repeating a template's words, such
   as the rule's name, takes no more of them.
+- An earlier blank takes as few words as it can, and may take none. If a sentence fills several of
+  the template's, it's the one with the most words, and then the first.
+- A sentence that the template has as a whole is passed over, even if it would fill another's blank.
+- A blank is in the sentence that a word in its place would be in. One that stands alone, as a
+  paragraph or a sentence, marks nothing. Only the plain underscore, _, makes a blank.
+- Blanks change no comment's kind or template, so a copy still needs runs of five words.
 - A template of fewer than five words has form letters, but no personalized copies.
 - A copy that only drops, repeats or moves whole sentences is personalized, with low priority and no
   passages. A comment with no words is an original with low priority.

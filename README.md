@@ -39,15 +39,27 @@ A *passage* is a sentence that the sender wrote or edited.
 
 | Priority | Earned by |
 |-|-|
-| `high` | a listed phrase with a word that the sender added, or in a sentence that's at least half theirs |
+| `high` | a listed phrase with a word that the sender added, or in a sentence that's at least half theirs and fills no blanks |
 | `medium` | any other passage that has a listed phrase or cites a section |
 | `low` | neither. The comment is still listed, with all of its passages |
 | `count_only` | a form letter. Read its template once |
+
+### Blanks
+
+Mark each blank in a template with three or more underscores in a row:
+
+    I am a ___ and studies show that ___ will suffer under section 4.
+
+A copy's sentence *fills* that one if it has all of its words in order, and other words only at the
+blanks. Just those other words are the sender's, and the sentence counts as edited however long they
+are. So the template's "studies show" earns medium priority, and a phrase with a word in a filling
+earns high.
 
 ### Limits
 
 A passage is listed even if a phrase or a citation in it isn't found.
 
+- A sentence that's changed outside its blanks is judged as if it had none.
 - A phrase isn't found if it's split by a symbol, a footnote's mark or a hyphenated line break. Text
   that's taken from a PDF may need its hyphens mended first.
 - Shorthand such as "¶ 4", "40CFR3.2" and "sections 101,102" cites nothing.
@@ -95,8 +107,11 @@ These hold for every call that returns. They take a text's words as the library 
 - A comment has high or medium priority exactly when it has a finding, and its topics are exactly
   the sections in its findings.
 - It has high priority exactly when a passage has a listed phrase with one of the sender's own words
-  in it, or has a listed phrase and is at least half the sender's. A word is the sender's unless
-  it's in a run of words that the copied template has too.
+  in it, or has a listed phrase, is at least half the sender's and fills no blanks. In a filled
+  sentence, the sender's words are just those at the blanks. In any other, a word is the sender's
+  unless it's in a run of words that the copied template has too.
+- A sentence is taken as filled exactly when it fills one of the template's sentences in which
+  blanks were found, and an earlier blank takes as few words as it can.
 
 **Quotes are exact.**
 
@@ -118,6 +133,7 @@ These hold for every call that returns. They take a text's words as the library 
   is outside every proof above.
 - Which stops and line breaks end a sentence, in a comment or in a template.
 - Telling a personalized copy from an original, choosing its template, and that a run is five words.
+- Finding a template's blanks, and choosing among several sentences that a copy's sentence fills.
 - For citations: the plain numbers later in a list, as in "sections 3 and 4"; one that begins in the
   sentence before; the lists of words like "section" and "percent"; which punctuation in a number
   counts as the same; telling a footnote or a remark in brackets from part of a number; and that

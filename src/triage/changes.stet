@@ -1,30 +1,62 @@
 // Isolates the sentences that a sender wrote or edited, and the words that they added to each.
+import ./blanks
 import ./sentences { Sentence }
 import ./templates
-import ./words { Span, Words }
+import ./words { Span, Words, lie_within }
 
 pub type Authorship =
   | written  // At least half of the words are the sender's.
-  | edited   // Most are the template's. The sender added a few, or dropped or moved some.
+  | edited   // The sender filled in its blanks, or else added, dropped or moved a few words.
 
 // `added` holds each stretch of the sender's own words.
 pub data Change { sentence: Sentence, authorship: Authorship, added: List<Span> }
 
-// Whether at least half of the words in `range` are the sender's own.
-pub spec fn is_half_own(is_copied: [Bool], range: Span) -> Bool {
-  is_copied.slice(range.start, range.end) is some(flags)
+// What a sentence is judged by: whether each of the letter's words is the template's, and whether
+// the sentence fills in blanks.
+pub spec data Copying { is_copied: List<Bool>, is_filled: Bool }
+
+// A filled sentence has the template's words in its pieces, and any other has them in copied runs.
+pub spec fn copying_in(
+  letter: Words,
+  sentence: Sentence,
+  index: templates.Index,
+  template: Int,
+) -> Copying {
+  if index.forms.get(template) is some(forms)
+      and blanks.find_pieces(forms, letter, sentence.words) is some(pieces) {
+    return filling(letter, pieces)
+  }
+
+  Copying { is_copied: index.in_runs(template, letter), is_filled: false }
+}
+
+spec fn filling(letter: Words, pieces: [Span]) -> Copying {
+  Copying {
+    is_copied: range_list(0, letter.keys.size).map(at => cover(pieces, at)),
+    is_filled: true,
+  }
+}
+
+pub spec fn no_copying(letter: Words) -> Copying {
+  Copying { is_copied: letter.keys.map(_ => false), is_filled: false }
+}
+
+// Whether at least half of the words in `range` are the sender's own, and not by filling in blanks.
+pub spec fn Copying.is_written(self, range: Span) -> Bool {
+  not @is_filled
+    and @is_copied.slice(range.start, range.end) is some(flags)
     and 2 * flags.count(flag => not flag) >= flags.size
 }
 
 // Whether the change is right about which words are the sender's. In a sentence that they wrote,
 // copied words may be marked as theirs too.
-pub spec fn Change.fits(self, is_copied: [Bool]) -> Bool {
+pub spec fn Change.fits(self, copying: Copying) -> Bool {
   range = @sentence.words
-  range.end <= is_copied.size
-    and (@authorship is :written) == is_half_own(is_copied, range)
+  range.end <= copying.is_copied.size
+    and (@authorship is :written) == copying.is_written(range)
     and lie_within(@added, range)
     and every at in range.start..range.end {
-      if is_copied[at] {
+      if copying.is_copied[at] {
         @authorship is :written or not cover(@added, at)
       } else {
         cover(@added, at)
@@ -36,16 +68,11 @@ pub spec fn cover(spans: [Span], at: Int) -> Bool {
   any span in spans { span.start <= at < span.end }
 }
 
-spec fn lie_within(spans: [Span], range: Span) -> Bool {
-  words.are_in_order(spans)
-    and every span in spans { range.start <= span.start and span.end <= range.end }
-}
-
 pub fn in_original(letter: Words) -> List<Change> {
   // All of an original is its sender's.
   claim result.map(change => change.sentence) == sentences.split(letter)
   claim every change in result {
-    change.sentence.is_in(letter) and change.fits(letter.keys.map(_ => false))
+    change.sentence.is_in(letter) and change.fits(no_copying(letter))
   }
 
   sentences.split(letter)
@@ -67,20 +94,30 @@ pub fn in_copy(letter: Words, index: templates.Index, template: Size) -> List<Ch
   }
 
   claim every change in result {
-    change.sentence.is_in(letter) and change.fits(index.in_runs(template, letter))
+    change.sentence.is_in(letter)
+      and change.fits(copying_in(letter, change.sentence, index, template))
   }
 
   is_copied = index.copied_words(template, letter)
   sentences.split(letter)
     .filter(sentence => not index.has_sentence(template, sentence.keys_in(letter)))
-    .map(sentence => change_in(sentence, is_copied))
+    .map(sentence => match blanks.find_pieces(index.forms[template], letter, sentence.words) {
+      some(pieces) => filled_in(sentence, pieces)
+      none => change_in(sentence, is_copied)
+    })
+}
+
+fn filled_in(sentence: Sentence, pieces: [Span]) -> Change {
+  proved require lie_within(pieces, sentence.words)
+
+  Change { sentence, authorship: :edited, added: gaps_between(pieces, sentence.words) }
 }
 
 fn change_in(sentence: Sentence, is_copied: [Bool]) -> Change {
   proved require sentence.words.start < sentence.words.end <= is_copied.size
 
   claim result.sentence == sentence
-  claim result.fits(is_copied)
+  claim result.fits(Copying { is_copied, is_filled: false })
 
   var copied = stretches(is_copied, sentence.words)
   is_written = 2 * copied.sum(span => span.size()) <= sentence.words.size()

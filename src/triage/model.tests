@@ -273,8 +273,10 @@ test "a signer is quoted for every filling, and earns nothing high from the temp
     }
 
     marked.push("_".repeat(3 + at))
-    signed.push(filling)
-    if filling != "" { fillings.push(filling) }
+    if filling != "" {
+      signed.push(filling)
+      fillings.push(filling)
+    }
   }
 
   ending = if ends_blank and marked.size > 1 { "" } else { " studies show" }

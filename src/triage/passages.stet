@@ -1,7 +1,7 @@
 // Quotes each sentence that a sender wrote or edited, and tests it against the review criteria.
 part proofs/own_words
 
-import ./changes { Authorship, Change }
+import ./changes { Authorship, Change, Copying }
 import ./phrases
 import ./sections
 import ./sentences { Sentence }
@@ -124,11 +124,11 @@ spec fn has_only_citations(
 }
 
 // Whether a listed phrase has a word in the sentence that's the sender's own, or has any word in a
-// sentence that's at least half theirs.
+// sentence that they wrote.
 pub spec fn has_own_phrase(
   letter: Words,
   sentence: Sentence,
-  is_copied: [Bool],
+  copying: Copying,
   criteria: Criteria,
 ) -> Bool {
   opaque
@@ -137,8 +137,8 @@ pub spec fn has_own_phrase(
   any phrase: phrases.Phrase {
     any start in 0..range.end {
       criteria.phrases.is_at(phrase, letter, start, range.start)
-        and (changes.is_half_own(is_copied, range) or any at in start..start + phrase.keys.size {
-          range.has(at) and is_copied.get(at) == false
+        and (copying.is_written(range) or any at in start..start + phrase.keys.size {
+          range.has(at) and copying.is_copied.get(at) == false
         })
     }
   }

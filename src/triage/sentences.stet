@@ -14,6 +14,21 @@ pub fn Sentence.keys_in(self, letter: Words) -> [Text] {
   letter.keys[@words.start..@words.end]
 }
 
+// The punctuation before the first word. `bytes` also takes in a paragraph or a sentence before it
+// that has no words, and this doesn't.
+pub fn Sentence.gap_before(self, letter: Words) -> Str {
+  var gap = letter.text[@bytes.start..letter.spans[@words.start].start]
+  while break_in(gap, false) is some(offset) { gap = gap[offset..] }
+  gap
+}
+
+// The same, after the last word.
+pub fn Sentence.gap_after(self, letter: Words) -> Str {
+  last = @words.end - 1
+  gap = letter.text[letter.spans[last].end..@bytes.end]
+  gap[..(break_in(gap, is_abbreviation(letter, last)) else gap.size)]
+}
+
 // Whether the sentence has some words, and its bytes hold them all.
 pub spec fn Sentence.is_in(self, letter: Words) -> Bool {
   @words.start < @words.end and letter.are_between(@words, @bytes.start, @bytes.end)
@@ -71,13 +86,16 @@ pub fn split(letter: Words) -> List<Sentence> {
 }
 
 spec fn may_break(letter: Words, at: Int) -> Bool {
-  not 0 < at < letter.keys.size or any char in letter.gap_before(at).chars {
+  not 0 < at < letter.keys.size or may_break_in(letter.gap_before(at))
+}
+
+spec fn may_break_in(gap: Str) -> Bool {
+  any char in gap.chars {
     char is '.' | '!' | '?' | '؟' | '।' | '。' | '！' | '？' | '\n'
   }
 }
 
-// Returns the byte at which a sentence ends, if one does just before word `at`. A single line break
-// doesn't end one, because mail programs wrap lines anywhere.
+// Returns the byte at which a sentence ends, if one does just before word `at`.
 fn break_before(letter: Words, at: Size) -> Size? {
   claim if at == letter.keys.size { result is not none }
   claim if result is not none { may_break(letter, at) }
@@ -85,12 +103,20 @@ fn break_before(letter: Words, at: Size) -> Size? {
 
   if at == letter.size() { return letter.text.size }
 
-  gap_start = letter.spans[at - 1].end
   gap = letter.gap_before(at)
+  offset = try break_in(gap, gap.starts_with(".") and is_abbreviation(letter, at - 1))
+  letter.spans[at - 1].end + offset
+}
+
+// The same, within the gap between two words. A single line break doesn't end a sentence, because
+// mail programs wrap lines anywhere.
+fn break_in(gap: Str, follows_abbreviation: Bool) -> Size? {
+  claim if result is some(offset) { may_break_in(gap) and offset <= gap.size }
+
   var has_stop = false, line_breaks = 0, offset = 0
   for char in gap.chars {
     invariant offset + _rest.size == gap.size
-    invariant if has_stop or line_breaks > 0 { may_break(letter, at) }
+    invariant if has_stop or line_breaks > 0 { may_break_in(gap) }
     invariant every later in _rest.chars {
       any each in gap.chars { each == later }
     }
@@ -98,14 +124,14 @@ fn break_before(letter: Words, at: Size) -> Size? {
     prove any each in gap.chars { each == char }
 
     match char {
-      '.' => if offset > 0 or not is_abbreviation(letter, at - 1) { has_stop = true }
+      '.' => if offset > 0 or not follows_abbreviation { has_stop = true }
       '!' | '?' | '؟' | '।' => has_stop = true
-      '。' | '！' | '？' => return gap_start + offset + char.utf8_size()
+      '。' | '！' | '？' => return offset + char.utf8_size()
       '\n' => line_breaks += 1
       else => {}
     }
 
-    if char.is_space() and (has_stop or line_breaks == 2) { return gap_start + offset }
+    if char.is_space() and (has_stop or line_breaks == 2) { return offset }
     offset += char.utf8_size()
   }
 

@@ -1,4 +1,5 @@
 // Finds the template that a comment was copied from, by the runs of words that they share.
+import ./blanks
 import ./sentences
 import ./words { Words }
 
@@ -11,12 +12,17 @@ pub type Origin = form_letter(Size) | personalized(Size) | original
 data Place { template: Size, start: Size }
 
 pub type Index {
-  pub readonly keys: List<List<Text>> = [],      // each template's words
-  pub readonly breaks: List<Set<Size>> = [],     // where each one's sentences start and end
+  pub readonly keys: List<List<Text>> = [],  // each template's words
+  pub readonly breaks: List<Set<Size>> = [],  // where each one's sentences start and end
+  pub readonly forms: List<List<blanks.Form>> = [],  // each one's sentences that have blanks
   holders: Map<List<Text>, List<Size>> = Map(),  // the templates that have each run of words
-  places: List<List<Place>> = [],                // where each run is, by its position in `holders`
+  places: List<List<Place>> = [],  // where each run is, by its position in `holders`
 }
-  claim @breaks.size == @keys.size
+  claim @breaks.size == @keys.size and @forms.size == @keys.size
+  claim every template, forms in @forms {
+    every form in forms { form.is_from(@keys[template]) }
+  }
+
   claim every run: List<Text> {
     every template: Size {
       (@holders.get(run) is some(holders) and holders.has(template))
@@ -33,6 +39,7 @@ pub fn Index.new() -> Index { Index {} }
 
 pub fn Index.add(edit self, template: Words) {
   claim @keys == old @keys + [template.keys]
+  claim @forms == old @forms + [blanks.forms_in(template)]
   claim @has_breaks_of(@keys.size - 1, template)
   claim every earlier in 0..(old @keys).size { identical(@breaks[earlier], (old @breaks)[earlier]) }
 
@@ -60,6 +67,7 @@ pub fn Index.add(edit self, template: Words) {
   }
 
   @keys.push(template.keys)
+  @forms.push(blanks.forms_in(template))
   @breaks.push(Set.of([0] + sentences.split(template).map(sentence => sentence.words.end)))
 }
 

@@ -5,6 +5,7 @@ pub module
 part batch, harms, proofs/copies, proofs/new_words
 
 import json { Json }
+import ./blanks
 import ./changes
 import ./passages
 import ./phrases
@@ -29,6 +30,7 @@ pub data Setup {
 
 pub Setup is Json
 
+// Three or more underscores in a row mark a blank in the text.
 pub data Template { name: Text, text: Text }
 pub data Comment { id: Text, text: Text }
 
@@ -172,7 +174,9 @@ spec fn has_sections(index: sections.Index, list: [Text]) -> Bool {
 spec fn has_templates(index: templates.Index, list: [Template]) -> Bool {
   index.keys.size == list.size and every at, template in list {
     letter = words.split(template.text)
-    index.keys[at] == letter.keys and index.has_breaks_of(at, letter)
+    index.keys[at] == letter.keys
+      and index.has_breaks_of(at, letter)
+      and index.forms[at] == blanks.forms_in(letter)
   }
 }
 
@@ -234,7 +238,7 @@ pub fn Review.assess(self, comment: Comment) -> Assessment {
   // A phrase of the sender's own earns high priority, and nothing else does.
   claim (result.priority is :high) == any sentence in sentences.split(whole) {
     not @is_copied(whole, sentence)
-      and passages.has_own_phrase(whole, sentence, @copied_words(whole), @criteria)
+      and passages.has_own_phrase(whole, sentence, @copying_in(whole, sentence), @criteria)
   }
 
   letter = words.split(comment.text)
@@ -248,10 +252,14 @@ pub fn Review.assess(self, comment: Comment) -> Assessment {
   added = changed.map(change => passages.examine(letter, change, @criteria))
   if kind is not :form_letter {
     prove every change in changed {
-      passages.adds_phrase(letter, change, @criteria.phrases)
-        == passages.has_own_phrase(letter, change.sentence, @copied_words(letter), @criteria)
+      passages.adds_phrase(letter, change, @criteria.phrases) == passages.has_own_phrase(
+        letter,
+        change.sentence,
+        @copying_in(letter, change.sentence),
+        @criteria,
+      )
     } by {
-      passages.added_is_own(letter, change, @copied_words(letter), @criteria)
+      passages.added_is_own(letter, change, @copying_in(letter, change.sentence), @criteria)
     }
 
     prove every at, change in changed {
@@ -281,11 +289,14 @@ spec fn Review.is_copied(self, letter: words.Words, sentence: sentences.Sentence
   }
 }
 
-spec fn Review.copied_words(self, letter: words.Words) -> [Bool] {
+spec fn Review.copying_in(
+  self,
+  letter: words.Words,
+  sentence: sentences.Sentence,
+) -> changes.Copying {
   match @templates.origin_of(letter) {
-    :form_letter(_) => letter.keys.map(_ => true)
-    :personalized(at) => @templates.in_runs(at, letter)
-    :original => letter.keys.map(_ => false)
+    :form_letter(at) | :personalized(at) => changes.copying_in(letter, sentence, @templates, at)
+    :original => changes.no_copying(letter)
   }
 }
 

@@ -93,7 +93,7 @@ test "a filled-in blank beside the template's phrase is only of medium priority"
   expect assess(campaign.replace("my county", "Polk County")).priority == :medium
 }
 
-test "fewer than five of the template's words between two blanks count as the sender's" {
+test "fewer than five of the template's words between unmarked blanks count as the sender's" {
   template = "I am a JOB and studies show that TOWN will suffer under this rule for years to come."
   review = Review.new(Setup {
     templates: [Template { name: "t", text: template }],
@@ -247,4 +247,25 @@ test "within a priority, more criteria come first, then more words, then the fir
     "We measured it in a great many ways.",
   ])
   expect report.reading_order == [4, 3, 5, 1, 0, 2]
+}
+
+test "a sentence that was left unchanged earns nothing, even if it would fill another's blank" {
+  template = "Studies show ___. {campaign}"
+  review = Review.new(Setup {
+    templates: [Template { name: "t", text: template }],
+    evidence: ["studies show"],
+  })
+
+  result = review.assess(Comment { id: "c", text: "{template} Al" })
+  expect result.priority == :low and result.quotes() == ["Al"]
+}
+
+test "blanks don't make a copy of a comment that shares no run with the template" {
+  review = Review.new(Setup {
+    templates: [Template { name: "t", text: "I am a ___ and studies show ___." }],
+    evidence: ["studies show"],
+  })
+
+  result = review.assess(Comment { id: "c", text: "I am a nurse and studies show harm." })
+  expect (result.kind, result.priority) == (:original, :high)
 }

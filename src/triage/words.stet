@@ -23,6 +23,11 @@ pub spec fn are_in_order(spans: [Span]) -> Bool {
   }
 }
 
+pub spec fn lie_within(spans: [Span], range: Span) -> Bool {
+  are_in_order(spans)
+    and every span in spans { range.start <= span.start and span.end <= range.end }
+}
+
 type CharClass =
   | letter
   | digit

@@ -12,7 +12,13 @@ proof fn new_word_is_own(
   require review.templates.origin_of(letter) returns _
 
   claim not review.is_copied(letter, sentence)
-  claim review.copied_words(letter).get(word) == false
+  claim review.copying_in(letter, sentence).is_copied.get(word) == false
+
+  if review.templates.origin_of(letter) is :form_letter(at) | :personalized(at)
+      and review.templates.forms.get(at) is some(forms)
+      and blanks.find_pieces(forms, letter, sentence.words) is some(pieces) {
+    prove not changes.cover(pieces, word)
+  }
 }
 
 proof fn new_word_is_quoted(review: Review, comment: Comment, word: Size) {
@@ -51,6 +57,11 @@ proof fn new_phrase_is_high(
   if sentences.split(letter).first_where(each => each.words.has(word)) is some(sentence) {
     new_word_is_own(review, letter, sentence, word)
     prove review.criteria.phrases.is_at(phrase, letter, start, sentence.words.start)
-    prove passages.has_own_phrase(letter, sentence, review.copied_words(letter), review.criteria)
+    prove passages.has_own_phrase(
+      letter,
+      sentence,
+      review.copying_in(letter, sentence),
+      review.criteria,
+    )
   }
 }

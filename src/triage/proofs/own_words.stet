@@ -1,11 +1,11 @@
 // Shows that a phrase has a word that's marked as added just when it has one of the sender's own.
 part of passages
 
-pub proof fn added_is_own(letter: Words, change: Change, is_copied: [Bool], criteria: Criteria) {
-  require change.fits(is_copied)
+pub proof fn added_is_own(letter: Words, change: Change, copying: Copying, criteria: Criteria) {
+  require change.fits(copying)
 
   claim adds_phrase(letter, change, criteria.phrases)
-    == has_own_phrase(letter, change.sentence, is_copied, criteria)
+    == has_own_phrase(letter, change.sentence, copying, criteria)
 
   range = change.sentence.words
   if change.authorship is :edited {
@@ -13,20 +13,21 @@ pub proof fn added_is_own(letter: Words, change: Change, is_copied: [Bool], crit
       every start in 0..range.end {
         touches(change.added, start, start + phrase.keys.size)
           == any at in start..start + phrase.keys.size {
-            range.has(at) and is_copied.get(at) == false
+            range.has(at) and copying.is_copied.get(at) == false
           }
       }
     } by {
-      touched_word_is_own(change, is_copied, start, start + phrase.keys.size)
+      touched_word_is_own(change, copying, start, start + phrase.keys.size)
     }
   }
 }
 
-proof fn touched_word_is_own(change: Change, is_copied: [Bool], start: Int, end: Int) {
-  require change.fits(is_copied), change.authorship is :edited, start < end
+proof fn touched_word_is_own(change: Change, copying: Copying, start: Int, end: Int) {
+  require change.fits(copying), change.authorship is :edited, start < end
 
-  claim touches(change.added, start, end)
-    == any at in start..end { change.sentence.words.has(at) and is_copied.get(at) == false }
+  claim touches(change.added, start, end) == any at in start..end {
+    change.sentence.words.has(at) and copying.is_copied.get(at) == false
+  }
 
   if change.added.first_where(span => span.start < end and start < span.end) is some(span) {
     prove changes.cover(change.added, max(start, span.start))
