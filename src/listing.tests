@@ -73,3 +73,17 @@ test "each stretch of added words is listed" {
   expect listing_of("I object. Sadly the rule will cost us far too much, friend.")
     .ends_with("    added: \"Sadly\"\n    added: \"friend\"\n")
 }
+
+test "a phrase that the template doesn't have isn't called the template's" {
+  text = "In all of our counties our data do not show harm from the present limit."
+  template = triage.Template { name: "t", text }
+  review = triage.Review.new(triage.Setup { templates: [template], evidence: ["data show"] })
+  comment = triage.Comment { id: "1", text: text.replace("do not ", "") }
+  expect render(review.report([comment])).ends_with("""
+    [high] 1, personalized from t
+      "In all of our counties our data show harm from the present limit."
+        nothing added: it was cut, reordered or split
+        evidence: "data show"
+
+    """)
+}

@@ -77,3 +77,12 @@ test "a sentence that's changed outside its blanks is judged as if it had none" 
 test "a template with its blanks left in or taken out is a form letter" {
   expect assess(each(wells("___", "___"), wells("", ""))).kind == :form_letter
 }
+
+test "a phrase that's made by cutting words is the sender's" {
+  reversed = limit_claim.replace("do not ", "")
+  result = assess("{limit_opening} {reversed}")
+  expect (result.kind, result.priority) == (:personalized, :high) and result.topics.is_empty()
+  expect only_passage(result).quote.text == reversed
+  expect only_passage(result).authorship == :edited and added_in(result).is_empty()
+  expect findings_in(result) == [("data show", true)]
+}
