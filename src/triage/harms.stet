@@ -71,6 +71,32 @@ pub proof fn a_new_word_is_never_dropped(setup: Setup, comments: [Comment], at: 
   }
 }
 
+// A template is never credited with a phrase that it doesn't have. If one is found in a copy, it's
+// called the sender's, and the copy is read with high priority.
+pub proof fn a_template_gets_no_phrase_it_lacks(setup: Setup, comment: Comment) {
+  claim if Review.new(setup) returns review {
+    assessment = review.assess(comment)
+    every passage in assessment.passages {
+      every finding in passage.findings {
+        if finding.criterion is not :section and not says(assessment.template, finding.listed, setup) {
+          finding.is_added and assessment.priority is :high
+        }
+      }
+    }
+  }
+}
+
+// Whether the template with this name has the phrase's words in a row.
+spec fn says(name: Text?, listed: Text, setup: Setup) -> Bool {
+  any template in setup.templates {
+    keys = words.split(template.text).keys
+    phrase = words.split(listed).keys
+    name == template.name and any start in 0..keys.size {
+      keys.slice(start, start + phrase.size) == phrase
+    }
+  }
+}
+
 spec fn is_new(key: Text, list: [Template]) -> Bool {
   every template in list { not words.split(template.text).keys.has(key) }
 }

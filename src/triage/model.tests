@@ -22,7 +22,11 @@ const template_texts: List<Text> = [
     + "{with_blanks[1]}",
 ]
 
-const signals: List<Text> = ["studies show", "data", "instead"]
+// The last three can be made by cutting a word, and one template has the last.
+const signals: List<Text> = [
+  "studies show", "data", "instead", "show rule", "rule too", "written the",
+]
+
 const section_numbers: List<Text> = ["3.2", "5.1", "9.4"]
 
 table Word       | text: Str {
@@ -194,7 +198,9 @@ fn model(letter: Letter) -> Expected {
       for place in places_of(phrase, flat(letter)) {
         for at in max(place, start)..min(place + phrase.size, end) {
           has_signal = true
-          if is_written or is_own[at - start] { has_own_signal = true }
+          if is_written or is_own[at - start] or places_of(phrase, flat(source)).is_empty() {
+            has_own_signal = true
+          }
         }
       }
     }
@@ -289,4 +295,26 @@ test "a signer is quoted for every filling, and earns nothing high from the temp
   expect result.priority == :medium
   expect result.passages.map(passage => passage.authorship) == [:edited]
   expect result.passages[0].added.map(quote => quote.text) == fillings
+}
+
+test "a phrase that's made by any cut is the sender's, unless the copied template has it too" {
+  all = List.filled_by(16, at => "w{"x".repeat(at)}")
+
+  // Every word that's left is still in a copied run.
+  start = each(1..11)
+  end = each(start + 1..12)
+  made = "{all[start - 1]} {all[end]}"
+  cut = (all[..start] + all[end..]).join(" ")
+
+  opening = "we oppose the rule as written. ".repeat(4)
+  is_in_template = each(false, true)
+  text = "{opening}{all.join(" ")}. {if is_in_template { made } else { "" }}"
+  result = triage.Review.new(triage.Setup {
+    templates: [triage.Template { name: "t", text }, triage.Template { name: "u", text: made }],
+    alternatives: [made],
+  }).assess(Comment { id: "c", text: "{opening}{cut}." })
+
+  expect result.passages.flat_map(passage => passage.findings).map(found => found.is_added)
+    == [not is_in_template]
+  expect result.priority == if is_in_template { :medium } else { :high }
 }
