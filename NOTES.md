@@ -6,8 +6,6 @@
   sentence can fill one sentence. So "Ft. Dodge" in a blank, which seems to split it, or "Acme Inc."
   in a last blank, which seems to join it to the next, is judged as if there were no blanks. That
   signer can still get high priority for the template's phrase.
-- **Is a phrase the sender's own if they made it only by removing words?** Cutting "our data do not
-  show" to "our data show" adds no word, so here it's quoted with medium priority, and not high.
 - **Should shorthand citations count?** Here "3.2(a) and (b)" cites only 3.2(a).
 
 ## Rules that must always hold
@@ -23,6 +21,7 @@
 6. The listing shows every comment in the reading order, with all of its passages.
 7. Filling in a blank never earns high priority for a phrase that's wholly the template's, and every
    word of a filling is quoted to a reader.
+8. A listed phrase in a passage earns high priority if the copied template doesn't have it.
 
 ## Other rules
 
@@ -44,6 +43,7 @@
 - Phrases match whole words, with no stemming, so list "study" and "studies" separately.
 - Punctuation doesn't matter in a phrase, so "the first phase. In 2020" has "phase in", and "we
   can't" has "we can".
+- A template has a phrase if it has its words in a row, even across a stop or a blank.
 - A doubtful citation is kept: "3.2 mg/L" cites 3.2, "under section 3, 4 farms closed" cites 4 too,
   and "for my part I agree" cites a section I.
 - A section number with several parts, such as 3.2 or 4(b), counts anywhere but in an amount, such

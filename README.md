@@ -39,7 +39,7 @@ A *passage* is a sentence that the sender wrote or edited.
 
 | Priority | Earned by |
 |-|-|
-| `high` | a listed phrase with a word that the sender added, or in a sentence that's at least half theirs and fills no blanks |
+| `high` | a listed phrase that the copied template doesn't have, or with a word that the sender added, or in a sentence that's at least half theirs and fills no blanks |
 | `medium` | any other passage that has a listed phrase or cites a section |
 | `low` | neither. The comment is still listed, with all of its passages |
 | `count_only` | a form letter. Read its template once |
@@ -106,10 +106,11 @@ These hold for every call that returns. They take a text's words as the library 
 - Every finding is of a listed phrase or section that has a word in that sentence.
 - A comment has high or medium priority exactly when it has a finding, and its topics are exactly
   the sections in its findings.
-- It has high priority exactly when a passage has a listed phrase with one of the sender's own words
-  in it, or has a listed phrase, is at least half the sender's and fills no blanks. In a filled
-  sentence, the sender's words are just those at the blanks. In any other, a word is the sender's
-  unless it's in a run of words that the copied template has too.
+- It has high priority exactly when a passage has a listed phrase, and the copied template doesn't
+  have the phrase, or one of its words is the sender's own, or the passage is at least half the
+  sender's and fills no blanks. In a filled sentence, the sender's words are just those at the
+  blanks. In any other, a word is the sender's unless it's in a run that the template has too.
+- A phrase is only marked as the template's if the copied template has its words in a row.
 - A sentence is taken as filled exactly when it fills one of the template's sentences in which
   blanks were found, and an earlier blank takes as few words as it can.
 
@@ -138,8 +139,8 @@ These hold for every call that returns. They take a text's words as the library 
   sentence before; the lists of words like "section" and "percent"; which punctuation in a number
   counts as the same; telling a footnote or a remark in brackets from part of a number; and that
   the amounts above, and bare plain numbers, aren't taken for citations.
-- The stretches that a passage shows as added, and a finding's note that its words are the
-  template's.
+- The stretches that a passage shows as added, and the rest of the rule for noting a finding as the
+  template's words.
 - The order of a comment's passages and topics, and the order within a priority.
 - Which setups are refused, and that the others are accepted.
 - Reading the setup and the CSV, writing JSON, escaping a quote, the listing's counts and other

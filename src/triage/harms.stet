@@ -75,12 +75,28 @@ pub proof fn a_new_word_is_never_dropped(setup: Setup, comments: [Comment], at: 
 // called the sender's, and the copy is read with high priority.
 pub proof fn a_template_gets_no_phrase_it_lacks(setup: Setup, comment: Comment) {
   claim if Review.new(setup) returns review {
-    assessment = review.assess(comment)
-    every passage in assessment.passages {
-      every finding in passage.findings {
-        if finding.criterion is not :section and not says(assessment.template, finding.listed, setup) {
-          finding.is_added and assessment.priority is :high
+    if review.assess(comment) returns assessment {
+      every passage in assessment.passages {
+        every finding in passage.findings {
+          if finding.criterion is not :section
+              and not says(assessment.template, finding.listed, setup) {
+            finding.is_added and assessment.priority is :high
+          }
         }
+      }
+    }
+  }
+
+  if Review.new(setup) returns review {
+    if review.assess(comment) returns assessment {
+      prove every passage in assessment.passages {
+        every finding in passage.findings {
+          if finding.criterion is not :section and not finding.is_added {
+            says(assessment.template, finding.listed, setup)
+          }
+        }
+      } by {
+        credited_phrase_is_said(setup, review, comment, passage, finding)
       }
     }
   }
@@ -89,11 +105,8 @@ pub proof fn a_template_gets_no_phrase_it_lacks(setup: Setup, comment: Comment) 
 // Whether the template with this name has the phrase's words in a row.
 spec fn says(name: Text?, listed: Text, setup: Setup) -> Bool {
   any template in setup.templates {
-    keys = words.split(template.text).keys
-    phrase = words.split(listed).keys
-    name == template.name and any start in 0..keys.size {
-      keys.slice(start, start + phrase.size) == phrase
-    }
+    name == template.name
+      and phrases.has_in_a_row(words.split(template.text).keys, words.split(listed).keys)
   }
 }
 

@@ -2,7 +2,7 @@
 part proofs/own_words
 
 import ./changes { Authorship, Change, Copying }
-import ./phrases
+import ./phrases { Said }
 import ./sections
 import ./sentences { Sentence }
 import ./words { Span, Words }
@@ -17,7 +17,10 @@ pub data Finding {
   criterion: Criterion,
   listed: Text,  // the phrase or the section number, as the reviewers listed it
   quote: Quote,
-  is_added: Bool,  // false if none of its words is in the passage's `added`
+
+  // Whether it's the sender's own: it has a word in the passage's `added`, or it's a phrase that
+  // the copied template doesn't have.
+  is_added: Bool,
 }
 
 // A sentence that the sender wrote or edited.
@@ -124,11 +127,12 @@ spec fn has_only_citations(
 }
 
 // Whether a listed phrase has a word in the sentence that's the sender's own, or has any word in a
-// sentence that they wrote.
+// sentence and either they wrote the sentence or the template doesn't have the phrase.
 pub spec fn has_own_phrase(
   letter: Words,
   sentence: Sentence,
   copying: Copying,
+  in_template: Said,
   criteria: Criteria,
 ) -> Bool {
   opaque
@@ -137,15 +141,22 @@ pub spec fn has_own_phrase(
   any phrase: phrases.Phrase {
     any start in 0..range.end {
       criteria.phrases.is_at(phrase, letter, start, range.start)
-        and (copying.is_written(range) or any at in start..start + phrase.keys.size {
-          range.has(at) and copying.is_copied.get(at) == false
-        })
+        and (copying.is_written(range)
+          or not in_template.has(phrase.keys)
+          or any at in start..start + phrase.keys.size {
+            range.has(at) and copying.is_copied.get(at) == false
+          })
     }
   }
 }
 
 // The same, by what a change says that the sender added.
-pub spec fn adds_phrase(letter: Words, change: Change, index: phrases.Index) -> Bool {
+pub spec fn adds_phrase(
+  letter: Words,
+  change: Change,
+  in_template: Said,
+  index: phrases.Index,
+) -> Bool {
   opaque
 
   range = change.sentence.words
@@ -153,7 +164,17 @@ pub spec fn adds_phrase(letter: Words, change: Change, index: phrases.Index) -> 
     any start in 0..range.end {
       index.is_at(phrase, letter, start, range.start)
         and (change.authorship is :written
+          or not in_template.has(phrase.keys)
           or touches(change.added, start, start + phrase.keys.size))
+    }
+  }
+}
+
+// Whether each phrase that's called the template's is one that it has.
+pub spec fn credits_only(findings: [Finding], in_template: Said, index: phrases.Index) -> Bool {
+  every finding in findings {
+    finding.criterion is :section or finding.is_added or any phrase: phrases.Phrase {
+      index.has(phrase) and phrase.listed == finding.listed and in_template.has(phrase.keys)
     }
   }
 }
@@ -181,15 +202,16 @@ spec fn Finding.is_of(self, phrase: phrases.Phrase, letter: Words, start: Int) -
     and letter.spans.get(start + phrase.keys.size - 1)?.end == @quote.end
 }
 
-pub fn examine(letter: Words, change: Change, criteria: Criteria) -> Passage {
+pub fn examine(letter: Words, change: Change, in_template: Said, criteria: Criteria) -> Passage {
   proved require change.sentence.is_in(letter) and words.are_in_order(change.added)
 
   claim result.is_quoted_from(letter.text)
   claim shows(result, letter, change.sentence, criteria)
-  claim result.has_own_signal() == adds_phrase(letter, change, criteria.phrases)
+  claim result.has_own_signal() == adds_phrase(letter, change, in_template, criteria.phrases)
+  claim credits_only(result.findings, in_template, criteria.phrases)
 
   sentence = change.sentence
-  signals = signals_in(letter, change, criteria.phrases)
+  signals = signals_in(letter, change, in_template, criteria.phrases)
   citations = citations_in(letter, change, criteria.sections)
   findings = signals + citations
 
@@ -202,7 +224,12 @@ pub fn examine(letter: Words, change: Change, criteria: Criteria) -> Passage {
   }
 }
 
-fn signals_in(letter: Words, change: Change, index: phrases.Index) -> List<Finding> {
+fn signals_in(
+  letter: Words,
+  change: Change,
+  in_template: Said,
+  index: phrases.Index,
+) -> List<Finding> {
   proved require change.sentence.is_in(letter) and words.are_in_order(change.added)
 
   claim result.all(
@@ -211,20 +238,22 @@ fn signals_in(letter: Words, change: Change, index: phrases.Index) -> List<Findi
   claim has_every_phrase(result, letter, change.sentence.words, index)
   claim has_only_phrases(result, letter, change.sentence.words, index)
   claim result.any(finding => finding.is_added or change.authorship is :written)
-    == adds_phrase(letter, change, index)
+    == adds_phrase(letter, change, in_template, index)
+  claim credits_only(result, in_template, index)
 
   matches = index.find(letter, change.sentence.words)
   signals = matches.map(found => Finding {
     criterion: if found.phrase.signal is :evidence { :evidence } else { :alternative },
     listed: found.phrase.listed,
     quote: quote_of(letter.text, letter.bytes_of(found.words)),
-    is_added: overlaps(change.added, found.words),
+    is_added: overlaps(change.added, found.words) or not in_template.has(found.phrase.keys),
   })
 
   prove every at, found in matches {
     signals[at].is_of(found.phrase, letter, found.words.start)
       and signals[at].is_added
-        == touches(change.added, found.words.start, found.words.start + found.phrase.keys.size)
+        == (touches(change.added, found.words.start, found.words.start + found.phrase.keys.size)
+          or not in_template.has(found.phrase.keys))
   }
 
   signals

@@ -12,10 +12,12 @@ fn criteria() -> Criteria {
 
 fn passages_in(text: Str) -> List<Passage> {
   var index = templates.Index.new()
-  index.add(words.split("We ask that you keep section 3.2 instead of the old rule."))
+  template = words.split("We ask that you keep section 3.2 instead of the old rule.")
+  index.add(template)
+  in_template = criteria().phrases.said_in(template)
 
   letter = words.split(text)
-  changes.in_copy(letter, index, 0).map(change => examine(letter, change, criteria()))
+  changes.in_copy(letter, index, 0).map(change => examine(letter, change, in_template, criteria()))
 }
 
 test "a passage quotes its sentence, its added words and its findings as they were written" {

@@ -7,6 +7,9 @@ pub type Signal = evidence | alternative
 pub data Phrase { signal: Signal, listed: Text, keys: List<Text> } where keys.size > 0
 pub data Match { phrase: Phrase, words: Span }
 
+// The words of each listed phrase that some text has.
+pub type Said = Set<List<Text>>
+
 pub type Index { by_first_word: Map<Text, List<Phrase>> = Map(), longest: Size = 0 }
   claim every first, phrases in @by_first_word {
     every phrase in phrases { phrase.keys[0] == first and phrase.keys.size <= @longest }
@@ -51,6 +54,25 @@ pub fn Index.find(self, letter: Words, range: Span) -> List<Match> {
   }
 
   matches
+}
+
+pub fn Index.said_in(self, text: Words) -> Said {
+  claim @is_said_in(result, text.keys)
+
+  matches = @find(text, Span { start: 0, end: text.size() })
+  prove every found in matches { has_in_a_row(text.keys, found.phrase.keys) }
+  Set.of(matches.map(found => found.phrase.keys))
+}
+
+// Whether `said` has just those of the listed phrases whose words `keys` has in a row.
+pub spec fn Index.is_said_in(self, said: Said, keys: [Text]) -> Bool {
+  every phrase: Phrase {
+    if @has(phrase) { said.has(phrase.keys) == has_in_a_row(keys, phrase.keys) }
+  }
+}
+
+pub spec fn has_in_a_row(keys: [Text], part: [Text]) -> Bool {
+  any start in 0..keys.size { keys.slice(start, start + part.size) == part }
 }
 
 fn starts_at(phrase: Phrase, letter: Words, start: Size) -> Bool {

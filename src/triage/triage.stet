@@ -2,7 +2,7 @@
 // criteria to what each sender added. This module is the library's whole interface.
 pub module
 
-part batch, harms, proofs/copies, proofs/new_words
+part batch, harms, proofs/copies, proofs/credits, proofs/new_words
 
 import json { Json }
 import ./blanks
@@ -74,10 +74,16 @@ pub type Review {
   template_names: List<Text>,
   templates: templates.Index,
   criteria: passages.Criteria,
+  template_phrases: List<phrases.Said>,  // the listed phrases that each template has
 }
   // Copies are counted by their template's name, so each template needs one of its own.
   claim @template_names.size == @templates.keys.size
   claim every name in @template_names { @template_names.count_of(name) == 1 }
+
+  claim @template_phrases.size == @templates.keys.size
+  claim every at, said in @template_phrases {
+    @criteria.phrases.is_said_in(said, @templates.keys[at])
+  }
 
 pub fn Review.new(setup: Setup) -> Review fails SetupError {
   // The review has the templates that it was given, and every phrase.
@@ -124,8 +130,9 @@ pub fn Review.new(setup: Setup) -> Review fails SetupError {
   var signals = phrases.Index.new()
   add_phrases(edit signals, :evidence, setup.evidence)
   add_phrases(edit signals, :alternative, setup.alternatives)
+  template_phrases = setup.templates.map(template => signals.said_in(words.split(template.text)))
   criteria = passages.Criteria { phrases: signals, sections: index_sections(setup.sections) }
-  Review { template_names: names.keys(), templates: index, criteria }
+  Review { template_names: names.keys(), templates: index, criteria, template_phrases }
 }
 
 fn add_phrases(edit index: phrases.Index, signal: phrases.Signal, list: [Text]) {
@@ -237,9 +244,19 @@ pub fn Review.assess(self, comment: Comment) -> Assessment {
 
   // A phrase of the sender's own earns high priority, and nothing else does.
   claim (result.priority is :high) == any sentence in sentences.split(whole) {
-    not @is_copied(whole, sentence)
-      and passages.has_own_phrase(whole, sentence, @copying_in(whole, sentence), @criteria)
+    not @is_copied(whole, sentence) and @has_own_phrase(whole, sentence)
   }
+
+  // A phrase is only called the template's if the template has it, and any other earns high.
+  claim every passage in result.passages {
+    passages.credits_only(
+      passage.findings,
+      @phrases_in(@templates.origin_of(whole)),
+      @criteria.phrases,
+    )
+  }
+
+  claim (result.priority is :high) == result.passages.any(passage => passage.has_own_signal())
 
   letter = words.split(comment.text)
   origin = @templates.origin_of(letter)
@@ -249,21 +266,25 @@ pub fn Review.assess(self, comment: Comment) -> Assessment {
     :original => (Kind.original, changes.in_original(letter))
   }
 
-  added = changed.map(change => passages.examine(letter, change, @criteria))
+  in_template = @phrases_in(origin)
+  added = changed.map(change => passages.examine(letter, change, in_template, @criteria))
   if kind is not :form_letter {
     prove every change in changed {
-      passages.adds_phrase(letter, change, @criteria.phrases) == passages.has_own_phrase(
+      passages.adds_phrase(letter, change, in_template, @criteria.phrases)
+        == @has_own_phrase(letter, change.sentence)
+    } by {
+      passages.added_is_own(
         letter,
-        change.sentence,
+        change,
         @copying_in(letter, change.sentence),
+        in_template,
         @criteria,
       )
-    } by {
-      passages.added_is_own(letter, change, @copying_in(letter, change.sentence), @criteria)
     }
 
     prove every at, change in changed {
-      added[at].has_own_signal() == passages.adds_phrase(letter, change, @criteria.phrases)
+      added[at].has_own_signal()
+        == passages.adds_phrase(letter, change, in_template, @criteria.phrases)
     }
   }
 
@@ -281,12 +302,27 @@ pub fn Review.assess(self, comment: Comment) -> Assessment {
   }
 }
 
+// An original has no template, so every phrase in it is its sender's.
+const no_phrases = phrases.Said()
+
+fn Review.phrases_in(self, origin: templates.Origin) -> read phrases.Said {
+  match origin {
+    :form_letter(at) | :personalized(at) => @template_phrases[at]
+    :original => no_phrases
+  }
+}
+
 spec fn Review.is_copied(self, letter: words.Words, sentence: sentences.Sentence) -> Bool {
   match @templates.origin_of(letter) {
     :form_letter(_) => true
     :personalized(at) => @templates.has_whole(at, sentence.keys_in(letter))
     :original => false
   }
+}
+
+spec fn Review.has_own_phrase(self, letter: words.Words, sentence: sentences.Sentence) -> Bool {
+  in_template = @phrases_in(@templates.origin_of(letter))
+  passages.has_own_phrase(letter, sentence, @copying_in(letter, sentence), in_template, @criteria)
 }
 
 spec fn Review.copying_in(

@@ -117,7 +117,7 @@ test "a sentence is the sender's once half of its words are" {
     == :high
 }
 
-test "a phrase that's made only by removing words is quoted, with medium priority" {
+test "a phrase that's made only by removing words is quoted, with high priority" {
   template = "For many years now our data do not show any harm to the rivers."
   review = Review.new(Setup {
     templates: [Template { name: "t", text: template }],
@@ -125,7 +125,7 @@ test "a phrase that's made only by removing words is quoted, with medium priorit
   })
 
   result = review.assess(Comment { id: "c", text: template.replace("do not ", "") })
-  expect result.priority == :medium
+  expect result.priority == :high
   expect result.passages[0].findings.map(finding => finding.quote.text) == ["our data show"]
 }
 

@@ -1,11 +1,17 @@
 // Shows that a phrase has a word that's marked as added just when it has one of the sender's own.
 part of passages
 
-pub proof fn added_is_own(letter: Words, change: Change, copying: Copying, criteria: Criteria) {
+pub proof fn added_is_own(
+  letter: Words,
+  change: Change,
+  copying: Copying,
+  in_template: Said,
+  criteria: Criteria,
+) {
   require change.fits(copying)
 
-  claim adds_phrase(letter, change, criteria.phrases)
-    == has_own_phrase(letter, change.sentence, copying, criteria)
+  claim adds_phrase(letter, change, in_template, criteria.phrases)
+    == has_own_phrase(letter, change.sentence, copying, in_template, criteria)
 
   range = change.sentence.words
   if change.authorship is :edited {
