@@ -196,3 +196,67 @@ test "a section is found when it's cited as it was listed" (parts: List<Part>) {
     index.find(letter, Span { start: 0, end: letter.size() }) else panic("not found once")
   expect letter.text[citation.bytes.start..citation.bytes.end] == listed
 }
+
+fn sections_in(text: Str, among: [Text]) -> List<Text> {
+  cited(text, among).split_text(" | ").map(citation => Text(citation.cut('=').0))
+}
+
+table Label | text: Str {
+  a         | "a"
+  b         | "B"
+  digits    | "12"
+  roman     | "iv"
+  doubled   | "aa"
+  inserted  | "1a"
+}
+
+table Joint   | text: Str {
+  comma       | ", "
+  tight_comma | ","
+  hyphen      | "-"
+  dash        | " – "
+  with_and    | " and "
+  comma_and   | ", AND\n"
+  with_or     | " or "
+  comma_or    | ",or"
+  to          | " to "
+  through     | ", through "
+}
+
+table Stem | text: Str {
+  plain    | "4"
+  dotted   | "3.2"
+  longer   | "3.2.1"
+  suffixed | "3.2a"
+  divided  | "3.2(a)"
+  dashed   | "52.212-4"
+  named    | "Appendix B"
+}
+
+// `deeper` is a second label that follows at once, as in (b)(1).
+data Further { joint: Joint, label: Label, deeper: Label? }
+
+test "a list of labels cites what it would if each number were written in full" (
+  first: Label,
+  rest: List<Further>,
+  listed: List<(Label, Label?)>,
+) {
+  stem = each(Stem.all).text
+  var among = each(List<Text>(), ["3.2", "4", "Appendix B", "52.212-4"], [Text(stem)])
+  for (label, deeper) in listed { among.push("{stem}({label.text}){in_brackets(deeper)}") }
+
+  var short = "{each("", "section ")}{stem}({first.text})", number = Text(stem)
+  var full = copy short
+  for item in rest {
+    labels = "({item.label.text}){in_brackets(item.deeper)}"
+    short.add("{item.joint.text}{labels}")
+    full.add(", {number}{labels}")
+    if item.deeper is not none { number.add("({item.label.text})") }
+  }
+
+  expect sections_in(short, among) == sections_in(full, among)
+}
+
+fn in_brackets(label: Label?) -> Text {
+  if label is some(inner) { "({inner.text})" } else { "" }
+}
