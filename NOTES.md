@@ -6,7 +6,9 @@
   sentence can fill one sentence. So "Ft. Dodge" in a blank, which seems to split it, or "Acme Inc."
   in a last blank, which seems to join it to the next, is judged as if there were no blanks. That
   signer can still get high priority for the template's phrase.
-- **Should shorthand citations count?** Here "3.2(a) and (b)" cites only 3.2(a).
+- **Should a further label always replace the last one?** Here it does, as the ticket says. So the
+  (b) of "3.2(a)(1) and (b)" is read as 3.2(a)(b), and cites 3.2(a), though the sender may well have
+  meant 3.2(b).
 
 ## Rules that must always hold
 
@@ -22,6 +24,7 @@
 7. Filling in a blank never earns high priority for a phrase that's wholly the template's, and every
    word of a filling is quoted to a reader.
 8. A listed phrase in a passage earns high priority if the copied template doesn't have it.
+9. "3.2(a) and (b)" has the same topics as "3.2(a) and 3.2(b)".
 
 ## Other rules
 
@@ -53,6 +56,13 @@
 - A footnote's raised digit is no part of a section's number, unless the section is listed with it.
 - A citation goes to the most exact section that's listed: 3.2(a)(1) cites 3.2 unless 3.2(a) is
   listed too. A remark such as "3.2 (a bad rule)" names no subsection. A range cites only its ends.
+- A further label in the same sentence stands for the number before it, listed or not, with this
+  label in place of its last. It's joined on by a comma, or by a dash, "and", "or", "to" or
+  "through", with or without a comma first. Its finding quotes just the label and its brackets.
+- Such a label is in round brackets. It's a letter, a repeated letter, digits, a numeral of i, v and
+  x, a word that a listed section has in brackets, or several of those that touch, as in (1a).
+  Anything else, such as "(fees)" or "(b, c)", names no subsection and ends the list.
+- In "3.2(a) and (b)(1)", the (b)(1) stands for 3.2(b)(1), and is quoted whole if that's listed.
 - A section that's listed twice, as 3.2 and § 3.2, is one topic, under the first of those names.
 - A phrase or a citation that spans two sentences, as "Art. 5" seems to, is quoted whole in each.
 - A copy belongs to one template: the one that it takes the most words from, then the shortest, then

@@ -62,7 +62,8 @@ A passage is listed even if a phrase or a citation in it isn't found.
 - A sentence that's changed outside its blanks is judged as if it had none.
 - A phrase isn't found if it's split by a symbol, a footnote's mark or a hyphenated line break. Text
   that's taken from a PDF may need its hyphens mended first.
-- Shorthand such as "¶ 4", "40CFR3.2" and "sections 101,102" cites nothing.
+- "3.2(a) and (b)" cites both subsections, but other shorthand isn't found: "¶ 4", "40CFR3.2",
+  "sections 101,102", or the (b) of "3.2(a) & (b)".
 - "Articles 5 and 6" doesn't cite a section that's listed as "Article 5", so it's best listed as 5.
 
 [NOTES.md](NOTES.md) has the finer rules.
@@ -103,7 +104,8 @@ These hold for every call that returns. They take a text's words as the library 
   follows a word like "section", or has several parts and isn't an amount. One that starts inside
   an earlier citation gets no finding of its own. A number only passes for an amount if it touches
   a letter before it, or has a currency or a unit with just spaces or a hyphen between them.
-- Every finding is of a listed phrase or section that has a word in that sentence.
+- Every finding is of a listed phrase or section that has a word in that sentence, or else names a
+  listed section and quotes brackets that are joined on to earlier ones in that sentence.
 - A comment has high or medium priority exactly when it has a finding, and its topics are exactly
   the sections in its findings.
 - It has high priority exactly when a passage has a listed phrase, and the copied template doesn't
@@ -139,6 +141,8 @@ These hold for every call that returns. They take a text's words as the library 
   sentence before; the lists of words like "section" and "percent"; which punctuation in a number
   counts as the same; telling a footnote or a remark in brackets from part of a number; and that
   the amounts above, and bare plain numbers, aren't taken for citations.
+- Further labels, as in "3.2(a) and (b)": that they're found, what joins them on, and which section
+  each one cites. Generated lists are compared with the same numbers written in full.
 - The stretches that a passage shows as added, and the rest of the rule for noting a finding as the
   template's words.
 - The order of a comment's passages and topics, and the order within a priority.

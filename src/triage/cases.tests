@@ -103,3 +103,7 @@ test topics_in {
   "3.2 and (b)"                           => ["3.2"]
   "3.2(b) and (a rule on fees) section 4" => ["3.2(b)", "4"]
 }
+
+test "a label in the next sentence cites nothing" {
+  expect topics_in("3.2(a){each(". And ", ",\n\n", " and\n\n")}(b)") == ["3.2(a)"]
+}

@@ -115,14 +115,17 @@ spec fn has_only_citations(
   index: sections.Index,
 ) -> Bool {
   every finding in findings {
-    finding.criterion is not :section or any place: sections.Place {
-      index.section_at(letter, place) == finding.listed
-        and place.start < range.end
-        and range.start < place.end
-        and letter.spans.get(place.start)?.start == finding.quote.start
-        and letter.spans.get(place.end - 1) is some(last)
-        and last.end <= finding.quote.end
-    }
+    bytes = Span { start: finding.quote.start, end: finding.quote.end }
+    finding.criterion is not :section
+      or index.is_shorthand(letter, range, finding.listed, bytes)
+      or any place: sections.Place {
+        index.section_at(letter, place) == finding.listed
+          and place.start < range.end
+          and range.start < place.end
+          and letter.spans.get(place.start)?.start == finding.quote.start
+          and letter.spans.get(place.end - 1) is some(last)
+          and last.end <= finding.quote.end
+      }
   }
 }
 

@@ -1,5 +1,5 @@
 // Finds where a comment cites the proposal's sections.
-part proofs/spellings
+part shorthand, proofs/spellings
 
 import unicode
 import ./words { Span, Words }
@@ -14,6 +14,7 @@ pub type Index {
   pub readonly listed: Map<Spelling, Text> = Map(),
   prefixes: Set<Spelling> = Set(),  // all that a spelling starts with, to end a search early
   most_words: Size = 0,             // in any one number
+  label_words: Set<Text> = Set(),   // those that a number has after an opening bracket
 }
   claim every spelling, _ in @listed {
     every size in 0..spelling.size + 1 { @prefixes.has(spelling[..size]) }
@@ -51,14 +52,7 @@ pub fn Index.add(edit self, listed: Str) -> Bool {
   number = words.split(listed)
   first = number.keys.find_where(key => not section_words.has(key)) else return false
 
-  var spelling = Spelling()
-  for at in first..number.size() {
-    invariant spelling == spelling_of(number, first, at)
-
-    if at > first { spelling.extend(joiner(number, at)) }
-    spelling.extend(spelled(number, at))
-  }
-
+  spelling = spell(number, first, number.size())
   for size in 0..spelling.size + 1 {
     invariant every shorter in 0..size { @prefixes.has(spelling[..shorter]) }
     invariant every prefix in old @prefixes { @prefixes.has(prefix) }
@@ -67,6 +61,10 @@ pub fn Index.add(edit self, listed: Str) -> Bool {
   }
 
   @most_words = max(@most_words, number.size() - first)
+  for at in first + 1..number.size() {
+    if number.text[..number.spans[at].start].has('(') { _ = @label_words.add(number.keys[at]) }
+  }
+
   if not @listed.has(spelling) { @listed[spelling] = listed }
   true
 }
@@ -75,6 +73,22 @@ pub fn Index.add(edit self, listed: Str) -> Bool {
 pub spec fn number_in(listed: Words) -> [u8]? {
   first = try listed.keys.find_where(key => not section_words.has(key))
   spelling_of(listed, first, listed.keys.size)
+}
+
+fn spell(letter: Words, start: Size, end: Size) -> Spelling {
+  require start < end <= letter.keys.size
+
+  claim result == spelling_of(letter, start, end)
+
+  var spelling = Spelling()
+  for at in start..end {
+    invariant spelling == spelling_of(letter, start, at)
+
+    if at > start { spelling.extend(joiner(letter, at)) }
+    spelling.extend(spelled(letter, at))
+  }
+
+  spelling
 }
 
 spec fn spelling_of(letter: Words, start: Int, end: Int) -> [u8] {
@@ -193,9 +207,10 @@ pub fn Index.find(self, letter: Words, sentence: Span) -> List<Citation> {
   }
 
   claim every citation in result {
-    @is_spelled(letter, citation)
-      and citation.words.start < sentence.end
-      and sentence.start < citation.words.end
+    @is_shorthand(letter, sentence, citation.listed, citation.bytes)
+      or (@is_spelled(letter, citation)
+        and citation.words.start < sentence.end
+        and sentence.start < citation.words.end)
   }
 
   var citations = List<Citation>()
@@ -206,7 +221,7 @@ pub fn Index.find(self, letter: Words, sentence: Span) -> List<Citation> {
     }
   }
 
-  var list = ListState.outside, at = sentence.start
+  var list = ListState.outside, items = Set<Size>(), at = sentence.start
   while at < sentence.end {
     invariant at >= sentence.start
     invariant every place: Place {
@@ -224,6 +239,7 @@ pub fn Index.find(self, letter: Words, sentence: Span) -> List<Citation> {
     is_announced = follows_marker(letter, at)
     list = if is_announced { :among_items } else { list.on_reaching(letter, at) }
     is_item = list is :among_items and not is_attached(letter, at)
+    if is_item { _ = items.add(at) }
     if @citation_at(letter, at, is_announced, is_item) is some(citation) {
       at = citation.words.end
       citations.push(citation)
@@ -236,6 +252,8 @@ pub fn Index.find(self, letter: Words, sentence: Span) -> List<Citation> {
     }
   }
 
+  citations.append(@find_shorthand(letter, sentence, items))
+  citations.sort_by(citation => citation.words.start)
   citations
 }
 
@@ -288,17 +306,20 @@ fn Index.citation_at(
     }
   }
 
-  citation = try @longest_at(letter, start, is_announced or is_in_list)
+  citation = try @longest_at(letter, start, letter.size(), is_announced or is_in_list)
   if is_announced or not is_amount(letter, citation.words) { citation } else { none }
 }
 
-// Returns the most exact section that's spelled from word `start` on, so 3.2(a)(1) cites 3.2 unless
-// 3.2(a) is listed too. A plain number, such as 4 or IV, has too many other uses to count anywhere.
-fn Index.longest_at(self, letter: Words, start: Size, accepts_plain: Bool) -> Citation? {
-  claim @is_longest(letter, start, accepts_plain, result, letter.keys.size + 1, 0)
+// Returns the most exact section that's spelled from word `start` and before word `end`, so
+// 3.2(a)(1) cites 3.2 unless 3.2(a) is listed too. A plain number, such as 4 or IV, has too many
+// other uses to count anywhere.
+fn Index.longest_at(self, letter: Words, start: Size, end: Size, accepts_plain: Bool) -> Citation? {
+  require start < end <= letter.keys.size
+
+  claim @is_longest(letter, start, accepts_plain, result, end + 1, 0)
 
   var spelling = Spelling(), longest: Citation? = none
-  for at in start..letter.size() {
+  for at in start..end {
     invariant spelling == spelling_of(letter, start, at)
     invariant @is_longest(letter, start, accepts_plain, longest, at + 1, 0)
 
