@@ -147,5 +147,27 @@ def awkward_letters():
     triage("one long word", [], ["x" * 2_000_000, "3." * 1_000_000, "e" + "\u0301\u0323" * 200_000])
 
 
+def filled_blanks():
+    form = "I urge you to withdraw the rule. I am a {} and bara data show that {} will suffer."
+    fillings = [("nurse", "Ames")] * 20_000 + [("and bara " * 100_000, "will suffer " * 100_000)]
+    texts = [form.format(*each) for each in fillings]
+    report = triage("filled blanks", [form.format("___", "___")], [*texts, objection])
+    assert report["reading_order"][0] == len(texts)
+    for filling, assessment in zip(fillings, report["assessments"]):
+        [passage] = assessment["passages"]
+        assert [quote["text"] for quote in passage["added"]] == [each.strip() for each in filling]
+
+
+def long_lists_of_labels():
+    numbers = ["3.2(a)", "3.2" + "(1)" * 100_000, f"3.2({'1' * 1_000_000})(a)"]
+    texts = [number + ", (b)" * 100_000 for number in numbers]
+    for assessment in triage("long lists of labels", [], texts)["assessments"]:
+        [passage] = assessment["passages"]
+        quotes = [finding["quote"]["text"] for finding in passage["findings"]]
+        assert quotes == ["3.2"] + ["(b)"] * 100_000
+
+
 large_docket(int(sys.argv[1]) if len(sys.argv) > 1 else 20_000)
 awkward_letters()
+filled_blanks()
+long_lists_of_labels()
