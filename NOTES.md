@@ -62,6 +62,8 @@
 - Such a label is in round brackets. It's a letter, a repeated letter, digits, a numeral of i, v and
   x, a word that a listed section has in brackets, or several of those that touch, as in (1a).
   Anything else, such as "(fees)" or "(b, c)", names no subsection and ends the list.
+- A further label cites one section at most. So "§ 52.212-4(a), (b)" isn't filed under a section 4,
+  though an unlisted 52.212-4(b) that's written in full would be, as a doubtful citation.
 - In "3.2(a) and (b)(1)", the (b)(1) stands for 3.2(b)(1), and is quoted whole if that's listed.
 - A section that's listed twice, as 3.2 and § 3.2, is one topic, under the first of those names.
 - A phrase or a citation that spans two sentences, as "Art. 5" seems to, is quoted whole in each.
