@@ -79,7 +79,6 @@ fn Form.place(self, letter: Words, range: Span) -> List<Span>? {
     invariant words.lie_within(spans, range)
     invariant every done, span in spans { letter.keys.slice(span.start, span.end) == @pieces[done] }
     invariant if at > 0 and not @starts_blank { spans[0].start == range.start }
-    invariant if at == @pieces.size and not @ends_blank { free == range.end }
     invariant every other: List<Span> {
       if @is_filled(letter, range, other) {
         every done, span in spans { span.start <= other[done].start }

@@ -166,7 +166,6 @@ fn gaps_between(spans: [Span], range: Span) -> List<Span> {
   var gaps = List<Span>(), start = range.start
   for done, span in spans {
     invariant start == if done == 0 { range.start } else { spans[done - 1].end }
-    invariant words.are_in_order(gaps)
     invariant every at in range.start..start { cover(gaps, at) != cover(spans, at) }
 
     if start < span.start { gaps.push(Span { start, end: span.start }) }

@@ -55,7 +55,6 @@ pub fn Index.add(edit self, listed: Str) -> Bool {
   spelling = spell(number, first, number.size())
   for size in 0..spelling.size + 1 {
     invariant every shorter in 0..size { @prefixes.has(spelling[..shorter]) }
-    invariant every prefix in old @prefixes { @prefixes.has(prefix) }
 
     _ = @prefixes.add(spelling[..size])
   }
@@ -82,8 +81,6 @@ fn spell(letter: Words, start: Size, end: Size) -> Spelling {
 
   var spelling = Spelling()
   for at in start..end {
-    invariant spelling == spelling_of(letter, start, at)
-
     if at > start { spelling.extend(joiner(letter, at)) }
     spelling.extend(spelled(letter, at))
   }
@@ -223,7 +220,6 @@ pub fn Index.find(self, letter: Words, sentence: Span) -> List<Citation> {
 
   var list = ListState.outside, items = Set<Size>(), at = sentence.start
   while at < sentence.end {
-    invariant at >= sentence.start
     invariant every place: Place {
       if sentence.start <= place.start < at and @is_cited_at(letter, place) {
         any citation in citations { @accounts_for(letter, citation, place) }
@@ -346,7 +342,6 @@ fn Index.longest_at(self, letter: Words, start: Size, end: Size, accepts_plain: 
       }
 
       prove @section_at(letter, here) == @listed.get(number)
-      prove has_parts(letter, here) == (at > start or number.has('.'))
 
       is_plain = at == start and not number.has('.')
       if @listed.get(number) is some(listed) and (accepts_plain or not is_plain) {

@@ -60,12 +60,6 @@ pub fn split(letter: Words) -> List<Sentence> {
     }
 
     invariant first_word <= last and may_break(letter, first_word)
-    invariant every sentence in sentences {
-      may_break(letter, sentence.words.start) and may_break(letter, sentence.words.end)
-    }
-
-    invariant first_word == letter.spans.size or first_byte <= letter.spans[first_word].start
-    invariant every sentence in sentences { sentence.is_in(letter) }
 
     end = last + 1
     end_byte = break_before(letter, end) else continue

@@ -137,8 +137,6 @@ fn Index.cited_by(
     invariant every stem in stems { @allows(stem) }
 
     for label in labels[..labels.size - 1] {
-      invariant every stem in stems { @allows(stem) }
-
       stems = stems.map(stem => @with_label(stem, letter, label))
     }
 

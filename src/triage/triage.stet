@@ -119,7 +119,6 @@ pub fn Review.new(setup: Setup) -> Review fails SetupError {
   for at, template in setup.templates {
     // The templates so far have been kept, each at its own position.
     invariant names.keys() == setup.templates[..at].map(each => each.name)
-    invariant has_templates(index, setup.templates[..at])
 
     letter = words.split(template.text)
     if not names.add(template.name) { fail :repeated_template(template.name) }

@@ -23,8 +23,6 @@ proof fn credited_phrase_is_said(
   origin = review.templates.origin_of(words.split(comment.text))
   prove review.phrases_in(origin).has(words.split(finding.listed).keys)
   if origin is :form_letter(at) | :personalized(at) {
-    prove review.assess(comment).template == setup.templates[at].name
     prove phrases.has_in_a_row(review.templates.keys[at], words.split(finding.listed).keys)
-    prove review.templates.keys[at] == words.split(setup.templates[at].text).keys
   }
 }

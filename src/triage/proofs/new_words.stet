@@ -56,7 +56,6 @@ proof fn new_phrase_is_high(
   prove not review.templates.keys.has(letter.keys)
   if sentences.split(letter).first_where(each => each.words.has(word)) is some(sentence) {
     new_word_is_own(review, letter, sentence, word)
-    prove review.criteria.phrases.is_at(phrase, letter, start, sentence.words.start)
     prove review.has_own_phrase(letter, sentence)
   }
 }
