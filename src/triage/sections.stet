@@ -14,7 +14,7 @@ pub type Index {
   pub readonly listed: Map<Spelling, Text> = Map(),
   prefixes: Set<Spelling> = Set(),  // all that a spelling starts with, to end a search early
   most_words: Size = 0,             // in any one number
-  label_words: Set<Text> = Set(),   // those that a number has after an opening bracket
+  label_words: Set<Text> = Set(),   // those that a number has in brackets
 }
   claim every spelling, _ in @listed {
     every size in 0..spelling.size + 1 { @prefixes.has(spelling[..size]) }
@@ -60,8 +60,10 @@ pub fn Index.add(edit self, listed: Str) -> Bool {
   }
 
   @most_words = max(@most_words, number.size() - first)
-  for at in first + 1..number.size() {
-    if number.text[..number.spans[at].start].has('(') { _ = @label_words.add(number.keys[at]) }
+  for at, span in number.spans {
+    if listed[..span.start].cut_last('(').1 is some(inside) and not inside.has(')') {
+      _ = @label_words.add(number.keys[at])
+    }
   }
 
   if not @listed.has(spelling) { @listed[spelling] = listed }

@@ -261,7 +261,9 @@ fn in_brackets(label: LabelText?) -> Text {
   if label is some(inner) { "({inner.text})" } else { "" }
 }
 
-const subsections: List<Text> = ["3.2", "3.2(a)", "3.2(b)", "3.2(b)(2)", "3.2(ab)", "4"]
+const subsections: List<Text> = [
+  "3.2", "3.2(a)", "3.2(b)", "3.2(b)(2)", "3.2(ab)", "4", "5(a) Fees",
+]
 
 fn labels_cited(text: Str) -> Text { cited(text, among: subsections) }
 
