@@ -109,11 +109,11 @@ These hold for every call that returns. They take a text's words as the library 
 - A comment has high or medium priority exactly when it has a finding, and its topics are exactly
   the sections in its findings.
 - It has high priority exactly when a passage has a listed phrase, and the copied template doesn't
-  have the phrase, or one of its words is the sender's own, or the passage is at least half the
-  sender's and fills no blanks. In a filled sentence, the sender's words are just those at the
+  have the phrase, or one of the phrase's words is the sender's own, or the passage is at least half
+  the sender's and fills no blanks. In a filled sentence, the sender's words are just those at the
   blanks. In any other, a word is the sender's unless it's in a run that the template has too.
 - A phrase is only marked as the template's if the copied template has its words in a row.
-- A sentence is taken as filled exactly when it fills one of the template's sentences in which
+- A passage is taken as filled exactly when it fills one of the template's sentences in which
   blanks were found, and an earlier blank takes as few words as it can.
 
 **Quotes are exact.**

@@ -47,7 +47,9 @@ fn form_of(template: Words, sentence: Sentence) -> Form {
 pub fn find_pieces(forms: [Form], letter: Words, range: Span) -> List<Span>? {
   claim (result is none) == forms.all(form => form.place(letter, range) is none)
   claim if result is some(spans) {
-    any form in forms { form.is_filled(letter, range, spans) }
+    any form in forms {
+      form.place(letter, range) == spans and form.is_filled(letter, range, spans)
+    }
   }
 
   forms.filter_map(form => form.place(letter, range)).min_by(spans => -spans.sum(Span.size))
