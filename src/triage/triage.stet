@@ -285,6 +285,17 @@ pub fn Review.assess(self, comment: Comment) -> Assessment {
       added[at].has_own_signal()
         == passages.adds_phrase(letter, change, in_template, @criteria.phrases)
     }
+
+    // These two keep the proof of the claim on high priority short.
+    prove every at, change in changed {
+      added[at].has_own_signal() == @has_own_phrase(letter, change.sentence)
+        and sentences.split(letter).has(change.sentence)
+        and not @is_copied(letter, change.sentence)
+    }
+
+    prove every sentence in sentences.split(letter) {
+      @is_copied(letter, sentence) or any change in changed { change.sentence == sentence }
+    }
   }
 
   Assessment {
