@@ -166,6 +166,8 @@ fn gaps_between(spans: [Span], range: Span) -> List<Span> {
   var gaps = List<Span>(), start = range.start
   for done, span in spans {
     invariant start == if done == 0 { range.start } else { spans[done - 1].end }
+
+    // Each word so far is in a gap or a span, and not in both.
     invariant every at in range.start..start { cover(gaps, at) != cover(spans, at) }
 
     if start < span.start { gaps.push(Span { start, end: span.start }) }
