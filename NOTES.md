@@ -2,13 +2,9 @@
 
 ## Open questions about the spec
 
-- **Should a filling be allowed to end a sentence, or to hide the end of one?** Here only one
-  sentence can fill one sentence. So "Ft. Dodge" in a blank, which seems to split it, or "Acme Inc."
-  in a last blank, which seems to join it to the next, is judged as if there were no blanks. That
-  signer can still get high priority for the template's phrase.
-- **Should a further label always replace the last one?** Here it does, as the ticket says. So the
-  (b) of "3.2(a)(1) and (b)" is read as 3.2(a)(b), and cites 3.2(a), though the sender may well have
-  meant 3.2(b).
+- **Should the digest's counts have commas?** The ticket has `in 1000 comments`, and shows no large
+  count in the `Digest:` line. Here that has none either, as in `Digest: 3001 passages, 1003 quoted`,
+  though the counts above it say "1,001 comments".
 
 ## Rules that must always hold
 
@@ -20,11 +16,16 @@
    sentence is only passed over if the template has it as a whole.
 5. Every priority above low, and every topic, comes with the passage that earned it. In a copy,
    a sentence that was left unchanged earns nothing.
-6. The listing shows every comment in the reading order, with all of its passages.
+6. Without `--digest`, the listing shows every comment in the reading order, with all of its
+   passages.
 7. Filling in a blank never earns high priority for a phrase that's wholly the template's, and every
    word of a filling is quoted to a reader.
 8. A listed phrase in a passage earns high priority if the copied template doesn't have it.
 9. "3.2(a) and (b)" has the same topics as "3.2(a) and 3.2(b)".
+10. The digest quotes every passage, or one that's the same, in an entry of at least the priority
+    that the passage earns.
+11. The digest names every comment but the form letters exactly once, and quotes or gives the number
+    of each of its passages.
 
 ## Other rules
 
@@ -62,6 +63,8 @@
 - Such a label is in round brackets. It's a letter, a repeated letter, digits, a numeral of i, v and
   x, a word that a listed section has in brackets, or several of those that touch, as in (1a).
   Anything else, such as "(fees)" or "(b, c)", names no subsection and ends the list.
+- A further label always replaces the last one. So the (b) of "3.2(a)(1) and (b)" is read as
+  3.2(a)(b), and cites 3.2(a).
 - A further label cites one section at most. So "§ 52.212-4(a), (b)" isn't filed under a section 4,
   though an unlisted 52.212-4(b) that's written in full would be, as a doubtful citation.
 - In "3.2(a) and (b)(1)", the (b)(1) stands for 3.2(b)(1), and is quoted whole if that's listed.
@@ -72,6 +75,8 @@
   as the rule's name, takes no more of them.
 - An earlier blank takes as few words as it can, and may take none. If a sentence fills several of
   the template's, it's the one with the most words, and then the first.
+- Only one sentence can fill one sentence. A filling that seems to split it, as "Ft. Dodge" does, or
+  to join it to the next, as "Acme Inc." does in a last blank, fills nothing.
 - A sentence that the template has as a whole is passed over, even if it would fill another's blank.
 - A blank is in the sentence that a word in its place would be in. One that stands alone, as a
   paragraph or a sentence, marks nothing. Only the plain underscore, _, makes a blank.
@@ -80,8 +85,14 @@
 - A copy that only drops, repeats or moves whole sentences is personalized, with low priority and no
   passages. A comment with no words is an original with low priority.
 - Stray marks, such as a mail program's ">" or a blank line inside a sentence, count as edits.
-- Only known templates are recognized. Identical originals are each listed.
+- Only known templates are recognized. Identical originals are each listed, unless it's a digest.
 - Within a priority, comments that meet more of the three criteria come first, then those that add
   more words, and then those given first.
 - A setup is refused if it has an unknown field, two templates with one name, or a template, phrase
   or section with nothing to match.
+- In a digest, a passage's words are those of its whole quote, with the template's and any that a
+  finding takes in from the next or the last sentence. How often a phrase or a section is found in
+  it, and in what order, makes no difference to which passages are the same.
+- A comment that has a shared passage twice counts once among those that have it. Each time is
+  quoted or numbered, as in `repeats: #1, #1`, and each counts toward folding.
+- Entries that tie are in the order that their comments were given, and not the reading order.
