@@ -4,22 +4,31 @@ import ./triage { Assessment, Comment, Review, Setup, Template }
 const wells_opening = "I urge you to withdraw the proposed rule on wells."
 const limit_opening = "Please keep the present nitrate limit."
 const limit_claim = "In all of our counties our data do not show harm from the present limit."
+pub const limit_letter: Text = "{limit_opening} {limit_claim}"
 
-fn wells_claim(job: Str, town: Str) -> Text {
+pub fn wells_claim(job: Str, town: Str) -> Text {
   "I am a {job} and studies show that {town} will suffer under section 4."
 }
 
-fn wells(job: Str, town: Str) -> Text { "{wells_opening} {wells_claim(job, town)}" }
+pub fn wells(job: Str, town: Str) -> Text { "{wells_opening} {wells_claim(job, town)}" }
 
 fn review() -> Review {
   Review.new(Setup {
     templates: [
       Template { name: "Wells", text: wells("___", "___") },
-      Template { name: "Limit", text: "{limit_opening} {limit_claim}" },
+      Template { name: "Limit", text: limit_letter },
     ],
     sections: ["3.2", "3.2(a)", "3.2(b)", "3.2(c)", "4"],
     evidence: ["studies show", "data show", "we measured"],
   })
+}
+
+// The report on these texts, whose ids are A, B, C and so on.
+pub fn docket(texts: [Text]) -> triage.Report {
+  review().report(List.filled_by(texts.size, at => Comment {
+    id: "{Char(u8('A' + at))}",
+    text: texts[at],
+  }))
 }
 
 fn assess(text: Str) -> Assessment { review().assess(Comment { id: "c", text }) }
