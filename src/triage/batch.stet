@@ -165,7 +165,7 @@ fn campaign_of(template: Str, assessments: [Assessment]) -> Campaign {
 fn in_reading_order(assessments: [Assessment]) -> List<Size> {
   claim is_reading_order(result, assessments)
 
-  ranks = assessments.map(rank_of)
+  ranks = assessments.map(each => rank_of(each.priority, each.passages))
   List
     .filled_by(assessments.size, at => Size(at))
     .filter(at => assessments[at].priority is not :count_only)
@@ -184,16 +184,18 @@ spec fn is_reading_order(order: [Size], assessments: [Assessment]) -> Bool {
     }
 }
 
+type Rank = (Int, Int, Int)
+
 // Within a priority, those that meet more of the criteria come first, and then those that add more
 // words, which leaves the bare signatures for last.
-fn rank_of(assessment: Assessment) -> (Int, Int, Int) {
-  claim result.0 == Int(assessment.priority)
+fn rank_of(priority: Priority, added: [Passage]) -> Rank {
+  claim result.0 == Int(priority)
 
   criteria_met = Criterion.all.count(criterion => {
-    assessment.passages.any(passage => passage.findings.any(found => found.criterion == criterion))
+    added.any(passage => passage.findings.any(found => found.criterion == criterion))
   })
 
-  (Int(assessment.priority), -criteria_met, -assessment.passages.sum(each => each.added_words))
+  (Int(priority), -criteria_met, -added.sum(each => each.added_words))
 }
 
 fn topics_in(numbers: [Text], assessments: [Assessment], reading_order: [Size]) -> List<Topic> {

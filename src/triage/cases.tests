@@ -5,6 +5,7 @@ const wells_opening = "I urge you to withdraw the proposed rule on wells."
 const limit_opening = "Please keep the present nitrate limit."
 const limit_claim = "In all of our counties our data do not show harm from the present limit."
 pub const limit_letter: Text = "{limit_opening} {limit_claim}"
+pub const opposition = "I oppose this rule. Our data show harm under section 4."
 
 pub fn wells_claim(job: Str, town: Str) -> Text {
   "I am a {job} and studies show that {town} will suffer under section 4."
@@ -23,12 +24,13 @@ fn review() -> Review {
   })
 }
 
+fn id_of(at: Int) -> Text {
+  if at < 26 { "{Char('A' + u8(at))}" } else { "{at}" }
+}
+
 // The report on these texts, whose ids are A, B, C and so on.
 pub fn docket(texts: [Text]) -> triage.Report {
-  review().report(List.filled_by(texts.size, at => Comment {
-    id: "{Char(u8('A' + at))}",
-    text: texts[at],
-  }))
+  review().report(List.filled_by(texts.size, at => Comment { id: id_of(at), text: texts[at] }))
 }
 
 fn assess(text: Str) -> Assessment { review().assess(Comment { id: "c", text }) }

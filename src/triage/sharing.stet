@@ -21,6 +21,17 @@ data Gist {
   priority: Priority,
 }
 
+// For each of a comment's passages, whether a comment earlier in the reading order has the same
+// one.
+fn Sharing.repeats_in(self, comment: Size) -> List<Bool> {
+  @numbers[comment].map(number => number is some(at) and @passages[at].comment != comment)
+}
+
+fn Sharing.has_only_repeats(self, comment: Size) -> Bool {
+  is_repeat = @repeats_in(comment)
+  not is_repeat.is_empty() and not is_repeat.has(false)
+}
+
 fn sharing_in(assessments: [Assessment], order: [Size]) -> Sharing {
   firsts = firsts_in(assessments, order)
   repeated =

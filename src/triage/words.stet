@@ -46,6 +46,8 @@ pub fn split(text: Str) -> Words {
   Words { text, keys: spans.map(span => key_of(text[span.start..span.end])), spans }
 }
 
+pub fn count(text: Str) -> Size { find_spans(text).size }
+
 pub fn Words.size(self) -> Size { @keys.size }
 
 // Word `at` as it stands in the text.
