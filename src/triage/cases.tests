@@ -1,7 +1,7 @@
 // The owner's worked examples, which all share one setup.
 import ./triage { Assessment, Comment, Review, Setup, Template }
 
-const wells_opening = "I urge you to withdraw the proposed rule on wells."
+pub const wells_opening = "I urge you to withdraw the proposed rule on wells."
 const limit_opening = "Please keep the present nitrate limit."
 const limit_claim = "In all of our counties our data do not show harm from the present limit."
 pub const limit_letter: Text = "{limit_opening} {limit_claim}"
