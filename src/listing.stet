@@ -1,10 +1,18 @@
 // Lays a report out as text for a reviewer.
-import ./triage/triage { Assessment, Finding, Passage, Report }
+part digest_listing
+
+import ./triage/triage { Assessment, Digest, Entry, Finding, Passage, Priority, Report }
 
 pub fn render(report: Report) -> Text {
   // Each comment in the reading order has an entry, and they come last, in that order.
   claim result.ends_with(report.reading_order.flat_map(at => entry(report.assessments[at]).bytes))
 
+  var out = counts_of(report)
+  for at in report.reading_order { out.add(entry(report.assessments[at])) }
+  out
+}
+
+fn counts_of(report: Report) -> Text {
   totals = report.totals
   var out = "{report.assessments.size.with_noun("comment", "comments")}: "
   out.add("{totals.form_letters} form, {totals.personalized} personalized, ")
@@ -21,7 +29,6 @@ pub fn render(report: Report) -> Text {
     out.add("  {escaped(topic.section)}: {topic.comments.size.with_noun("comment", "comments")}\n")
   }
 
-  for at in report.reading_order { out.add(entry(report.assessments[at])) }
   out
 }
 
@@ -30,15 +37,20 @@ fn entry(assessment: Assessment) -> Text {
   claim result.starts_with("\n[{assessment.priority.name}] {escaped(assessment.id)}, ")
   claim result.ends_with(assessment.passages.flat_map(passage => lines_of(passage).bytes))
 
-  var out = "\n[{assessment.priority.name}] {escaped(assessment.id)}, {assessment.kind.name}"
+  var out = heading_of(assessment, assessment.priority, assessment.topics)
+  for passage in assessment.passages { out.add(lines_of(passage)) }
+  out
+}
+
+// All of an entry but its passages.
+fn heading_of(assessment: Assessment, priority: Priority, topics: [Text]) -> Text {
+  claim result.starts_with("\n[{priority.name}] {escaped(assessment.id)}, ")
+
+  var out = "\n[{priority.name}] {escaped(assessment.id)}, {assessment.kind.name}"
   if assessment.template is some(name) { out.add(" from {escaped(name)}") }
   out.add("\n")
 
-  if not assessment.topics.is_empty() {
-    out.add("  topics: {escaped(assessment.topics.join(", "))}\n")
-  }
-
-  for passage in assessment.passages { out.add(lines_of(passage)) }
+  if not topics.is_empty() { out.add("  topics: {escaped(topics.join(", "))}\n") }
   if assessment.passages.is_empty() {
     out.add(
       if assessment.kind is :original {
@@ -52,12 +64,12 @@ fn entry(assessment: Assessment) -> Text {
   out
 }
 
-fn lines_of(passage: Passage) -> Text {
+fn lines_of(passage: Passage, under_quote: Str = "") -> Text {
   // It quotes the whole passage, and goes on to every one of its findings.
-  claim result.starts_with("  \"{escaped(passage.quote.text)}\"\n")
+  claim result.starts_with("  \"{escaped(passage.quote.text)}\"\n{under_quote}")
   claim result.ends_with(passage.findings.flat_map(finding => finding_line(finding).bytes))
 
-  var out = "  \"{escaped(passage.quote.text)}\"\n"
+  var out = "  \"{escaped(passage.quote.text)}\"\n{under_quote}"
   if passage.authorship is :edited {
     if passage.added.is_empty() {
       out.add("    nothing added: it was cut, reordered or split\n")

@@ -1,4 +1,4 @@
-// The command that drives the library: triage SETUP COMMENTS [--json]
+// The command that drives the library: triage SETUP COMMENTS [--json] [--digest]
 import cli
 import csv
 import io
@@ -12,10 +12,11 @@ data Options {
   setup: cli.File,     // JSON with templates, sections, evidence and alternatives
   comments: cli.File,  // CSV with the columns id and text
   as_json: Bool,       // print the whole report as JSON
+  as_digest: Bool,     // quote text that several comments share just once
 }
 
 Options is cli.Cli {
-  setup as "SETUP", comments as "COMMENTS", as_json as "--json"
+  setup as "SETUP", comments as "COMMENTS", as_json as "--json", as_digest as "--digest"
 }
 
 data Row { id: Text, text: Text }
@@ -92,6 +93,8 @@ fn main() -> u8 {
     any make_report(options) returned report {
       if options.as_json {
         io.printed() == "{json.encode(report)}\n".bytes
+      } else if options.as_digest {
+        io.printed() == listing.render_digest(report, report.digest()).bytes
       } else {
         io.printed() == listing.render(report).bytes
       }
@@ -103,7 +106,14 @@ fn main() -> u8 {
     return io.report(2, "triage: {system.unquoted_line(e.message)}")
   }
 
-  output = if options.as_json { "{json.encode(report)}\n" } else { listing.render(report) }
+  output = if options.as_json {
+    "{json.encode(report)}\n"
+  } else if options.as_digest {
+    listing.render_digest(report, report.digest())
+  } else {
+    listing.render(report)
+  }
+
   io.with_stdout(add => add(output)) catch e {
     return io.report(3, "triage: the report is incomplete: {e}")
   }

@@ -99,3 +99,46 @@ test "a file that can't be read exactly is refused" with scenarios {
     expect run_command("setup.json gone.csv") == refusal(`"gone.csv": no such file or folder`)
   })
 }
+
+const campaign = """
+  id,text
+  A,Drop section 4. Ann
+  B,Drop section 4. Bo
+  C,DROP SECTION 4!
+  """
+
+test "a digest follows the listing's counts" with scenarios {
+  with_samples(() => {
+    write_file("comments.csv", campaign)
+    expect run_command("setup.json comments.csv --digest") == CommandResult {
+      stdout: """
+        3 comments: 0 form, 0 personalized, 3 original
+
+        Templates
+          Family farms: 0 form, 0 personalized
+
+        Sections
+          3.2: 0 comments
+          4: 3 comments
+          5.1(b): 0 comments
+
+        Digest: 5 passages, 3 quoted
+
+        [medium] A, original
+          topics: 4
+          "Drop section 4."
+            #1, in 3 comments
+            section: "4"
+          "Ann"
+
+        [low] B, original
+          repeats: #1
+          "Bo"
+
+        Nothing new
+          #1: C
+
+        """,
+    }
+  })
+}
