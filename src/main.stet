@@ -1,6 +1,7 @@
 // The command that drives the library: triage SETUP COMMENTS [--json] [--digest]
 import cli
 import csv
+import format
 import io
 import json
 import system
@@ -22,6 +23,11 @@ Options is cli.Cli {
 data Row { id: Text, text: Text }
 
 Row is csv.Csv
+
+// In JSON, this has a report's own fields, and then one more.
+data DigestedReport { report: format.Flat<triage.Report>, digest: triage.Digest }
+
+DigestedReport is json.Json
 
 type BadInput { message: Text }
 
@@ -87,16 +93,22 @@ fn read_text(file: cli.File) -> Text {
   io.read_text(file.path()) catch e { fail BadInput { message: "{e}" } }
 }
 
+fn with_digest(take report: triage.Report) -> DigestedReport {
+  claim result.report.value == old report and result.digest == (old report).digest()
+
+  digest = report.digest()
+  DigestedReport { report: format.Flat(report), digest }
+}
+
 fn main() -> u8 {
   // The command only exits with 0 once it has printed the whole of a report.
   claim if result == 0 {
     any make_report(options) returned report {
-      if options.as_json {
-        io.printed() == "{json.encode(report)}\n".bytes
-      } else if options.as_digest {
-        io.printed() == listing.render_digest(report, report.digest()).bytes
-      } else {
-        io.printed() == listing.render(report).bytes
+      io.printed() == match (options.as_json, options.as_digest) {
+        (false, false) => listing.render(report).bytes
+        (false, true) => listing.render_digest(report, report.digest()).bytes
+        (true, false) => "{json.encode(report)}\n".bytes
+        (true, true) => "{json.encode(with_digest(report))}\n".bytes
       }
     }
   }
@@ -106,12 +118,11 @@ fn main() -> u8 {
     return io.report(2, "triage: {system.unquoted_line(e.message)}")
   }
 
-  output = if options.as_json {
-    "{json.encode(report)}\n"
-  } else if options.as_digest {
-    listing.render_digest(report, report.digest())
-  } else {
-    listing.render(report)
+  output = match (options.as_json, options.as_digest) {
+    (false, false) => listing.render(report)
+    (false, true) => listing.render_digest(report, report.digest())
+    (true, false) => "{json.encode(report)}\n"
+    (true, true) => "{json.encode(with_digest(report))}\n"
   }
 
   io.with_stdout(add => add(output)) catch e {

@@ -142,3 +142,39 @@ test "a digest follows the listing's counts" with scenarios {
     }
   })
 }
+
+test "in JSON, a digest is one more field of the report" with scenarios {
+  opposition = "I oppose this rule. Our data show harm under section 4."
+  texts: List<Text> = [
+    "{opposition} Ann Lee",
+    "{opposition} Bo Diaz",
+    opposition,
+    opposition.upper_ascii().replace(".", "!"),
+  ]
+  digest = json.parse("""
+    \{"entries": [\{"comment": 0, "priority": "high", "topics": ["4"], "quoted": [0, 1, 2]},
+                 \{"comment": 1, "priority": "low", "topics": [], "quoted": [2]}],
+     "shared": [\{"comment": 0, "passage": 0, "comments": [0, 1, 2, 3]},
+                \{"comment": 0, "passage": 1, "comments": [0, 1, 2, 3]}],
+     "nothing_new": [2, 3]}
+    """)
+    .json()
+
+  with_samples(() => {
+    write_file("setup.json", `{"sections": ["4"], "evidence": ["data show"]}`)
+    write_file("comments.csv", "id,text\nA,{texts[0]}\nB,{texts[1]}\nC,{texts[2]}\nD,{texts[3]}\n")
+    expect run_json().assessments.map(each => each.priority) == [:high, :high, :high, :high]
+
+    fields = run_command("setup.json comments.csv --json").stdout.trim_suffix("}\n")
+    expect run_command("setup.json comments.csv {each("--json --digest", "--digest --json")}")
+      == CommandResult { stdout: "{fields},\"digest\":{digest}}\n" }
+  })
+}
+
+test "a digest is refused as a listing is" with scenarios {
+  bad = each(BadComments.all)
+  with_samples(() => {
+    write_file("bad.csv", bad.contents)
+    expect run_command("setup.json bad.csv --digest") == refusal("bad.csv: {bad.reason}")
+  })
+}

@@ -8,8 +8,10 @@ pub data Digest {
   nothing_new: List<Size>,      // the comments whose passages are all repeats, in reading order
 
   // For each passage of each assessment, its position in `shared`, if it's shared.
-  numbers: List<List<Size?>>,
+  numbers: List<List<Size?>> = [],
 }
+
+pub Digest is Json { skip numbers }
 
 // A comment, judged by just the passages that the digest quotes from it.
 pub data Entry { comment: Size, priority: Priority, topics: List<Text>, quoted: List<Size> }
