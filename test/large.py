@@ -1,8 +1,8 @@
 #!/usr/bin/env python3
 """Runs the built program, $PROGRAM, on a large docket and on awkward letters.
 
-It checks the JSON against the comments, and then the listing against the JSON. An argument sets
-the number of comments in the docket.
+It checks the JSON against the comments, and then the listing and the digest against the JSON. An
+argument sets the number of comments in the docket.
 """
 import collections
 import csv
@@ -39,7 +39,7 @@ def passage_lines(passage):
         yield f"    {finding['criterion']}: {quoted(finding['quote'])}{note}"
 
 
-def listing_lines(report):
+def count_lines(report):
     def comments(items):
         return "1 comment" if len(items) == 1 else f"{len(items):,} comments"
 
@@ -53,14 +53,79 @@ def listing_lines(report):
     yield from ["", "Sections"]
     for topic in report["topics"]:
         yield f"  {topic['section']}: {comments(topic['comments'])}"
+
+
+def heading_lines(each):
+    source = f" from {each['template']}" if each["kind"] == "personalized" else ""
+    yield from ["", f"[{each['priority']}] {each['id']}, {each['kind']}{source}"]
+    if each["topics"]:
+        yield f"  topics: {', '.join(each['topics'])}"
+
+
+def listing_lines(report):
+    yield from count_lines(report)
     for at in report["reading_order"]:
         each = report["assessments"][at]
-        source = f" from {each['template']}" if each["kind"] == "personalized" else ""
-        yield from ["", f"[{each['priority']}] {each['id']}, {each['kind']}{source}"]
-        if each["topics"]:
-            yield f"  topics: {', '.join(each['topics'])}"
+        yield from heading_lines(each)
         for passage in each["passages"]:
             yield from passage_lines(passage)
+
+
+def digest_lines(report, digest):
+    # In these dockets, passages are only the same if they're written alike.
+    def text_of(passage):
+        return passage["quote"]["text"]
+
+    def labels(passages):
+        return ", ".join(f"#{numbers[text_of(passage)]}" for passage in passages)
+
+    assessments = report["assessments"]
+    holders = {}
+    for at in report["reading_order"]:
+        for position, passage in enumerate(assessments[at]["passages"]):
+            first = {"comment": at, "passage": position, "comments": [at]}
+            comments = holders.setdefault(text_of(passage), first)["comments"]
+            if comments[-1] != at:
+                comments.append(at)
+    shared = {text: each for text, each in holders.items() if len(each["comments"]) > 1}
+    numbers = {text: n for n, text in enumerate(shared, 1)}
+    assert digest["shared"] == list(shared.values())
+    named = [entry["comment"] for entry in digest["entries"]] + digest["nothing_new"]
+    assert sorted(named) == sorted(report["reading_order"])
+
+    yield from count_lines(report)
+    total = sum(len(each["passages"]) for each in assessments)
+    shown = sum(len(entry["quoted"]) for entry in digest["entries"])
+    yield from ["", f"Digest: {total} passage{'' if total == 1 else 's'}, {shown} quoted"]
+    for entry in digest["entries"]:
+        each = assessments[entry["comment"]]
+        yield from heading_lines({**each, **entry})
+        positions = set(entry["quoted"])
+        runs = itertools.groupby(enumerate(each["passages"]), lambda pair: pair[0] in positions)
+        for is_quoted, pairs in runs:
+            passages = [passage for _, passage in pairs]
+            if not is_quoted:
+                yield f"  repeats: {labels(passages)}"
+                continue
+            for passage in passages:
+                quote, *rest = passage_lines(passage)
+                yield quote
+                if same := shared.get(text_of(passage)):
+                    yield f"    {labels([passage])}, in {len(same['comments'])} comments"
+                yield from rest
+
+    ids = collections.defaultdict(list)
+    for at in digest["nothing_new"]:
+        ids[labels(assessments[at]["passages"])].append(assessments[at]["id"])
+    if ids:
+        yield from ["", "Nothing new"]
+    for label, each in ids.items():
+        yield f"  {label}: {', '.join(each)}"
+
+
+def compare(output, lines):
+    for actual, expected in itertools.zip_longest(output.split("\n"), [*lines, ""]):
+        assert actual == expected, f"the output has {actual!r:.200} in place of {expected!r:.200}"
 
 
 def run(*flags):
@@ -97,8 +162,12 @@ def triage(title, templates, texts):
             for quote in [passage["quote"], *passage["added"], *findings]:
                 assert original[quote["start"] : quote["end"]].decode() == quote["text"]
 
-    for actual, expected in itertools.zip_longest(run().split("\n"), [*listing_lines(report), ""]):
-        assert actual == expected, f"the listing has {actual!r:.200} in place of {expected!r:.200}"
+    compare(run(), listing_lines(report))
+
+    digested = json.loads(run("--json", "--digest"))
+    digest = digested.pop("digest")
+    assert digested == report
+    compare(run("--digest"), digest_lines(report, digest))
     return report
 
 
@@ -167,7 +236,20 @@ def long_lists_of_labels():
         assert quotes == ["3.2"] + ["(b)"] * 100_000
 
 
-large_docket(int(sys.argv[1]) if len(sys.argv) > 1 else 20_000)
+def unlisted_campaigns(size):
+    campaigns = [" ".join(sentences(2)) for _ in range(50)]
+    endings = ["", " Signer {}.", f" {objection} Signer {{}}."]
+    texts = [rng.choice(campaigns) + rng.choice(endings).format(n) for n in range(size)]
+    triage("unlisted campaigns", [], texts)
+
+    items = [f"Item {n}." for n in range(30_000)]
+    texts = [items, items, [f"Item {n}. Mine {n}." for n in range(10_000)] + items[:100]]
+    triage("long runs of repeats", [], [" ".join(each) for each in texts])
+
+
+docket_size = int(sys.argv[1]) if len(sys.argv) > 1 else 20_000
+large_docket(docket_size)
+unlisted_campaigns(docket_size)
 awkward_letters()
 filled_blanks()
 long_lists_of_labels()

@@ -19,4 +19,8 @@ if [ -c /dev/full ]; then
   "$PROGRAM" "$examples/setup.json" "$examples/comments.csv" > /dev/full 2> err || code=$?
   test "$code" = 3
   grep -qF 'the report is incomplete' err
+
+  code=0
+  "$PROGRAM" "$examples/setup.json" "$examples/comments.csv" --digest > /dev/full 2> err || code=$?
+  test "$code" = 3
 fi
