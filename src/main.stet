@@ -79,6 +79,10 @@ fn make_report(options: Options) -> triage.Report {
     }
   }
 
+  claim if succeeds {
+    triage.is_reading_order(result.reading_order, result.assessments)
+  }
+
   review = read_review(options.setup)
   text = read_text(options.comments)
   {
@@ -94,6 +98,8 @@ fn read_text(file: cli.File) -> Text {
 }
 
 fn with_digest(take report: triage.Report) -> DigestedReport {
+  proved require triage.is_reading_order(report.reading_order, report.assessments)
+
   claim result.report.value == old report and result.digest == (old report).digest()
 
   digest = report.digest()

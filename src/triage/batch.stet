@@ -172,7 +172,7 @@ fn in_reading_order(assessments: [Assessment]) -> List<Size> {
     .sorted_by(at => ranks[at])
 }
 
-spec fn is_reading_order(order: [Size], assessments: [Assessment]) -> Bool {
+pub spec fn is_reading_order(order: [Size], assessments: [Assessment]) -> Bool {
   order.all(at => at < assessments.size)
     and every at, assessment in assessments {
       order.count_of(at) == if assessment.priority is :count_only { 0 } else { 1 }

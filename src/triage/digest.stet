@@ -19,23 +19,91 @@ pub data Entry { comment: Size, priority: Priority, topics: List<Text>, quoted: 
 data Ranked { entry: Entry, rank: Rank }
 
 pub fn Report.digest(self) -> Digest {
-  sharing = sharing_in(@assessments, @reading_order)
-  ranked = @reading_order
-    .filter(comment => not sharing.has_only_repeats(comment))
-    .map(
-      comment => ranked_entry(comment, @assessments[comment].passages, sharing.repeats_in(comment))
-    )
+  proved require is_reading_order(@reading_order, @assessments)
 
-  Digest {
-    // A tie goes to the comment that was given first, wherever its repeats put it in the listing.
-    entries: ranked.sorted_by(each => (each.rank, each.entry.comment)).map(each => each.entry),
-    nothing_new: @reading_order.filter(comment => sharing.has_only_repeats(comment)),
-    shared: sharing.passages,
-    numbers: sharing.numbers,
+  // Each comment in the reading order is named once, and no other is.
+  claim every comment in 0..@assessments.size {
+    result.entries.count(entry => entry.comment == comment) + result.nothing_new.count_of(comment)
+      == @reading_order.count_of(comment)
   }
+
+  // Each passage is quoted or has a number, and a number stands for a passage that's the same.
+  claim every entry in result.entries { entry.is_of(@assessments, result.numbers) }
+  claim every comment in result.nothing_new {
+    result.numbers.get(comment) is some(row) and row.all(number => number is not none)
+  }
+
+  claim are_numbered(@assessments, @reading_order, result.shared, result.numbers)
+
+  // A passage is quoted from its own comment, unless it's a repeat of another comment's.
+  claim every comment in @reading_order {
+    every at, number in result.numbers[comment] {
+      is_repeat_in(number, comment, result.shared)
+        or any entry in result.entries { entry.comment == comment and entry.quoted.has(at) }
+    }
+  }
+
+  claim are_by_priority(result.entries)
+
+  sharing = sharing_in(@assessments, @reading_order)
+  with_entries = @reading_order.filter(comment => not sharing.has_only_repeats(comment))
+  nothing_new = @reading_order.filter(comment => sharing.has_only_repeats(comment))
+  ranked = with_entries.map(
+    comment => ranked_entry(comment, @assessments[comment].passages, sharing.repeats_in(comment))
+  )
+  spec unsorted = ranked.map(each => each.entry)
+  prove unsorted.map(entry => entry.comment) == with_entries
+  prove every comment in 0..@assessments.size {
+    unsorted.count(entry => entry.comment == comment) == with_entries.count_of(comment)
+  }
+
+  prove every comment in 0..@assessments.size {
+    with_entries.count_of(comment) + nothing_new.count_of(comment)
+      == @reading_order.count_of(comment)
+  }
+
+  prove every position, comment in with_entries {
+    unsorted[position].comment == comment and every at, number in sharing.numbers[comment] {
+      is_repeat_in(number, comment, sharing.passages) or unsorted[position].quoted.has(at)
+    }
+  }
+
+  entries = in_rank_order(ranked)
+  prove every entry in unsorted { entries.has(entry) }
+
+  Digest { entries, nothing_new, shared: sharing.passages, numbers: sharing.numbers }
+}
+
+// Whether the entry quotes or numbers each of its comment's passages, and has the priority and the
+// topics that those which it quotes earn.
+spec fn Entry.is_of(self, assessments: [Assessment], numbers: [List<Size?>]) -> Bool {
+  assessments.get(@comment) is some(assessment)
+    and @is_judged_by(assessment.passages)
+    and numbers.get(@comment) is some(row)
+    and every at, number in row { @quoted.has(at) or number is not none }
+}
+
+spec fn Entry.is_judged_by(self, added: [Passage]) -> Bool {
+  opaque
+
+  (every at in @quoted {
+    at < added.size and Int(@priority) <= Int(earned_by(added[at]))
+  })
+    and (@priority is :low or any at in @quoted { earned_by(added[at]) == @priority })
+    and every section: Text {
+      @topics.has(section) == cites(@quoted.map(at => added[at]), section)
+    }
+}
+
+spec fn is_repeat_in(number: Size?, comment: Size, list: [SharedPassage]) -> Bool {
+  number is some(at) and list.get(at) is some(first) and first.comment != comment
 }
 
 fn ranked_entry(comment: Size, added: [Passage], is_repeat: [Bool]) -> Ranked {
+  claim result.entry.comment == comment and result.rank.0 == Int(result.entry.priority)
+  claim result.entry.is_judged_by(added)
+  claim every at, flag in is_repeat { flag or at >= added.size or result.entry.quoted.has(at) }
+
   folded = is_folded(added, is_repeat)
   quoted = List.filled_by(added.size, at => Size(at)).filter(at => not (folded and is_repeat[at]))
   shown = quoted.map(at => added[at])
@@ -43,6 +111,23 @@ fn ranked_entry(comment: Size, added: [Passage], is_repeat: [Bool]) -> Ranked {
   Ranked {
     entry: Entry { comment, priority, topics: topics_of(shown), quoted },
     rank: rank_of(priority, shown),
+  }
+}
+
+// A tie goes to the comment that was given first, wherever its repeats put it in the listing.
+fn in_rank_order(take ranked: List<Ranked>) -> List<Entry> {
+  proved require every each in ranked { each.rank.0 == Int(each.entry.priority) }
+
+  claim is_permutation(result, (old ranked).map(each => each.entry))
+  claim are_by_priority(result)
+
+  ranked.sort_by(each => (each.rank, each.entry.comment))
+  ranked.map(each => each.entry)
+}
+
+spec fn are_by_priority(entries: [Entry]) -> Bool {
+  every later, entry in entries {
+    every at in 0..later { Int(entries[at].priority) <= Int(entry.priority) }
   }
 }
 

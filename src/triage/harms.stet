@@ -102,6 +102,79 @@ pub proof fn a_template_gets_no_phrase_it_lacks(setup: Setup, comment: Comment) 
   }
 }
 
+// Whatever the digest folds away, it quotes each passage or one that's the same, in an entry of at
+// least the priority that the passage earns.
+pub proof fn a_digest_buries_no_passage(
+  review: Review,
+  comments: [Comment],
+  comment: Size,
+  at: Size,
+) {
+  claim if review.report(comments) returns report {
+    if report.digest() returns digest {
+      if passage_at(report.assessments, comment, at) is some(passage) {
+        any entry in digest.entries {
+          Int(entry.priority) <= Int(earned_by(passage)) and any quoted in entry.quoted {
+            passage_at(report.assessments, entry.comment, quoted) is some(same)
+              and are_same(same, passage)
+          }
+        }
+      }
+    }
+  }
+
+  if review.report(comments) returns report {
+    if report.digest() returns digest {
+      if passage_at(report.assessments, comment, at) is some(passage) {
+        prove report.assessments[comment] == review.assess(comments[comment])
+        prove report.reading_order.has(comment)
+        if digest.numbers[comment][at] is some(number) {
+          first = digest.shared[number]
+          prove report.reading_order.has(first.comment)
+          prove digest.numbers[first.comment][first.passage] == number
+          prove not is_repeat_in(
+            digest.numbers[first.comment][first.passage],
+            first.comment,
+            digest.shared,
+          )
+          prove any entry in digest.entries {
+            entry.comment == first.comment and entry.quoted.has(first.passage)
+          }
+
+          same = report.assessments[first.comment].passages[first.passage]
+          prove passage_at(report.assessments, first.comment, first.passage) == same
+          prove are_same(same, passage)
+          prove earned_by(same) == earned_by(passage)
+          prove every entry in digest.entries {
+            if entry.comment == first.comment and entry.quoted.has(first.passage) {
+              Int(entry.priority) <= Int(earned_by(same))
+            }
+          }
+        } else {
+          prove any entry in digest.entries { entry.comment == comment and entry.quoted.has(at) }
+          prove are_same(passage, passage)
+        }
+      }
+    }
+  }
+}
+
+// A digest names each comment exactly once, unless it's a form letter.
+pub proof fn a_digest_drops_no_comment(review: Review, comments: [Comment], comment: Size) {
+  require comment < comments.size
+
+  claim if review.report(comments) returns report {
+    if report.digest() returns digest {
+      digest.entries.count(entry => entry.comment == comment) + digest.nothing_new.count_of(comment)
+        == if report.assessments[comment].kind is :form_letter { 0 } else { 1 }
+    }
+  }
+
+  if review.report(comments) returns report {
+    prove report.assessments[comment] == review.assess(comments[comment])
+  }
+}
+
 // Whether the template with this name has the phrase's words in a row.
 spec fn says(name: Text?, listed: Text, setup: Setup) -> Bool {
   any template in setup.templates {

@@ -21,9 +21,37 @@ data Gist {
   priority: Priority,
 }
 
+// Whether they quote the same words, have findings of the same phrases and sections, and would each
+// alone earn the same priority.
+spec fn are_same(a: Passage, b: Passage) -> Bool {
+  opaque
+
+  words.split(a.quote.text).keys == words.split(b.quote.text).keys
+    and finds_all_of(a, b)
+    and finds_all_of(b, a)
+    and earned_by(a) == earned_by(b)
+}
+
+spec fn finds_all_of(passage: Passage, other: Passage) -> Bool {
+  every finding in other.findings {
+    any each in passage.findings {
+      each.criterion == finding.criterion and each.listed == finding.listed
+    }
+  }
+}
+
+spec fn earned_by(passage: Passage) -> Priority {
+  if passage.has_own_signal() { :high } else if passage.findings.size > 0 { :medium } else { :low }
+}
+
 // For each of a comment's passages, whether a comment earlier in the reading order has the same
 // one.
 fn Sharing.repeats_in(self, comment: Size) -> List<Bool> {
+  claim result.size == @numbers[comment].size
+  claim every at, number in @numbers[comment] {
+    result[at] == is_repeat_in(number, comment, @passages)
+  }
+
   @numbers[comment].map(number => number is some(at) and @passages[at].comment != comment)
 }
 
@@ -32,7 +60,39 @@ fn Sharing.has_only_repeats(self, comment: Size) -> Bool {
   not is_repeat.is_empty() and not is_repeat.has(false)
 }
 
+// Whether each number stands for a passage that's the same as the one it's given to, and which has
+// that number too.
+spec fn are_numbered(
+  assessments: [Assessment],
+  order: [Size],
+  list: [SharedPassage],
+  numbers: [List<Size?>],
+) -> Bool {
+  numbers.size == assessments.size and every comment in order {
+    comment < assessments.size
+      and numbers[comment].size == assessments[comment].passages.size
+      and every at, passage in assessments[comment].passages {
+        if numbers[comment][at] is some(number) {
+          list.get(number) is some(first)
+            and order.has(first.comment)
+            and passage_at(assessments, first.comment, first.passage) is some(same)
+            and are_same(same, passage)
+            and numbers[first.comment].get(first.passage) is some(its)
+            and its == number
+        }
+      }
+  }
+}
+
+spec fn passage_at(assessments: [Assessment], comment: Int, at: Int) -> Passage? {
+  (try assessments.get(comment)).passages.get(at)
+}
+
 fn sharing_in(assessments: [Assessment], order: [Size]) -> Sharing {
+  proved require is_reading_order(order, assessments)
+
+  claim are_numbered(assessments, order, result.passages, result.numbers)
+
   firsts = firsts_in(assessments, order)
   repeated =
     Set.of(order.flat_map(comment => firsts[comment].filter(first => first.comment != comment)))
@@ -59,9 +119,48 @@ fn sharing_in(assessments: [Assessment], order: [Size]) -> Sharing {
 
 // For each passage of each comment, where the listing first shows it or one that's the same.
 fn firsts_in(assessments: [Assessment], order: [Size]) -> List<List<Place>> {
+  proved require is_reading_order(order, assessments)
+
+  claim result.size == assessments.size
+  claim every comment in order { result[comment].size == assessments[comment].passages.size }
+  claim are_firsts(result, assessments)
+  claim every comment, row in result { row.is_empty() or order.has(comment) }
+
   var seen = Map<Gist, Place>(), firsts = assessments.map(_ => List<Place>())
-  for comment in order {
+  for done, comment in order {
+    invariant firsts.size == assessments.size
+    invariant every other, row in firsts {
+      row.size == if order[..done].has(other) { assessments[other].passages.size } else { 0 }
+    }
+
+    invariant are_firsts(firsts, assessments)
+    invariant every gist, first in seen {
+      is_own_first(first, firsts)
+        and passage_at(assessments, first.comment, first.passage) is some(same)
+        and gist.is_of(same)
+    }
+
+    prove not order[..done].has(comment)
     for at, passage in assessments[comment].passages {
+      invariant firsts.size == assessments.size
+      invariant every other, row in firsts {
+        row.size
+          == if other == comment {
+            at
+          } else if order[..done].has(other) {
+            assessments[other].passages.size
+          } else {
+            0
+          }
+      }
+
+      invariant are_firsts(firsts, assessments)
+      invariant every gist, first in seen {
+        is_own_first(first, firsts)
+          and passage_at(assessments, first.comment, first.passage) is some(same)
+          and gist.is_of(same)
+      }
+
       firsts[comment].push(seen.get_or_insert(gist_of(passage), Place { comment, passage: at }))
     }
   }
@@ -69,7 +168,39 @@ fn firsts_in(assessments: [Assessment], order: [Size]) -> List<List<Place>> {
   firsts
 }
 
+spec fn are_firsts(firsts: [List<Place>], assessments: [Assessment]) -> Bool {
+  every comment, row in firsts {
+    every at, first in row {
+      is_own_first(first, firsts)
+        and passage_at(assessments, comment, at) is some(passage)
+        and passage_at(assessments, first.comment, first.passage) is some(same)
+        and are_same(same, passage)
+    }
+  }
+}
+
+spec fn is_own_first(place: Place, firsts: [List<Place>]) -> Bool {
+  firsts.get(place.comment) is some(row) and row.get(place.passage) == place
+}
+
+spec fn Gist.is_of(self, passage: Passage) -> Bool {
+  opaque
+
+  @wording == packing(words.split(passage.quote.text).keys)
+    and @priority == earned_by(passage)
+    and (every finding in passage.findings {
+      @listed.has((Int(finding.criterion), finding.listed))
+    })
+    and every each in @listed {
+      any finding in passage.findings {
+        each.0 == Int(finding.criterion) and each.1 == finding.listed
+      }
+    }
+}
+
 fn gist_of(passage: Passage) -> Gist {
+  claim result.is_of(passage)
+
   var listed = passage.findings.map(finding => (Int(finding.criterion), finding.listed))
   listed.sort()
   listed.dedup()
@@ -85,6 +216,8 @@ const end_of_word: u8 = 0xff
 
 // Keeping a Text for each word would double the memory that a large docket takes.
 fn packed(keys: [Text]) -> List<u8> {
+  claim result == packing(keys)
+
   var bytes = List<u8>()
   bytes.reserve(keys.sum(key => key.size + 1))
   for key in keys {
@@ -94,3 +227,5 @@ fn packed(keys: [Text]) -> List<u8> {
 
   bytes
 }
+
+spec fn packing(keys: [Text]) -> [u8] { keys.flat_map(key => key.bytes + [end_of_word]) }

@@ -2,7 +2,7 @@
 // criteria to what each sender added. This module is the library's whole interface.
 pub module
 
-part batch, digest, harms, proofs/copies, proofs/credits, proofs/new_words, sharing
+part batch, digest, harms, proofs/copies, proofs/credits, proofs/gists, proofs/new_words, sharing
 
 import json { Json }
 import ./blanks
