@@ -144,7 +144,6 @@ pub proof fn a_digest_buries_no_passage(
           same = report.assessments[first.comment].passages[first.passage]
           prove passage_at(report.assessments, first.comment, first.passage) == same
           prove are_same(same, passage)
-          prove earned_by(same) == earned_by(passage)
           prove every entry in digest.entries {
             if entry.comment == first.comment and entry.quoted.has(first.passage) {
               Int(entry.priority) <= Int(earned_by(same))
@@ -168,10 +167,6 @@ pub proof fn a_digest_drops_no_comment(review: Review, comments: [Comment], comm
       digest.entries.count(entry => entry.comment == comment) + digest.nothing_new.count_of(comment)
         == if report.assessments[comment].kind is :form_letter { 0 } else { 1 }
     }
-  }
-
-  if review.report(comments) returns report {
-    prove report.assessments[comment] == review.assess(comments[comment])
   }
 }
 

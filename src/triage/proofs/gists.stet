@@ -20,18 +20,9 @@ proof fn packing_is_unique(a: [Text], b: [Text]) {
     prove packing(a) == a[0].bytes + [end_of_word] + packing(a[1..])
   }
 
-  if b.size > 0 {
-    prove packing(b) == b[0].bytes + [end_of_word] + packing(b[1..])
-  }
-
   if a.size > 0 and b.size > 0 {
     never_ends_a_word(a[0])
     never_ends_a_word(b[0])
-    prove packing(a)[a[0].size] == end_of_word and packing(b)[b[0].size] == end_of_word
-    prove a[0].size == b[0].size
-    prove a[0].bytes == packing(a)[..a[0].size] and b[0].bytes == packing(b)[..b[0].size]
-    prove packing(a[1..]) == packing(a)[a[0].size + 1..]
-      and packing(b[1..]) == packing(b)[b[0].size + 1..]
     packing_is_unique(a[1..], b[1..])
   }
 }
