@@ -2,6 +2,13 @@
 part of listing
 
 pub fn render_digest(report: Report, digest: Digest) -> Text {
+  // Every entry is there, in order, and then the comments with nothing new.
+  claim result.ends_with(
+    digest.entries.flat_map(
+      each => digest_entry(each, report.assessments[each.comment], digest).bytes
+    ) + nothing_new_in(report, digest).bytes
+  )
+
   total = report.assessments.sum(assessment => assessment.passages.size)
   quoted = digest.entries.sum(each => each.quoted.size)
   var out = counts_of(report)
@@ -15,34 +22,51 @@ pub fn render_digest(report: Report, digest: Digest) -> Text {
 }
 
 fn digest_entry(listed: Entry, assessment: Assessment, digest: Digest) -> Text {
-  numbers = digest.numbers[listed.comment]
-  var is_quoted = assessment.passages.map(_ => false)
-  for at in listed.quoted { is_quoted[at] = true }
+  // It names the comment, and goes on to every one of its passages.
+  claim result.starts_with("\n[{listed.priority.name}] {escaped(assessment.id)}, ")
+  claim result.ends_with(range_list(0, assessment.passages.size).flat_map(at => {
+    part_for(
+      assessment.passages[at],
+      at,
+      Set.of(listed.quoted),
+      digest.numbers[listed.comment],
+      digest,
+    ).bytes
+  }))
 
+  quoted = Set.of(listed.quoted)
   var out = heading_of(assessment, listed.priority, listed.topics)
   for at, passage in assessment.passages {
-    out.add(
-      if is_quoted[at] {
-        lines_of(passage, sharing_line(numbers[at], digest))
-      } else {
-        repeat_at(at, numbers[at], is_quoted)
-      }
-    )
+    out.add(part_for(passage, at, quoted, digest.numbers[listed.comment], digest))
   }
 
   out
 }
 
+// Either the lines for passage `at`, or its part of the line for an unbroken run of repeats.
+fn part_for(
+  passage: Passage,
+  at: Size,
+  quoted: Set<Size>,
+  numbers: [Size?],
+  digest: Digest,
+) -> Text {
+  claim if quoted.has(at) {
+    result == lines_of(passage, sharing_line(numbers[at], digest))
+  } else {
+    result.contains(label_of(numbers[at]))
+  }
+
+  if quoted.has(at) { return lines_of(passage, sharing_line(numbers[at], digest)) }
+
+  before = if at == 0 or quoted.has(at - 1) { "  repeats: " } else { ", " }
+  after = if at + 1 == numbers.size or quoted.has(at + 1) { "\n" } else { "" }
+  "{before}{label_of(numbers[at])}{after}"
+}
+
 fn sharing_line(number: Size?, digest: Digest) -> Text {
   at = number else return ""
   "    {label_of(at)}, in {digest.shared[at].comments.size} comments\n"
-}
-
-// Passage `at`'s part of the line for an unbroken run of repeats.
-fn repeat_at(at: Size, number: Size?, is_quoted: [Bool]) -> Text {
-  before = if is_quoted.get(at - 1) == false { ", " } else { "  repeats: " }
-  after = if is_quoted.get(at + 1) == false { "" } else { "\n" }
-  "{before}{label_of(number)}{after}"
 }
 
 fn nothing_new_in(report: Report, digest: Digest) -> Text {
