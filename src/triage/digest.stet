@@ -43,6 +43,7 @@ pub fn Report.digest(self) -> Digest {
     }
   }
 
+  // No entry comes after one of lower priority.
   claim are_by_priority(result.entries)
 
   sharing = sharing_in(@assessments, @reading_order)

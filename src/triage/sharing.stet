@@ -128,37 +128,19 @@ fn firsts_in(assessments: [Assessment], order: [Size]) -> List<List<Place>> {
 
   var seen = Map<Gist, Place>(), firsts = assessments.map(_ => List<Place>())
   for done, comment in order {
-    invariant firsts.size == assessments.size
+    invariant firsts.size == assessments.size and are_firsts(firsts, assessments)
+    invariant are_seen(seen, firsts, assessments)
     invariant every other, row in firsts {
-      row.size == if order[..done].has(other) { assessments[other].passages.size } else { 0 }
-    }
-
-    invariant are_firsts(firsts, assessments)
-    invariant every gist, first in seen {
-      is_own_first(first, firsts)
-        and passage_at(assessments, first.comment, first.passage) is some(same)
-        and gist.is_of(same)
+      row.size == size_if_done(other, order[..done], assessments)
     }
 
     prove not order[..done].has(comment)
     for at, passage in assessments[comment].passages {
-      invariant firsts.size == assessments.size
+      invariant firsts.size == assessments.size and are_firsts(firsts, assessments)
+      invariant are_seen(seen, firsts, assessments)
       invariant every other, row in firsts {
         row.size
-          == if other == comment {
-            at
-          } else if order[..done].has(other) {
-            assessments[other].passages.size
-          } else {
-            0
-          }
-      }
-
-      invariant are_firsts(firsts, assessments)
-      invariant every gist, first in seen {
-        is_own_first(first, firsts)
-          and passage_at(assessments, first.comment, first.passage) is some(same)
-          and gist.is_of(same)
+          == if other == comment { at } else { size_if_done(other, order[..done], assessments) }
       }
 
       firsts[comment].push(seen.get_or_insert(gist_of(passage), Place { comment, passage: at }))
@@ -166,36 +148,6 @@ fn firsts_in(assessments: [Assessment], order: [Size]) -> List<List<Place>> {
   }
 
   firsts
-}
-
-spec fn are_firsts(firsts: [List<Place>], assessments: [Assessment]) -> Bool {
-  every comment, row in firsts {
-    every at, first in row {
-      is_own_first(first, firsts)
-        and passage_at(assessments, comment, at) is some(passage)
-        and passage_at(assessments, first.comment, first.passage) is some(same)
-        and are_same(same, passage)
-    }
-  }
-}
-
-spec fn is_own_first(place: Place, firsts: [List<Place>]) -> Bool {
-  firsts.get(place.comment) is some(row) and row.get(place.passage) == place
-}
-
-spec fn Gist.is_of(self, passage: Passage) -> Bool {
-  opaque
-
-  @wording == packing(words.split(passage.quote.text).keys)
-    and @priority == earned_by(passage)
-    and (every finding in passage.findings {
-      @listed.has((Int(finding.criterion), finding.listed))
-    })
-    and every each in @listed {
-      any finding in passage.findings {
-        each.0 == Int(finding.criterion) and each.1 == finding.listed
-      }
-    }
 }
 
 fn gist_of(passage: Passage) -> Gist {
@@ -227,5 +179,3 @@ fn packed(keys: [Text]) -> List<u8> {
 
   bytes
 }
-
-spec fn packing(keys: [Text]) -> [u8] { keys.flat_map(key => key.bytes + [end_of_word]) }

@@ -2,7 +2,15 @@
 // criteria to what each sender added. This module is the library's whole interface.
 pub module
 
-part batch, digest, harms, proofs/copies, proofs/credits, proofs/gists, proofs/new_words, sharing
+part batch
+part digest
+part harms
+part proofs/copies
+part proofs/credits
+part proofs/firsts
+part proofs/gists
+part proofs/new_words
+part sharing
 
 import json { Json }
 import ./blanks

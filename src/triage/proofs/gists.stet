@@ -1,6 +1,23 @@
 // Shows that passages with one gist are the same.
 part of triage
 
+spec fn Gist.is_of(self, passage: Passage) -> Bool {
+  opaque
+
+  @wording == packing(words.split(passage.quote.text).keys)
+    and @priority == earned_by(passage)
+    and (every finding in passage.findings {
+      @listed.has((Int(finding.criterion), finding.listed))
+    })
+    and every each in @listed {
+      any finding in passage.findings {
+        each.0 == Int(finding.criterion) and each.1 == finding.listed
+      }
+    }
+}
+
+spec fn packing(keys: [Text]) -> [u8] { keys.flat_map(key => key.bytes + [end_of_word]) }
+
 proof fn one_gist_is_same(gist: Gist, a: Passage, b: Passage) {
   about gist.is_of(a), gist.is_of(b)
 
