@@ -3,8 +3,8 @@
 ## Open questions about the spec
 
 - **Should the digest's counts have commas?** The ticket has `in 1000 comments`, and shows no large
-  count in the `Digest:` line. Here that has none either, as in `Digest: 3001 passages, 1003 quoted`,
-  though the counts above it say "1,001 comments".
+  count in the `Digest:` line. Here that has none either, as in
+  `Digest: 3001 passages, 1003 quoted`, though the counts above it say "1,001 comments".
 
 ## Rules that must always hold
 

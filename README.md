@@ -9,6 +9,7 @@ gives each comment a priority and topics, with the exact passages that earned th
     stet build
     tmp/main examples/setup.json examples/comments.csv
     tmp/main examples/setup.json examples/comments.csv --json
+    tmp/main examples/setup.json examples/comments.csv --digest
 
 - [The setup](examples/setup.json) is JSON, with `templates` (each a `name` and a `text`), the
   proposal's `sections`, and the phrases that signal `evidence` or `alternatives`.
@@ -55,25 +56,82 @@ blanks. Just those other words are the sender's, and the sentence counts as edit
 are. So the template's "studies show" earns medium priority, and a phrase with a word in a filling
 earns high.
 
+### The digest
+
+`--digest` is for a campaign that nobody listed, or an insert that many people paste in. After the
+same counts, it quotes shared text once, and then gives its number:
+
+    Digest: 10 passages, 4 quoted
+
+    [high] A, original
+      topics: 4
+      "I oppose this rule."
+        #1, in 4 comments
+      "Our data show harm under section 4."
+        #2, in 4 comments
+        evidence: "data show"
+        section: "4"
+      "Ann Lee"
+
+    [low] B, original
+      repeats: #1, #2
+      "Bo Diaz"
+
+    Nothing new
+      #1, #2: C, D
+
+- Two passages are *the same* if they quote the same words in order, whatever their case, spacing
+  and punctuation, have findings of the same listed phrases and sections, and would each alone earn
+  the same priority. One that two or more comments have is *shared*, and is numbered in the order
+  that the listing first shows it.
+- A passage is a *repeat* if a comment earlier in the reading order has the same one. A comment is
+  *folded* if its repeats quote more words than its other passages add, and then its repeats are
+  only numbered. Any other comment is quoted whole.
+- An entry's priority, topics and place come from just the passages that it quotes. A comment whose
+  passages are all repeats has no entry, and is named under `Nothing new`.
+
+With `--json` too, the report has one more field, `digest`. Its numbers are positions from 0, so #1
+is the first of `shared`.
+
+| Field | Holds |
+|-|-|
+| `entries` | in order, each one's `comment`, `priority`, `topics` and `quoted` passages |
+| `shared` | the `comment` and `passage` where each first occurs, and all the `comments` that have it |
+| `nothing_new` | those comments, in reading order |
+
+On 200,000 comments, the digest takes from 1 to 1.9 times as long as the listing, or 2.2 times if
+they hold two million different sentences of two words.
+
 ### Limits
 
 A passage is listed even if a phrase or a citation in it isn't found.
 
 - A sentence that's changed outside its blanks is judged as if it had none.
+- So is one whose filling seems to split it, as "Ft. Dodge" does, or to join it to the next, as
+  "Acme Inc." does in a last blank. That signer can get high priority for the template's phrase.
 - A phrase isn't found if it's split by a symbol, a footnote's mark or a hyphenated line break. Text
   that's taken from a PDF may need its hyphens mended first.
 - "3.2(a) and (b)" cites both subsections, but other shorthand isn't found: "¶ 4", "40CFR3.2",
   "sections 101,102", or the (b) of "3.2(a) & (b)".
+- A further label always replaces the last one. So the (b) of "3.2(a)(1) and (b)" is read as
+  3.2(a)(b), and is filed under 3.2(a) and not 3.2(b).
 - "Articles 5 and 6" doesn't cite a section that's listed as "Article 5", so it's best listed as 5.
+
+The digest takes "No, more wells" and "No more wells" for the same passage, since only their
+punctuation differs. A number may also stand for a passage that's quoted further down, if the first
+comment to have it is folded and ranks lower for that.
 
 [NOTES.md](NOTES.md) has the finer rules.
 
 ## The library
 
 Copy the folder src/triage into your project. Its interface is
-[triage.stet](src/triage/triage.stet) and [batch.stet](src/triage/batch.stet), and it does no input
-or output. `Review.new(setup)` indexes a setup, `review.report(comments)` handles a docket, and
-`review.assess(comment)` handles one comment. Start from [examples/demo.stet](examples/demo.stet).
+[triage.stet](src/triage/triage.stet), [batch.stet](src/triage/batch.stet),
+[digest.stet](src/triage/digest.stet) and [sharing.stet](src/triage/sharing.stet), and it does no
+input or output. `Review.new(setup)` indexes a setup, `review.report(comments)` handles a docket,
+and `review.assess(comment)` handles one comment. `report.digest()` gives the digest of a report
+that `review.report` made, and its `numbers` say which shared passage each passage is. Start from
+[examples/demo.stet](examples/demo.stet).
 
 ## What's proved
 
@@ -116,6 +174,15 @@ These hold for every call that returns. They take a text's words as the library 
 - A passage is taken as filled exactly when it fills one of the template's sentences in which
   blanks were found, and an earlier blank takes as few words as it can.
 
+**The digest loses nothing.**
+
+- It quotes every passage, or one that's the same, in an entry of at least the priority that the
+  passage earns.
+- It names every comment but the form letters exactly once, and quotes or numbers each of its
+  passages. A number stands for a passage that's the same, and which is quoted under that number.
+- An entry has the highest priority that one of its quoted passages earns, or else low, and just
+  their topics. It never comes after an entry of lower priority.
+
 **Quotes are exact.**
 
 - Every quote is exactly the comment's text between its two offsets. A passage's quote holds every
@@ -126,9 +193,11 @@ These hold for every call that returns. They take a text's words as the library 
 - Its report has every row that the CSV reader returned, under that row's id, with quotes from that
   row's text. It's exactly the library's report on those whole texts, and on the whole setup that
   the JSON reader returned.
-- It exits with 0 only after it has printed the whole listing, or the whole JSON.
+- It exits with 0 only after it has printed the whole listing, digest or JSON.
 - The listing has an entry for each comment in the reading order, in that order, with its priority,
   its id, every passage and every finding.
+- The printed digest has each of the digest's entries, in order, with its priority, its id, every
+  passage that it quotes with its findings, and the number of every other.
 
 ## What's only tested
 
@@ -146,10 +215,14 @@ These hold for every call that returns. They take a text's words as the library 
 - The stretches that a passage shows as added, and the rest of the rule for noting a finding as the
   template's words.
 - The order of a comment's passages and topics, and the order within a priority.
+- In the digest: that all the passages that are the same get one number, the order of the numbers,
+  which comments are listed as having each, which are folded or have nothing new, how a number
+  is written, and the lines under `Nothing new`.
 - Which setups are refused, and that the others are accepted.
 - Reading the setup and the CSV, writing JSON, escaping a quote, the listing's counts and other
   lines, and the exit codes for failures.
 - That the library doesn't panic. Its indexes and sums are checked at run time.
 
-The tests include a slow model that's compared on generated edits of letters, and a docket of 20,000
-comments that's run through the built command, whose listing is checked line by line.
+The tests include slow models that are compared on generated edits of letters and on generated
+dockets, and dockets of 20,000 comments that are run through the built command, whose listing and
+digest are checked line by line.

@@ -19,4 +19,7 @@ fn main() {
     Console.print("{assessment.id} is {assessment.priority.name} priority")
     for passage in assessment.passages { Console.print("  {passage.quote.text}") }
   }
+
+  digest = report.digest()
+  Console.print("{digest.entries.size} to read, and {digest.nothing_new.size} with nothing new")
 }

@@ -79,6 +79,7 @@ fn make_report(options: Options) -> triage.Report {
     }
   }
 
+  // So it can be digested.
   claim if succeeds {
     triage.is_reading_order(result.reading_order, result.assessments)
   }

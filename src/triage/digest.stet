@@ -18,6 +18,7 @@ pub data Entry { comment: Size, priority: Priority, topics: List<Text>, quoted: 
 
 data Ranked { entry: Entry, rank: Rank }
 
+// The report has to have the reading order that `Review.report` gave it.
 pub fn Report.digest(self) -> Digest {
   proved require is_reading_order(@reading_order, @assessments)
 
