@@ -2,16 +2,16 @@
 
 ## Open questions about the spec
 
-- **Should the digest's counts have commas?** The ticket has `in 1000 comments`, and shows no large
-  count in the `Digest:` line. Here that has none either, as in
-  `Digest: 3001 passages, 1003 quoted`, though the counts above it say "1,001 comments".
+- **Should markup be read in the listed phrases and sections too?** The ticket names only comments
+  and templates, so here the lists are taken as they're written. List `R&D` and `§ 4`. A phrase
+  that's listed as `R&amp;D` no longer matches a comment's `R&amp;D`, since that's now read as R&D.
 
 ## Rules that must always hold
 
 1. Every submission is counted exactly once, and none is discarded.
 2. An added passage that meets the review criteria always reaches a reader, however much of the
    letter was copied.
-3. Quoted passages match the original text character for character.
+3. Quoted passages match the original text character for character, markup and all.
 4. A comment is only set aside as a form letter if it has exactly a template's words. In a copy, a
    sentence is only passed over if the template has it as a whole.
 5. Every priority above low, and every topic, comes with the passage that earned it. In a copy,
@@ -26,6 +26,11 @@
     that the passage earns.
 11. The digest names every comment but the form letters exactly once, and quotes or gives the number
     of each of its passages.
+12. A comment gets the same kind, template, priority, topics and place, in the listing and in the
+    digest, as it would with the plain characters in place of its markup. Markup is read only once,
+    so the plain characters of `&amp;sect;` aren't read again.
+13. Where there's no markup, a text is read just as it's written. Markup is never a reason to refuse
+    a comment.
 
 ## Other rules
 
@@ -43,7 +48,8 @@
 - Hyphens and apostrophes are punctuation, but the minus of -5 is a word. Ligatures and invisible
   characters make no difference, but accents do. A zero-width space is a space.
 - A sentence ends at a blank line, or at . ! or ? before a space, except after abbreviations such as
-  "Dr." and "U.S.". A single line break doesn't end one. A line break is LF or CR LF.
+  "Dr." and "U.S.". A single line break doesn't end one. A line break is LF, CR LF or
+  a `<br>`.
 - Phrases match whole words, with no stemming, so list "study" and "studies" separately.
 - Punctuation doesn't matter in a phrase, so "the first phase. In 2020" has "phase in", and "we
   can't" has "we can".
@@ -96,3 +102,8 @@
 - A comment that has a shared passage twice counts once among those that have it. Each time is
   quoted or numbered, as in `repeats: #1, #1`, and each counts toward folding.
 - Entries that tie are in the order that their comments were given, and not the reading order.
+- The digest's own counts have no commas, as in `Digest: 3001 passages, 1003 quoted` and
+  `in 1000 comments`, though the counts above it say "1,001 comments".
+- A quote has all of a piece of markup or none of it. A `<br>` or an `&nbsp;` at either end of a
+  sentence is left out of its quote, as any space is.
+- A template of nothing but markup for spaces and punctuation has no words, so its setup is refused.
