@@ -1,0 +1,52 @@
+fn plain_in(source: Str) -> Text { read(source).plain }
+
+test plain_in {
+  ""                             => ""
+  "a<br>b<br/>c<br />d"          => "a\nb\nc\nd"
+  "<BR><Br/><bR />"              => "\n\n\n"
+  "&amp;&lt;&gt;&quot;&#39;"     => "&<>\"'"
+  "&lsquo;&rsquo;&ldquo;&rdquo;" => "\u{2018}\u{2019}\u{201c}\u{201d}"
+  "&ndash;&mdash;&sect;&nbsp;"   => "\u{2013}\u{2014}\u{a7}\u{a0}"
+  "é&&amp;;<<br>>é"              => "é&&;<\n>é"
+}
+
+test "markup is read once" {
+  expect plain_in("&amp;sect; &amp;amp; &lt;br&gt; <br&gt; <br&nbsp;/>")
+    == "&sect; &amp; <br> <br> <br\u{a0}/>"
+}
+
+const lookalikes: List<Text> = [
+  "<b>", "</br>", "<br", "<br/", "<br >", "< br>", "<br  />", "<br/ >", "<br\n/>", "<5 mg/L", "<",
+  "&copy;", "&sect 4", "&sect", "&SECT;", "&Amp;", "&apos;", "&#039;", "&#x27;", "&#167;", "&",
+]
+
+test "anything else is ordinary text" {
+  for text in lookalikes {
+    expect plain_in(text) == text and not read(text).has_markup()
+  }
+}
+
+test "an offset is taken back to where the source has that character" {
+  reading = read("é&sect;&nbsp;4<br/>")
+  expect [0, 2, 4, 6, 7, 8].map(at => reading.source_offset(at)) == [0, 2, 8, 14, 15, 20]
+}
+
+// Some of these only make markup together.
+const scraps: List<Text> = [
+  "&", "amp;", "sect;", "&amp;", "&lt;", "&rdquo;", "&nbsp;", "<", "br", "<BR", " ", "/", ">", "é",
+]
+
+type Picks = List<u8> where it.size <= 12
+
+test "any part of the plain text is what that part of the source stands for" (picks: Picks) {
+  source = picks.map(at => scraps[Int(at) % scraps.size]).join("")
+  reading = read(source)
+  for end in 0..=reading.plain.size {
+    for start in 0..=end {
+      part = reading.plain.slice(start, end) else continue
+      expect plain_in(source[reading.source_offset(start)..reading.source_offset(end)]) == part
+    }
+  }
+
+  expect reading.source_offset(reading.plain.size) == source.size
+}
