@@ -23,6 +23,10 @@ test "a comment with no passages says why" {
   expect listing_of("The rule will cost us far too much.").ends_with("moves whole sentences.)\n")
 }
 
+test "a comment of nothing but breaks and spaces is listed as an empty one is" {
+  expect listing_of("<br/>&nbsp;<br/>") == listing_of("")
+}
+
 test "an edited sentence is shown with its added words" {
   expect listing_of("I object. The rule will never cost us far too much.")
     .ends_with("  \"The rule will never cost us far too much.\"\n    added: \"never\"\n")

@@ -45,6 +45,8 @@ pub fn read(source: Str) -> Reading {
   }
 }
 
+pub fn plain_of(source: Str) -> Text { read(source).plain }
+
 pub fn Reading.has_markup(self) -> Bool { @stretches.size > 1 }
 
 // Where the source has what's at this byte of the plain text, which can't be inside a character.

@@ -1,6 +1,4 @@
-fn plain_in(source: Str) -> Text { read(source).plain }
-
-test plain_in {
+test plain_of {
   ""                             => ""
   "a<br>b<br/>c<br />d"          => "a\nb\nc\nd"
   "<BR><Br/><bR />"              => "\n\n\n"
@@ -11,7 +9,7 @@ test plain_in {
 }
 
 test "markup is read once" {
-  expect plain_in("&amp;sect; &amp;amp; &lt;br&gt; <br&gt; <br&nbsp;/>")
+  expect plain_of("&amp;sect; &amp;amp; &lt;br&gt; <br&gt; <br&nbsp;/>")
     == "&sect; &amp; <br> <br> <br\u{a0}/>"
 }
 
@@ -22,7 +20,7 @@ const lookalikes: List<Text> = [
 
 test "anything else is ordinary text" {
   for text in lookalikes {
-    expect plain_in(text) == text and not read(text).has_markup()
+    expect plain_of(text) == text and not read(text).has_markup()
   }
 }
 
@@ -44,7 +42,7 @@ test "any part of the plain text is what that part of the source stands for" (pi
   for end in 0..=reading.plain.size {
     for start in 0..=end {
       part = reading.plain.slice(start, end) else continue
-      expect plain_in(source[reading.source_offset(start)..reading.source_offset(end)]) == part
+      expect plain_of(source[reading.source_offset(start)..reading.source_offset(end)]) == part
     }
   }
 

@@ -2,12 +2,14 @@
 part proofs/own_words
 
 import ./changes { Authorship, Change, Copying }
+import ./markup { Reading }
 import ./phrases { Said }
 import ./sections
 import ./sentences { Sentence }
 import ./words { Span, Words }
 
-// Part of a comment. `start` and `end` count the bytes of its UTF-8 text.
+// Part of a comment, with any markup as it was written. `start` and `end` count the bytes of its
+// UTF-8 text.
 pub data Quote { start: Size, end: Size, text: Text }
 
 pub type Criterion = evidence | alternative | section
@@ -281,6 +283,25 @@ fn quote_of(text: Str, bytes: Span) -> Quote {
   claim result.is_from(text)
 
   Quote { start: bytes.start, end: bytes.end, text: text[bytes.start..bytes.end] }
+}
+
+// Takes a passage of the plain text, and quotes the same places from the source.
+pub fn as_written(passage: Passage, reading: Reading) -> Passage {
+  Passage {
+    quote: passage.quote.as_written(reading),
+    authorship: passage.authorship,
+    added: passage.added.map(quote => quote.as_written(reading)),
+    added_words: passage.added_words,
+    findings: passage.findings.map(finding => Finding {
+      ..finding,
+      quote: finding.quote.as_written(reading),
+    }),
+  }
+}
+
+fn Quote.as_written(self, reading: Reading) -> Quote {
+  bytes = Span { start: reading.source_offset(@start), end: reading.source_offset(@end) }
+  quote_of(reading.source, bytes)
 }
 
 fn overlaps(spans: [Span], range: Span) -> Bool {

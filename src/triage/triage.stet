@@ -15,6 +15,7 @@ part sharing
 import json { Json }
 import ./blanks
 import ./changes
+import ./markup
 import ./passages
 import ./phrases
 import ./sections
@@ -38,7 +39,8 @@ pub data Setup {
 
 pub Setup is Json
 
-// Three or more underscores in a row mark a blank in the text.
+// Either text may have an export's markup, such as <br/> and &sect;. In a template's, three or more
+// underscores in a row mark a blank.
 pub data Template { name: Text, text: Text }
 pub data Comment { id: Text, text: Text }
 
@@ -128,7 +130,8 @@ pub fn Review.new(setup: Setup) -> Review fails SetupError {
     // The templates so far have been kept, each at its own position.
     invariant names.keys() == setup.templates[..at].map(each => each.name)
 
-    letter = words.split(template.text)
+    plain = markup.plain_of(template.text)
+    letter = words.split(plain)
     if not names.add(template.name) { fail :repeated_template(template.name) }
     if letter.size() == 0 { fail :empty_template(template.name) }
     index.add(letter)
@@ -137,7 +140,8 @@ pub fn Review.new(setup: Setup) -> Review fails SetupError {
   var signals = phrases.Index.new()
   add_phrases(edit signals, :evidence, setup.evidence)
   add_phrases(edit signals, :alternative, setup.alternatives)
-  template_phrases = setup.templates.map(template => signals.said_in(words.split(template.text)))
+  template_phrases =
+    setup.templates.map(template => signals.said_in(words.split(markup.plain_of(template.text))))
   criteria = passages.Criteria { phrases: signals, sections: index_sections(setup.sections) }
   Review { template_names: names.keys(), templates: index, criteria, template_phrases }
 }
@@ -187,7 +191,7 @@ spec fn has_sections(index: sections.Index, list: [Text]) -> Bool {
 
 spec fn has_templates(index: templates.Index, list: [Template]) -> Bool {
   index.keys.size == list.size and every at, template in list {
-    letter = words.split(template.text)
+    letter = words.split(markup.plain_of(template.text))
     index.keys[at] == letter.keys
       and index.has_breaks_of(at, letter)
       and index.forms[at] == blanks.forms_in(letter)
@@ -207,11 +211,26 @@ spec fn is_listed(phrase: phrases.Phrase, list: [Text]) -> Bool {
   }
 }
 
+// A comment is judged by the plain characters that it stands for, and quoted as it was written.
 pub fn Review.assess(self, comment: Comment) -> Assessment {
-  spec whole = words.split(comment.text)
-
   claim result.id == comment.id
   claim every passage in result.passages { passage.is_quoted_from(comment.text) }
+
+  reading = markup.read(comment.text)
+  var assessment = @assess_plain(comment.id, reading.plain)
+  if reading.has_markup() {
+    assessment.passages = assessment.passages.map(passage => passages.as_written(passage, reading))
+  }
+
+  assessment
+}
+
+// The markup has been read already, so whatever looks like it in `text` is ordinary text.
+fn Review.assess_plain(self, id: Str, text: Str) -> Assessment {
+  spec whole = words.split(text)
+
+  claim result.id == id
+  claim every passage in result.passages { passage.is_quoted_from(text) }
 
   // A comment is only set aside if it has exactly a template's words, and then it earns nothing.
   claim (result.kind is :form_letter) == @templates.keys.has(whole.keys)
@@ -265,7 +284,7 @@ pub fn Review.assess(self, comment: Comment) -> Assessment {
 
   claim (result.priority is :high) == result.passages.any(passage => passage.has_own_signal())
 
-  letter = words.split(comment.text)
+  letter = words.split(text)
   origin = @templates.origin_of(letter)
   (kind, changed) = match origin {
     :form_letter(_) => (Kind.form_letter, List<changes.Change>())
@@ -307,7 +326,7 @@ pub fn Review.assess(self, comment: Comment) -> Assessment {
   }
 
   Assessment {
-    id: comment.id,
+    id,
     kind,
     template: if origin is :form_letter(at) | :personalized(at) {
       @template_names[at]

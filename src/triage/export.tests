@@ -1,0 +1,117 @@
+// The owner's worked examples of a docket's export, whose texts have markup.
+import ./triage { Assessment, Comment, Quote, Review, Setup, Template }
+
+const farms = """
+  I don't support this rule.
+
+  Studies show that § 4 would hurt family farms & ranches.
+
+  Please withdraw it and start again.
+  """
+
+const exported: Text = "I don&#39;t support this rule.<br/><br/>"
+  + "Studies show that &sect;&nbsp;4 would hurt family farms &amp; ranches.<br/><br/>"
+  + "Please withdraw it and start again."
+
+fn review(template: Str = farms) -> Review {
+  Review.new(Setup {
+    templates: [Template { name: "Farms", text: template }],
+    sections: ["3.2", "4"],
+    evidence: ["studies show", "we measured"],
+  })
+}
+
+fn assess(text: Str, template: Str = farms) -> Assessment {
+  review(template).assess(Comment { id: "c", text })
+}
+
+fn quotes_in(result: Assessment) -> List<Text> { result.passages.map(each => each.quote.text) }
+
+test "an exported form letter is recognized" {
+  text = each(
+    exported,
+    exported.replace("<br/>", "<BR>"),
+    exported.replace("<br/>", "<br />"),
+    exported.replace("&#39;", "&rsquo;"),
+    "&ldquo;{exported}&rdquo;",
+  )
+  expect assess(text).kind == :form_letter
+}
+
+test "an objection is set apart from an exported letter" {
+  result = assess("We measured lead under 3.2.<br/><br/>{exported}")
+  expect (result.kind, result.priority) == (:personalized, :high) and result.topics == ["3.2"]
+  expect quotes_in(result) == ["We measured lead under 3.2."]
+}
+
+test "two breaks in a row end a sentence, and one doesn't" {
+  result = assess("Ann Lee<br/><br/>{exported}")
+  expect (result.kind, result.priority) == (:personalized, :low) and result.topics.is_empty()
+  expect quotes_in(result) == ["Ann Lee"]
+  expect quotes_in(assess("Ann<br/>Lee<br/>\nAmes")) == ["Ann<br/>Lee", "Ames"]
+}
+
+test "a template's markup is read too, and only once" {
+  expect assess(farms, exported).kind == :form_letter
+
+  template =
+    each(exported.replace("&sect;", "&amp;sect;"), exported.replace("<br/>", "&lt;br/&gt;"))
+  expect assess(farms, template).kind == :personalized
+  expect assess(template).kind == :personalized
+  expect assess(template, template).kind == :form_letter
+}
+
+test "a comment of nothing but breaks and spaces has no words" {
+  result = assess("<br/>&nbsp;<br/>")
+  expect (result.kind, result.priority) == (:original, :low) and result.passages.is_empty()
+}
+
+test "other tags and codes are ordinary text" {
+  text = "<b>We measured</b> <5 mg/L &copy; &sect 4"
+  result = assess(text)
+  expect (result.kind, result.priority) == (:original, :high) and result.topics.is_empty()
+  expect quotes_in(result) == [text]
+}
+
+test "every quote keeps its markup, and its offsets are in the text as it was given" {
+  [passage] = assess("<br>&ldquo;We&nbsp;measured &sect;&nbsp;4 &amp;&rdquo;<br>").passages else {
+    panic("not one passage")
+  }
+
+  expect passage.quote
+    == Quote { start: 4, end: 54, text: "&ldquo;We&nbsp;measured &sect;&nbsp;4 &amp;&rdquo;" }
+  expect passage.added
+    == [Quote { start: 11, end: 47, text: "We&nbsp;measured &sect;&nbsp;4 &amp;" }]
+  expect passage.added_words == 5
+  expect passage.findings.map(finding => finding.quote) == [
+    Quote { start: 11, end: 27, text: "We&nbsp;measured" },
+    Quote { start: 40, end: 41, text: "4" },
+  ]
+}
+
+test "a template's blanks and phrases are found through its markup" {
+  template = "{exported}<br><br>I am a&nbsp;___ and we&nbsp;measured ___<br><br>Thanks"
+  result = assess("{farms} I am a nurse and we measured A&amp;B.", template)
+  expect result.priority == :medium
+  expect result.passages.flat_map(each => each.added).map(each => each.text) == ["nurse", "A&amp;B"]
+}
+
+test "ids, names and the listed phrases are left alone" {
+  setup = Setup {
+    templates: [Template { name: "A&amp;B<br>", text: farms }],
+    evidence: ["R&amp;D", "Q&A"],
+  }
+
+  report = Review.new(setup).report([
+    Comment { id: "&lt;", text: "{farms} R&amp;D Q&amp;A" },
+    Comment { id: "<", text: "{farms} R&amp;amp;D" },
+  ])
+  expect report.assessments.map(each => each.id) == ["&lt;", "<"]
+  expect report.assessments.all(each => each.template == "A&amp;B<br>")
+  expect report.assessments.map(each => each.passages[0].findings.map(found => found.listed))
+    == [["Q&A"], ["R&amp;D"]]
+}
+
+test "a template of nothing but breaks and spaces is refused" {
+  expect review("<br/>&nbsp;") fails :empty_template("Farms")
+}
