@@ -1,4 +1,5 @@
 import ./triage/cases { docket, limit_letter, opposition, wells, wells_claim }
+import ./triage/export
 
 // What follows the counts, which have to be the listing's.
 fn digest_of(texts: [Text]) -> Text {
@@ -139,6 +140,25 @@ test "comments only share a line if they have the same numbers in the same order
   ]
   expect digest_of(texts)
     .ends_with("\nNothing new\n  #1, #2: B, E\n  #2, #1: C\n  #1, #1: D\n  #1: F\n")
+}
+
+test "a passage is the same in an exported letter as it is alone" {
+  report = export.review().report([
+    triage.Comment { id: "A", text: "We measured lead." },
+    triage.Comment { id: "B", text: "We measured lead.<br/><br/>{export.exported}" },
+  ])
+  expect render_digest(report, report.digest()).ends_with("""
+    Digest: 2 passages, 1 quoted
+
+    [high] A, original
+      "We measured lead."
+        #1, in 2 comments
+        evidence: "We measured"
+
+    Nothing new
+      #1: B
+
+    """)
 }
 
 test "an id with nothing new can't forge a line" {

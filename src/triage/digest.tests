@@ -35,6 +35,13 @@ test "a repeat counts for all that it quotes, and another passage for just what 
     == (1, :medium, [0])
 }
 
+test "markup adds no words to a repeat" {
+  expect entries_in([
+    "We measured it. It was very high.",
+    "We&nbsp;measured<br>it. Ours was clean.",
+  ]) == [(0, :high, [0, 1]), (1, :high, [0, 1])]
+}
+
 test "a comment of nothing but repeats has no entry" {
   insert = "Our data show rural wells failing."
   signed = wells("nurse", "Ames")

@@ -9,11 +9,11 @@ const farms = """
   Please withdraw it and start again.
   """
 
-const exported: Text = "I don&#39;t support this rule.<br/><br/>"
+pub const exported: Text = "I don&#39;t support this rule.<br/><br/>"
   + "Studies show that &sect;&nbsp;4 would hurt family farms &amp; ranches.<br/><br/>"
   + "Please withdraw it and start again."
 
-fn review(template: Str = farms) -> Review {
+pub fn review(template: Str = farms) -> Review {
   Review.new(Setup {
     templates: [Template { name: "Farms", text: template }],
     sections: ["3.2", "4"],

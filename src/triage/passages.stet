@@ -12,6 +12,9 @@ import ./words { Span, Words }
 // UTF-8 text.
 pub data Quote { start: Size, end: Size, text: Text }
 
+// The characters that the quote stands for, with its markup read.
+pub fn Quote.plain(self) -> Text { markup.plain_of(@text) }
+
 pub type Criterion = evidence | alternative | section
 
 // A place where a passage meets a criterion.

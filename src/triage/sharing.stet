@@ -26,7 +26,7 @@ data Gist {
 spec fn are_same(a: Passage, b: Passage) -> Bool {
   opaque
 
-  words.split(a.quote.text).keys == words.split(b.quote.text).keys
+  words.split(a.quote.plain()).keys == words.split(b.quote.plain()).keys
     and finds_all_of(a, b)
     and finds_all_of(b, a)
     and earned_by(a) == earned_by(b)
@@ -157,7 +157,7 @@ fn gist_of(passage: Passage) -> Gist {
   listed.sort()
   listed.dedup()
   Gist {
-    wording: packed(words.split(passage.quote.text).keys),
+    wording: packed(words.split(passage.quote.plain()).keys),
     listed,
     priority: priority_of([passage]),
   }

@@ -15,6 +15,10 @@ test are_shared {
   "I oppose 3.2(a).", "I do not oppose 3.2(a)." => false
   "Fix 3.2(a), 3.2 a", "Fix 3.2 a, 3.2(a)"      => true
   "3.2(a) 3.2(a) 3.2 a", "3.2(a) 3.2 a 3.2 a"   => true
+  "I don't<br>agree.", "I don&rsquo;t agree."   => true
+  "Fix &sect; 4.", "Fix § 4."                   => true
+  "Fix &amp;sect; 9.", "Fix &sect; 9."          => false
+  "Q&amp;A", "Q&amp;amp;A"                      => false
   "", ""                                        => false
 }
 
