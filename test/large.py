@@ -60,6 +60,8 @@ def heading_lines(each):
     yield from ["", f"[{each['priority']}] {each['id']}, {each['kind']}{source}"]
     if each["topics"]:
         yield f"  topics: {', '.join(each['topics'])}"
+    if each["kind"] == "original" and not each["passages"]:
+        yield "  (It has no words.)"
 
 
 def listing_lines(report):
@@ -247,9 +249,30 @@ def unlisted_campaigns(size):
     triage("long runs of repeats", [], [" ".join(each) for each in texts])
 
 
+def exported_docket(size):
+    def exported(text):
+        codes = {"“": "&ldquo;", "”": "&rdquo;", "§ ": "&sect;&nbsp;", "\r\n": "<br/>"}
+        for plain, code in codes.items():
+            text = text.replace(plain, code)
+        return text
+
+    letter = "\r\n\r\n".join(f"“{each}”" for each in sentences(10))
+    texts = [exported(text) for text in (letter, f"{letter}\r\n\r\n{objection}")] * (size // 2)
+    report = triage("an exported docket", [letter], texts)
+    assert report["totals"]["form_letters"] == size // 2
+    for each in report["assessments"][1::2]:
+        assert [passage["quote"]["text"] for passage in each["passages"]] == [exported(objection)]
+        assert each["topics"] == ["3.2"]
+
+    texts = ["No<br><br>" * 100_000, "<br>&nbsp;" * 200_000, "<br&amp" * 200_000, "&amp;" * 200_000]
+    report = triage("dense markup", [], texts)
+    assert [len(each["passages"]) for each in report["assessments"]] == [100_000, 0, 1, 1]
+
+
 docket_size = int(sys.argv[1]) if len(sys.argv) > 1 else 20_000
 large_docket(docket_size)
 unlisted_campaigns(docket_size)
+exported_docket(docket_size)
 awkward_letters()
 filled_blanks()
 long_lists_of_labels()

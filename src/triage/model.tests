@@ -53,6 +53,8 @@ table Layout | space: Str | stop: Str {
   plain      | " "        | ". "
   wrapped    | "\r\n"     | "!”\n"
   spread     | ",\u{a0}"  | "\n\n"
+  exported   | "&nbsp;"   | "&rdquo;<br/><br />"
+  broken     | "<br>"     | ".<BR>&ldquo;"
 }
 
 data Draft { is_second: Bool, edits: List<Edit>, layout: Layout, is_upper: Bool }
@@ -106,8 +108,10 @@ fn Draft.letter(self) -> Letter {
 }
 
 fn Draft.text(self) -> Text {
-  text = @letter().map(sentence => sentence.join(@layout.space)).join(@layout.stop)
-  if @is_upper { text.upper_ascii() } else { text }
+  @letter()
+    .map(sentence => sentence.map(word => if @is_upper { word.upper_ascii() } else { word }))
+    .map(sentence => sentence.join(@layout.space))
+    .join(@layout.stop)
 }
 
 fn flat(letter: [Sentence]) -> List<Text> { letter.flat_map(sentence => sentence) }
