@@ -17,12 +17,13 @@ pub proof fn a_new_phrase_is_never_buried(
 
   claim if Review.new(setup) returns review {
     if review.report(comments) returns report {
-      letter = words.split(comments[at].text)
+      letter = words.split(markup.plain_of(comments[at].text))
       phrase = words.split(listed).keys
       if letter.keys.slice(start, start + phrase.size) == phrase
           and start <= word < start + phrase.size
           and is_new(letter.keys[word], setup.templates) {
-        report.assessments[at].priority is :high and is_shown(report, at, letter.spans[word])
+        report.assessments[at].priority is :high
+          and is_shown(report, at, comments[at].text, letter.spans[word])
       }
     }
   }
@@ -30,7 +31,7 @@ pub proof fn a_new_phrase_is_never_buried(
   a_new_word_is_never_dropped(setup, comments, at, word)
   if Review.new(setup) returns review {
     if review.report(comments) returns report {
-      letter = words.split(comments[at].text)
+      letter = words.split(markup.plain_of(comments[at].text))
       keys = words.split(listed).keys
       if letter.keys.slice(start, start + keys.size) == keys
           and start <= word < start + keys.size
@@ -52,16 +53,16 @@ pub proof fn a_new_word_is_never_dropped(setup: Setup, comments: [Comment], at: 
 
   claim if Review.new(setup) returns review {
     if review.report(comments) returns report {
-      letter = words.split(comments[at].text)
+      letter = words.split(markup.plain_of(comments[at].text))
       if letter.keys.get(word) is some(key) and is_new(key, setup.templates) {
-        is_shown(report, at, letter.spans[word])
+        is_shown(report, at, comments[at].text, letter.spans[word])
       }
     }
   }
 
   if Review.new(setup) returns review {
     if review.report(comments) returns report {
-      letter = words.split(comments[at].text)
+      letter = words.split(markup.plain_of(comments[at].text))
       if letter.keys.get(word) is some(key) and is_new(key, setup.templates) {
         prove report.assessments[at] == review.assess(comments[at])
         prove every each in review.templates.keys { not each.has(key) }
@@ -89,14 +90,15 @@ pub proof fn a_template_gets_no_phrase_it_lacks(setup: Setup, comment: Comment) 
 
   if Review.new(setup) returns review {
     if review.assess(comment) returns assessment {
-      prove every passage in assessment.passages {
+      text = markup.plain_of(comment.text)
+      prove every passage in review.assess_plain(comment.id, text).passages {
         every finding in passage.findings {
           if finding.criterion is not :section and not finding.is_added {
             says(assessment.template, finding.listed, setup)
           }
         }
       } by {
-        credited_phrase_is_said(setup, review, comment, passage, finding)
+        credited_phrase_is_said(setup, review, comment.id, text, passage, finding)
       }
     }
   }
@@ -174,19 +176,29 @@ pub proof fn a_digest_drops_no_comment(review: Review, comments: [Comment], comm
 spec fn says(name: Text?, listed: Text, setup: Setup) -> Bool {
   any template in setup.templates {
     name == template.name
-      and phrases.has_in_a_row(words.split(template.text).keys, words.split(listed).keys)
+      and phrases.has_in_a_row(
+        words.split(markup.plain_of(template.text)).keys,
+        words.split(listed).keys,
+      )
   }
 }
 
 spec fn is_new(key: Text, list: [Template]) -> Bool {
-  every template in list { not words.split(template.text).keys.has(key) }
+  every template in list {
+    not words.split(markup.plain_of(template.text)).keys.has(key)
+  }
 }
 
 // Whether comment `at` is in the reading order, with a passage that holds these bytes of it.
-spec fn is_shown(report: Report, at: Size, bytes: words.Span) -> Bool {
+spec fn is_shown(report: Report, at: Size, source: Str, bytes: words.Span) -> Bool {
   report.reading_order.has(at)
     and report.assessments.get(at) is some(assessment)
-    and any passage in assessment.passages {
-      passage.quote.start <= bytes.start and bytes.end <= passage.quote.end
-    }
+    and any passage in assessment.passages { holds(passage.quote, source, bytes) }
+}
+
+// The quote is from `source`, and the bytes are counted in the plain text that it stands for.
+spec fn holds(quote: Quote, source: Str, bytes: words.Span) -> Bool {
+  source.slice(0, quote.start) is some(before)
+    and markup.meaning_of(before.bytes).size <= bytes.start
+    and bytes.end <= markup.meaning_of(before.bytes).size + markup.meaning_of(quote.text.bytes).size
 }

@@ -1,4 +1,6 @@
 // Reads the markup that a docket's website puts in its export, such as <br/> and &sect;.
+part proofs/offsets
+
 import ./words { Span }
 
 // A text, and the plain characters that it stands for.
@@ -7,6 +9,9 @@ pub type Reading {
   pub readonly plain: Text,
   stretches: List<Stretch>,  // before, between and after the pieces of markup
 }
+  claim @plain.bytes == meaning_of(@source.bytes)
+  claim every stretch in @stretches { stretch.is_of(@source.bytes) }
+  claim @stretches.size > 1 or is_unchanged(@source.bytes)
 
 // Some bytes that are the same in both texts. There may be none, as between two pieces of markup.
 data Stretch { in_plain: Span, source_start: Size }
@@ -31,26 +36,99 @@ table Code     | written: Str | meaning: Str {
 
 const openers = ascii_set("&<")
 
+// What a text stands for. It's read from left to right, and what's been read isn't read again.
+pub spec fn meaning_of(source: [u8]) -> [u8] {
+  decreases source.size
+
+  if source.size == 0 { return [] }
+  step = first_step(source)
+  step.meaning + meaning_of(source[step.size..])
+}
+
+// A piece of markup, or else one byte, which stands for itself.
+spec data Step { size: Int, meaning: [u8] }
+
+spec fn first_step(source: [u8]) -> Step {
+  claim if source.size > 0 { 1 <= result.size <= source.size and result.meaning.size > 0 }
+
+  markup_at(source) else Step { size: 1, meaning: source.first_items(1) }
+}
+
+spec fn markup_at(source: [u8]) -> Step? {
+  opaque
+
+  if source.get(0) == '<'
+      and source.get(1) is some('b' | 'B')
+      and source.get(2) is some('r' | 'R') {
+    if appears_at(source, ">", 3) { return Step { size: 4, meaning: "\n" } }
+    if appears_at(source, "/>", 3) { return Step { size: 5, meaning: "\n" } }
+    if appears_at(source, " />", 3) { return Step { size: 6, meaning: "\n" } }
+  }
+
+  code = try Code.all.first_where(each => appears_at(source, each.written.bytes, 0))
+  Step { size: code.written.size, meaning: code.meaning.bytes }
+}
+
+spec fn has_none_in(source: [u8], start: Int, end: Int) -> Bool {
+  0 <= start <= end <= source.size and every at in start..end { markup_at(source[at..]) is none }
+}
+
+// Whether the source's first `at` bytes stand for `plain_at` bytes, and don't end inside markup.
+pub spec fn lines_up(source: [u8], at: Int, plain_at: Int) -> Bool {
+  decreases source.size
+
+  claim if result {
+    0 <= at <= source.size and 0 <= plain_at and (at == 0) == (plain_at == 0)
+  }
+
+  if at <= 0 or source.size == 0 { return at == 0 and plain_at == 0 }
+  step = first_step(source)
+  lines_up(source[step.size..], at - step.size, plain_at - step.meaning.size)
+}
+
+pub spec fn is_unchanged(source: [u8]) -> Bool {
+  meaning_of(source) == source and every at in 0..source.size + 1 { lines_up(source, at, at) }
+}
+
 pub fn read(source: Str) -> Reading {
+  claim result.source == source
+
   var plain = "", stretches = List<Stretch>(), start = 0
   loop {
+    invariant lines_up(source.bytes, start, plain.size)
+    invariant plain.bytes + meaning_of(source.bytes[start..]) == meaning_of(source.bytes)
+    invariant every stretch in stretches { stretch.is_of(source.bytes) }
+    invariant stretches.size > 0 or start == 0
+
     (end, piece) = next_piece(source, start)
+    proof over_plain_text(source.bytes, start, end, plain.size)
     in_plain = Span { start: plain.size, end: plain.size + end - start }
     stretches.push(Stretch { in_plain, source_start: start })
     plain.add(source[start..end])
 
     found = piece else return Reading { source, plain, stretches }
+    proof one_step_on(source.bytes, end, plain.size)
     plain.add(found.meaning)
     start = end + found.size
   }
 }
 
-pub fn plain_of(source: Str) -> Text { read(source).plain }
+pub fn plain_of(source: Str) -> Text {
+  claim result.bytes == meaning_of(source.bytes)
 
-pub fn Reading.has_markup(self) -> Bool { @stretches.size > 1 }
+  read(source).plain
+}
+
+pub fn Reading.has_markup(self) -> Bool {
+  claim result or is_unchanged(@source.bytes)
+
+  @stretches.size > 1
+}
 
 // Where the source has what's at this byte of the plain text, which can't be inside a character.
 pub fn Reading.source_offset(self, at: Size) -> Size {
+  claim lines_up(@source.bytes, result, at)
+
   stretch = @stretches[@stretches.partition_point(each => each.in_plain.end < at)]
   if at < stretch.in_plain.start { panic("an offset is inside a character") }
   stretch.source_start + at - stretch.in_plain.start
@@ -58,8 +136,18 @@ pub fn Reading.source_offset(self, at: Size) -> Size {
 
 // The first piece of markup from `start` on and where it is, or else the end of the text.
 fn next_piece(source: Str, start: Size) -> (Size, Piece?) {
+  proved require start <= source.size
+
+  claim has_none_in(source.bytes, start, result.0)
+  claim match result.1 {
+    some(piece) => piece.is_at(source.bytes[result.0..])
+    none => result.0 == source.size
+  }
+
   var at = start
   while source.bytes[at..].find_in(openers) is some(ahead) {
+    invariant has_none_in(source.bytes, start, at)
+
     at += ahead
     if piece_at(source.bytes[at..]) is some(piece) { return (at, piece) }
     at += 1
@@ -70,6 +158,8 @@ fn next_piece(source: Str, start: Size) -> (Size, Piece?) {
 
 // The piece of markup that `rest` starts with.
 fn piece_at(rest: [u8]) -> Piece? {
+  claim if result is some(piece) { piece.is_at(rest) } else { markup_at(rest) is none }
+
   match rest {
     ['<', 'b' | 'B', 'r' | 'R', '>', ..] => Piece { size: 4, meaning: "\n" }
     ['<', 'b' | 'B', 'r' | 'R', '/', '>', ..] => Piece { size: 5, meaning: "\n" }

@@ -1,5 +1,5 @@
 // Quotes each sentence that a sender wrote or edited, and tests it against the review criteria.
-part proofs/own_words
+part proofs/own_words, proofs/unchanged
 
 import ./changes { Authorship, Change, Copying }
 import ./markup { Reading }
@@ -49,6 +49,29 @@ pub spec fn Passage.is_quoted_from(self, text: Str) -> Bool {
 }
 
 pub spec fn Quote.is_from(self, text: Str) -> Bool { text.slice(@start, @end) == @text }
+
+// Whether this is a passage of the plain text, with nothing changed but that each of its quotes is
+// taken from the same place in `source`.
+pub spec fn Passage.stands_for(self, plain: Passage, source: Str) -> Bool {
+  @quote.stands_for(plain.quote, source)
+    and @authorship == plain.authorship
+    and @added_words == plain.added_words
+    and @added.size == plain.added.size
+    and @findings.size == plain.findings.size
+    and (every at, quote in @added { quote.stands_for(plain.added[at], source) })
+    and every at, finding in @findings {
+      finding.criterion == plain.findings[at].criterion
+        and finding.listed == plain.findings[at].listed
+        and finding.is_added == plain.findings[at].is_added
+        and finding.quote.stands_for(plain.findings[at].quote, source)
+    }
+}
+
+pub spec fn Quote.stands_for(self, plain: Quote, source: Str) -> Bool {
+  markup.lines_up(source.bytes, @start, plain.start)
+    and markup.lines_up(source.bytes, @end, plain.end)
+    and markup.meaning_of(@text.bytes) == plain.text.bytes
+}
 
 // Whether the passage quotes the whole sentence with every one of its words, and has a finding for
 // each listed phrase and each citation in it, and for nothing else.
@@ -290,6 +313,10 @@ fn quote_of(text: Str, bytes: Span) -> Quote {
 
 // Takes a passage of the plain text, and quotes the same places from the source.
 pub fn as_written(passage: Passage, reading: Reading) -> Passage {
+  proved require passage.is_quoted_from(reading.plain)
+
+  claim result.is_quoted_from(reading.source) and result.stands_for(passage, reading.source)
+
   Passage {
     quote: passage.quote.as_written(reading),
     authorship: passage.authorship,
@@ -303,7 +330,12 @@ pub fn as_written(passage: Passage, reading: Reading) -> Passage {
 }
 
 fn Quote.as_written(self, reading: Reading) -> Quote {
+  proved require @is_from(reading.plain)
+
+  claim result.is_from(reading.source) and result.stands_for(self, reading.source)
+
   bytes = Span { start: reading.source_offset(@start), end: reading.source_offset(@end) }
+  proof markup.parts_agree(reading.source.bytes, bytes.start, bytes.end, @start, @end)
   quote_of(reading.source, bytes)
 }
 

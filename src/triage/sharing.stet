@@ -143,7 +143,9 @@ fn firsts_in(assessments: [Assessment], order: [Size]) -> List<List<Place>> {
           == if other == comment { at } else { size_if_done(other, order[..done], assessments) }
       }
 
-      firsts[comment].push(seen.get_or_insert(gist_of(passage), Place { comment, passage: at }))
+      gist = gist_of(passage)
+      proof one_gist_is_same(gist, passage, passage)
+      firsts[comment].push(seen.get_or_insert(gist, Place { comment, passage: at }))
     }
   }
 

@@ -216,13 +216,30 @@ pub fn Review.assess(self, comment: Comment) -> Assessment {
   claim result.id == comment.id
   claim every passage in result.passages { passage.is_quoted_from(comment.text) }
 
+  // Nothing but the quotes differs from the plain text's assessment, so its claims carry over.
+  claim @assess_plain(comment.id, markup.plain_of(comment.text)) returns _
+  claim result.stands_for(@assess_plain(comment.id, markup.plain_of(comment.text)), comment.text)
+
   reading = markup.read(comment.text)
   var assessment = @assess_plain(comment.id, reading.plain)
   if reading.has_markup() {
     assessment.passages = assessment.passages.map(passage => passages.as_written(passage, reading))
+  } else {
+    prove every passage in assessment.passages { passage.stands_for(passage, comment.text) } by {
+      passages.stands_for_itself(passage, comment.text)
+    }
   }
 
   assessment
+}
+
+spec fn Assessment.stands_for(self, plain: Assessment, source: Str) -> Bool {
+  @kind == plain.kind
+    and @template == plain.template
+    and @priority == plain.priority
+    and @topics == plain.topics
+    and @passages.size == plain.passages.size
+    and every at, passage in @passages { passage.stands_for(plain.passages[at], source) }
 }
 
 // The markup has been read already, so whatever looks like it in `text` is ordinary text.

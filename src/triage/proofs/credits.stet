@@ -4,23 +4,24 @@ part of triage
 proof fn credited_phrase_is_said(
   setup: Setup,
   review: Review,
-  comment: Comment,
+  id: Str,
+  text: Str,
   passage: Passage,
   finding: Finding,
 ) {
-  require review.assess(comment) returns _
+  require review.assess_plain(id, text) returns _
   require has_templates(review.templates, setup.templates)
   require review.template_names == setup.templates.map(template => template.name)
   require every phrase: phrases.Phrase {
     if review.criteria.phrases.has(phrase) { phrase.keys == words.split(phrase.listed).keys }
   }
 
-  require review.assess(comment).passages.has(passage), passage.findings.has(finding)
+  require review.assess_plain(id, text).passages.has(passage), passage.findings.has(finding)
   require finding.criterion is not :section, not finding.is_added
 
-  claim says(review.assess(comment).template, finding.listed, setup)
+  claim says(review.assess_plain(id, text).template, finding.listed, setup)
 
-  origin = review.templates.origin_of(words.split(comment.text))
+  origin = review.templates.origin_of(words.split(text))
   prove review.phrases_in(origin).has(words.split(finding.listed).keys)
   if origin is :form_letter(at) | :personalized(at) {
     prove phrases.has_in_a_row(review.templates.keys[at], words.split(finding.listed).keys)

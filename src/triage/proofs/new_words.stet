@@ -23,18 +23,38 @@ proof fn new_word_is_own(
 
 proof fn new_word_is_quoted(review: Review, comment: Comment, word: Size) {
   require review.assess(comment) returns _
-  require words.split(comment.text).keys.get(word) is some(key)
+  require words.split(markup.plain_of(comment.text)).keys.get(word) is some(key)
     and every keys in review.templates.keys { not keys.has(key) }
 
   claim review.assess(comment).priority is not :count_only
   claim any passage in review.assess(comment).passages {
-    span = words.split(comment.text).spans[word]
-    passage.quote.start <= span.start and span.end <= passage.quote.end
+    holds(passage.quote, comment.text, words.split(markup.plain_of(comment.text)).spans[word])
   }
 
-  letter = words.split(comment.text)
+  letter = words.split(markup.plain_of(comment.text))
   if sentences.split(letter).first_where(each => each.words.has(word)) is some(sentence) {
     new_word_is_own(review, letter, sentence, word)
+  }
+
+  quoted_as_written(review, comment, letter.spans[word])
+}
+
+// Whatever a passage of the plain text holds, the comment's own passage does.
+proof fn quoted_as_written(review: Review, comment: Comment, bytes: words.Span) {
+  require review.assess(comment) returns _
+  require any passage in review.assess_plain(comment.id, markup.plain_of(comment.text)).passages {
+    passage.quote.start <= bytes.start and bytes.end <= passage.quote.end
+  }
+
+  claim any passage in review.assess(comment).passages { holds(passage.quote, comment.text, bytes) }
+
+  plain = review.assess_plain(comment.id, markup.plain_of(comment.text)).passages
+  if plain.find_where(each => each.quote.start <= bytes.start and bytes.end <= each.quote.end)
+      is some(at) {
+    quote = review.assess(comment).passages[at].quote
+    prove quote.stands_for(plain[at].quote, comment.text)
+    markup.beginnings_agree(comment.text.bytes, quote.start, plain[at].quote.start)
+    prove holds(quote, comment.text, bytes)
   }
 }
 
@@ -46,13 +66,20 @@ proof fn new_phrase_is_high(
   word: Size,
 ) {
   require review.assess(comment) returns _
-  require review.criteria.phrases.is_at(phrase, words.split(comment.text), start, word),
+  require review.criteria.phrases.is_at(
+    phrase,
+    words.split(markup.plain_of(comment.text)),
+    start,
+    word,
+  ),
     start <= word
-  require every keys in review.templates.keys { not keys.has(words.split(comment.text).keys[word]) }
+  require every keys in review.templates.keys {
+    not keys.has(words.split(markup.plain_of(comment.text)).keys[word])
+  }
 
   claim review.assess(comment).priority is :high
 
-  letter = words.split(comment.text)
+  letter = words.split(markup.plain_of(comment.text))
   prove not review.templates.keys.has(letter.keys)
   if sentences.split(letter).first_where(each => each.words.has(word)) is some(sentence) {
     new_word_is_own(review, letter, sentence, word)
