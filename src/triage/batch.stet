@@ -165,10 +165,13 @@ fn campaign_of(template: Str, assessments: [Assessment]) -> Campaign {
 fn in_reading_order(assessments: [Assessment]) -> List<Size> {
   claim is_reading_order(result, assessments)
 
-  ranks = assessments.map(each => rank_of(each.priority, each.passages))
+  order_of(assessments.map(each => rank_of(each.priority, each.passages)))
+}
+
+fn order_of(ranks: [Rank]) -> List<Size> {
   List
-    .filled_by(assessments.size, at => Size(at))
-    .filter(at => assessments[at].priority is not :count_only)
+    .filled_by(ranks.size, at => Size(at))
+    .filter(at => ranks[at].0 != Int(Priority.count_only))
     .sorted_by(at => ranks[at])
 }
 

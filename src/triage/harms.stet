@@ -172,6 +172,45 @@ pub proof fn a_digest_drops_no_comment(review: Review, comments: [Comment], comm
   }
 }
 
+// However a docket's texts are marked up, each comment is judged alike and read in the same place.
+pub proof fn markup_moves_no_comment(review: Review, exported: [Comment], cleaned: [Comment]) {
+  require exported.size == cleaned.size
+  require every at, comment in exported { comment.reads_as(cleaned[at]) }
+
+  claim if review.report(exported) returns a {
+    if review.report(cleaned) returns b {
+      a.reading_order == b.reading_order
+        and every at in 0..exported.size { a.assessments[at].is_judged_as(b.assessments[at]) }
+    }
+  }
+
+  if review.report(exported) returns a {
+    if review.report(cleaned) returns b {
+      prove every at in 0..exported.size {
+        a.assessments[at].is_judged_as(b.assessments[at])
+          and are_ranked_alike(a.assessments[at], b.assessments[at])
+      } by {
+        prove a.assessments[at] == review.assess(exported[at])
+        prove b.assessments[at] == review.assess(cleaned[at])
+        assessed_alike(review, exported[at], cleaned[at])
+      }
+
+      ordered_alike(a.assessments, b.assessments)
+    }
+  }
+}
+
+spec fn Comment.reads_as(self, other: Comment) -> Bool {
+  @id == other.id and markup.meaning_of(@text.bytes) == markup.meaning_of(other.text.bytes)
+}
+
+spec fn Assessment.is_judged_as(self, other: Assessment) -> Bool {
+  @kind == other.kind
+    and @template == other.template
+    and @priority == other.priority
+    and @topics == other.topics
+}
+
 // Whether the template with this name has the phrase's words in a row.
 spec fn says(name: Text?, listed: Text, setup: Setup) -> Bool {
   any template in setup.templates {

@@ -119,6 +119,15 @@ pub fn plain_of(source: Str) -> Text {
   read(source).plain
 }
 
+// A text with no markup is read just as it's written.
+pub proof fn other_text_is_left_alone(source: Str) {
+  require has_none_in(source.bytes, 0, source.size)
+
+  claim plain_of(source) == source
+
+  over_plain_text(source.bytes, 0, source.size, 0)
+}
+
 pub fn Reading.has_markup(self) -> Bool {
   claim result or is_unchanged(@source.bytes)
 

@@ -10,6 +10,7 @@ part proofs/credits
 part proofs/firsts
 part proofs/gists
 part proofs/new_words
+part proofs/ranks
 part sharing
 
 import json { Json }
