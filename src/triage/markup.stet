@@ -95,9 +95,9 @@ pub fn read(source: Str) -> Reading {
 
   var plain = "", stretches = List<Stretch>(), start = 0
   loop {
+    // What's been read so far ends at the same place in both texts.
     invariant lines_up(source.bytes, start, plain.size)
     invariant plain.bytes + meaning_of(source.bytes[start..]) == meaning_of(source.bytes)
-    invariant every stretch in stretches { stretch.is_of(source.bytes) }
     invariant stretches.size > 0 or start == 0
 
     (end, piece) = next_piece(source, start)

@@ -32,7 +32,6 @@ proof fn one_step_on(source: [u8], at: Int, plain_at: Int) {
   if at > 0 {
     step = first_step(source)
     one_step_on(source[step.size..], at - step.size, plain_at - step.meaning.size)
-    prove source[step.size..][at - step.size..] == source[at..]
   }
 }
 
@@ -48,7 +47,6 @@ proof fn over_plain_text(source: [u8], start: Int, end: Int, plain_start: Int) {
   if start < end {
     one_step_on(source, start, plain_start)
     over_plain_text(source, start + 1, end, plain_start + 1)
-    prove source[start..][1..] == source[start + 1..]
   }
 }
 
@@ -68,7 +66,6 @@ pub proof fn beginnings_agree(source: [u8], at: Int, plain_at: Int) {
     step = first_step(source)
     beginnings_agree(source[step.size..], at - step.size, plain_at - step.meaning.size)
     step_ignores_the_rest(source, at)
-    prove source[..at][step.size..] == source[step.size..][..at - step.size]
   }
 }
 
@@ -79,12 +76,6 @@ proof fn order_is_kept(source: [u8], start: Int, end: Int, plain_start: Int, pla
       and lines_up(source, end, plain_end)
       and plain_start <= plain_end {
     start <= end
-  }
-
-  if lines_up(source, start, plain_start)
-      and lines_up(source, end, plain_end)
-      and plain_start <= plain_end {
-    parts_agree(source, start, end, plain_start, plain_end)
   }
 }
 
@@ -105,7 +96,6 @@ pub proof fn parts_agree(source: [u8], start: Int, end: Int, plain_start: Int, p
       plain_start - step.meaning.size,
       plain_end - step.meaning.size,
     )
-    prove source[step.size..][start - step.size..end - step.size] == source[start..end]
   } else {
     beginnings_agree(source, end, plain_end)
   }

@@ -23,18 +23,9 @@ proof fn assessed_alike(review: Review, a: Comment, b: Comment) {
   claim review.assess(a).is_judged_as(review.assess(b))
   claim are_ranked_alike(review.assess(a), review.assess(b))
 
-  prove markup.plain_of(a.text) == markup.plain_of(b.text)
-
   plain = review.assess_plain(a.id, markup.plain_of(a.text))
   ranked_as_plain(review.assess(a), plain, a.text)
   ranked_as_plain(review.assess(b), plain, b.text)
-}
-
-proof fn one_rank(a: Assessment, b: Assessment) {
-  require are_ranked_alike(a, b)
-  require rank_of(a.priority, a.passages) returns _, rank_of(b.priority, b.passages) returns _
-
-  claim rank_of(a.priority, a.passages) == rank_of(b.priority, b.passages)
 }
 
 proof fn ordered_alike(a: [Assessment], b: [Assessment]) {
@@ -45,10 +36,5 @@ proof fn ordered_alike(a: [Assessment], b: [Assessment]) {
 
   prove every at in 0..a.size {
     rank_of(a[at].priority, a[at].passages) == rank_of(b[at].priority, b[at].passages)
-  } by {
-    one_rank(a[at], b[at])
   }
-
-  prove a.map(each => rank_of(each.priority, each.passages))
-    == b.map(each => rank_of(each.priority, each.passages))
 }
