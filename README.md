@@ -45,6 +45,23 @@ A *passage* is a sentence that the sender wrote or edited.
 | `low` | neither. The comment is still listed, with all of its passages |
 | `count_only` | a form letter. Read its template once |
 
+### Markup
+
+A docket's export can be given as it is. In comments and templates alike, this markup is read as
+what it stands for:
+
+| Markup | Stands for |
+|-|-|
+| `<br>`, `<br/>` or `<br />`, in any case | one line break, so two in a row make a blank line |
+| `&amp;` `&lt;` `&gt;` `&quot;` `&#39;` | & < > " ' |
+| `&lsquo;` `&rsquo;` `&ldquo;` `&rdquo;` | ‘ ’ “ ” |
+| `&ndash;` `&mdash;` `&sect;` | – — § |
+| `&nbsp;` | a no-break space |
+
+A comment is judged as it would be with those plain characters, but it's quoted as it was written.
+So a quote keeps its markup, as in `"Drop &sect;&nbsp;4."`, and `start` and `end` count the bytes of
+the text as it was given.
+
 ### Blanks
 
 Mark each blank in a template with three or more underscores in a row:
@@ -106,6 +123,11 @@ they hold two million different sentences of two words.
 
 A passage is listed even if a phrase or a citation in it isn't found.
 
+- Any other markup, such as `<b>` or `&copy;`, is ordinary text, so its letters count as the
+  sender's words. So is a code that isn't in lower case or has no semicolon.
+- Markup is read once, so `&amp;sect;` isn't §, and `&lt;br&gt;` isn't a line break. It isn't read
+  in ids, in templates' names, or in the listed phrases and sections.
+- A `<br/>` that's followed by a real line break makes a blank line, which ends the sentence.
 - A sentence that's changed outside its blanks is judged as if it had none.
 - So is one whose filling seems to split it, as "Ft. Dodge" does, or to join it to the next, as
   "Acme Inc." does in a last blank. That signer can get high priority for the template's phrase.
@@ -130,12 +152,14 @@ Copy the folder src/triage into your project. Its interface is
 [digest.stet](src/triage/digest.stet) and [sharing.stet](src/triage/sharing.stet), and it does no
 input or output. `Review.new(setup)` indexes a setup, `review.report(comments)` handles a docket,
 and `review.assess(comment)` handles one comment. `report.digest()` gives the digest of a report
-that `review.report` made, and its `numbers` say which shared passage each passage is. Start from
+that `review.report` made, and its `numbers` say which shared passage each passage is.
+`quote.plain()` gives a quote's text with its markup read. Start from
 [examples/demo.stet](examples/demo.stet).
 
 ## What's proved
 
-These hold for every call that returns. They take a text's words as the library splits them.
+These hold for every call that returns. They take a text's words as the library splits them, once
+any markup in a comment or a template has been read.
 
 **Nothing is lost or counted twice.**
 
@@ -188,6 +212,14 @@ These hold for every call that returns. They take a text's words as the library 
 - Every quote is exactly the comment's text between its two offsets. A passage's quote holds every
   word of its sentence, and each of its findings.
 
+**Markup only shows in the quotes.**
+
+- It's read once, from left to right, and a text with none is read just as it's written.
+- Two dockets whose comments stand for the same plain text give each comment the same kind,
+  template, priority, topics and place in the listing.
+- Each quote stands for exactly the part of the plain text that was judged, and never starts or ends
+  inside a piece of markup.
+
 **The command passes it all on.**
 
 - Its report has every row that the CSV reader returned, under that row's id, with quotes from that
@@ -201,6 +233,8 @@ These hold for every call that returns. They take a text's words as the library 
 
 ## What's only tested
 
+- The list of codes and what each stands for, and that markup changes no comment's entry or place in
+  the digest. Generated dockets are compared with the same ones in plain characters.
 - Where words begin and end, and which count as the same. What the splitter takes for punctuation
   is outside every proof above.
 - Which stops and line breaks end a sentence, in a comment or in a template.
