@@ -13,7 +13,11 @@ import ./words { Span, Words }
 pub data Quote { start: Size, end: Size, text: Text }
 
 // The characters that the quote stands for, with its markup read.
-pub fn Quote.plain(self) -> Text { markup.plain_of(@text) }
+pub fn Quote.plain(self) -> Text {
+  claim result.bytes == markup.meaning_of(@text.bytes)
+
+  markup.plain_of(@text)
+}
 
 pub type Criterion = evidence | alternative | section
 
