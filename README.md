@@ -159,7 +159,9 @@ that `review.report` made, and its `numbers` say which shared passage each passa
 ## What's proved
 
 These hold for every call that returns. They take a text's words as the library splits them, once
-any markup in a comment or a template has been read.
+any markup in a comment or a template has been read. Most punctuation isn't part of a word, so no
+proof tells "1/2 mile" from "1-2 mile". Splitting a text into words and sentences is mostly just
+tested, as the next section says.
 
 **Nothing is lost or counted twice.**
 
@@ -174,29 +176,42 @@ any markup in a comment or a template has been read.
 
 **What a sender added reaches a reader.**
 
-- A word that's in no template is always quoted, in a comment that's in the reading order. If the
-  word is part of a listed phrase, the comment has high priority.
+- A word that's in no template is always quoted, and its comment is in the reading order. If the
+  sender used it in a listed phrase, the comment has high priority.
 - A sentence is passed over only if it's in a form letter, or is one or more whole sentences of the
   template that was copied. So "Support the rule" doesn't pass for "We do not support the rule".
   Every other sentence is a passage, and nothing else is.
 - Every word is in a sentence. A sentence ends only at the end of the text, or where there's a line
   break or a stop such as . ! or ? before the next word.
+
+**Phrases and citations are found.** A *finding* is a listed phrase or section that's noted under a
+passage.
+
 - A passage has a finding for each listed phrase in its sentence.
-- It has one for each citation that begins there, of the most exact section listed, if the number
-  follows a word like "section", or has several parts and isn't an amount. One that starts inside
-  an earlier citation gets no finding of its own. A number only passes for an amount if it touches
-  a letter before it, or has a currency or a unit with just spaces or a hyphen between them.
-- Every finding is of a listed phrase or section that has a word in that sentence, or else names a
-  listed section and quotes brackets that are joined on to earlier ones in that sentence.
+- It has one for each listed section that's cited right after a word like "section", or by a number
+  of several parts, such as 3.2, that isn't an amount. The finding is of the most exact section
+  that's listed, unless the number is part of a longer citation that was found.
+- A number is only taken for an amount if it touches a letter before it, as in PM2.5, or is next to
+  a currency or a unit, as in $3.2 or 3.2%.
+- No finding is made up: its phrase or section is listed, and is at least partly in that sentence.
+  For a further label, such as the (b) of "3.2(a) and (b)", it's only proved that the section is
+  listed, and that the label is joined on to earlier brackets in the sentence.
+
+**Priorities and topics are earned.**
+
 - A comment has high or medium priority exactly when it has a finding, and its topics are exactly
   the sections in its findings.
-- It has high priority exactly when a passage has a listed phrase, and the copied template doesn't
-  have the phrase, or one of the phrase's words is the sender's own, or the passage is at least half
-  the sender's and fills no blanks. In a filled sentence, the sender's words are just those at the
-  blanks. In any other, a word is the sender's unless it's in a run that the template has too.
+- It has high priority exactly when a passage has a listed phrase, and one of these is true:
+  - The copied template doesn't have the phrase.
+  - One of the phrase's words is the sender's own.
+  - The passage is at least half the sender's, and fills no blanks.
+- In a filled sentence, the sender's words are just those at the blanks, and an earlier blank takes
+  as few as it can. In any other, a word is the sender's unless it's in a run of words that the
+  template has too.
+- A passage counts as filled exactly when it fills a template's sentence in which blanks were found.
+  Finding them is only tested, so it isn't proved that a signer never gets high priority for the
+  template's phrase.
 - A phrase is only marked as the template's if the copied template has its words in a row.
-- A passage is taken as filled exactly when it fills one of the template's sentences in which
-  blanks were found, and an earlier blank takes as few words as it can.
 
 **The digest loses nothing.**
 
@@ -215,17 +230,16 @@ any markup in a comment or a template has been read.
 **Markup only shows in the quotes.**
 
 - It's read once, from left to right, and a text with none is read just as it's written.
-- Two dockets whose comments stand for the same plain text give each comment the same kind,
-  template, priority, topics and place in the listing.
-- Each quote stands for exactly the part of the plain text that was judged, and never starts or ends
-  inside a piece of markup.
+- However a comment's text is marked up, it gets the same kind, template, priority, topics and place
+  in the listing. That its place in the digest is the same is only tested.
+- A quote, with its markup read, is exactly the text that was judged. It never starts or ends inside
+  a piece of markup.
 
 **The command passes it all on.**
 
-- Its report has every row that the CSV reader returned, under that row's id, with quotes from that
-  row's text. It's exactly the library's report on those whole texts, and on the whole setup that
-  the JSON reader returned.
-- It exits with 0 only after it has printed the whole listing, digest or JSON.
+- Its report is exactly the library's, on all that was read from the two files. Every row is there
+  under its own id, with quotes from its own text. Reading the files is only tested.
+- Except for `--help`, it exits with 0 only after it has printed the whole listing, digest or JSON.
 - The listing has an entry for each comment in the reading order, in that order, with its priority,
   its id, every passage and every finding.
 - The printed digest has each of the digest's entries, in order, with its priority, its id, every
