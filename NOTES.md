@@ -2,9 +2,7 @@
 
 ## Open questions about the spec
 
-- **Should markup be read in the listed phrases and sections too?** The ticket names only comments
-  and templates, so here the lists are taken as they're written. List `R&D` and `§ 4`. A phrase
-  that's listed as `R&amp;D` no longer matches a comment's `R&amp;D`, since that's now read as R&D.
+None.
 
 ## Rules that must always hold
 
@@ -106,4 +104,7 @@
   `in 1000 comments`, though the counts above it say "1,001 comments".
 - A quote has all of a piece of markup or none of it. A `<br>` or an `&nbsp;` at either end of a
   sentence is left out of its quote, as any space is.
-- A template of nothing but markup for spaces and punctuation has no words, so its setup is refused.
+- Markup is read in the listed phrases and sections, once, but each is reported as it was listed. So
+  `&sect; 4` and `4` are one section that's listed twice.
+- A template, phrase or section of nothing but markup for spaces and punctuation has no words, so its
+  setup is refused.
