@@ -47,8 +47,8 @@ A *passage* is a sentence that the sender wrote or edited.
 
 ### Markup
 
-A docket's export can be given as it is. In comments and templates alike, this markup is read as
-what it stands for:
+A docket's export can be given as it is. In comments, templates and the listed phrases and sections
+alike, this markup is read as what it stands for:
 
 | Markup | Stands for |
 |-|-|
@@ -60,7 +60,7 @@ what it stands for:
 
 A comment is judged as it would be with those plain characters, but it's quoted as it was written.
 So a quote keeps its markup, as in `"Drop &sect;&nbsp;4."`, and `start` and `end` count the bytes of
-the text as it was given.
+the text as it was given. A phrase can be copied out of a quote, and is reported as it was listed.
 
 ### Blanks
 
@@ -126,7 +126,7 @@ A passage is listed even if a phrase or a citation in it isn't found.
 - Any other markup, such as `<b>` or `&copy;`, is ordinary text, so its letters count as the
   sender's words. So is a code that isn't in lower case or has no semicolon.
 - Markup is read once, so `&amp;sect;` isn't §, and `&lt;br&gt;` isn't a line break. It isn't read
-  in ids, in templates' names, or in the listed phrases and sections.
+  in ids or in templates' names.
 - A `<br/>` that's followed by a real line break makes a blank line, which ends the sentence.
 - A sentence that's changed outside its blanks is judged as if it had none.
 - So is one whose filling seems to split it, as "Ft. Dodge" does, or to join it to the next, as
@@ -159,7 +159,7 @@ that `review.report` made, and its `numbers` say which shared passage each passa
 ## What's proved
 
 These hold for every call that returns. They take a text's words as the library splits them, once
-any markup in a comment or a template has been read. Most punctuation isn't part of a word, so no
+any markup in it has been read. Most punctuation isn't part of a word, so no
 proof tells "1/2 mile" from "1-2 mile". Splitting a text into words and sentences is mostly just
 tested, as the next section says.
 

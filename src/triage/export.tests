@@ -96,10 +96,10 @@ test "a template's blanks and phrases are found through its markup" {
   expect result.passages.flat_map(each => each.added).map(each => each.text) == ["nurse", "A&amp;B"]
 }
 
-test "ids, names and the listed phrases are left alone" {
+test "ids and names are left alone, and a listed phrase's markup is read once" {
   setup = Setup {
     templates: [Template { name: "A&amp;B<br>", text: farms }],
-    evidence: ["R&amp;D", "Q&A"],
+    evidence: ["R&amp;D", "Q&A", "R&amp;amp;D"],
   }
 
   report = Review.new(setup).report([
@@ -109,9 +109,32 @@ test "ids, names and the listed phrases are left alone" {
   expect report.assessments.map(each => each.id) == ["&lt;", "<"]
   expect report.assessments.all(each => each.template == "A&amp;B<br>")
   expect report.assessments.map(each => each.passages[0].findings.map(found => found.listed))
-    == [["Q&A"], ["R&amp;D"]]
+    == [["R&amp;D", "Q&A"], ["R&amp;amp;D"]]
 }
 
 test "a template of nothing but breaks and spaces is refused" {
   expect review("<br/>&nbsp;") fails :empty_template("Farms")
+}
+
+test "a phrase or a section that's listed with markup is found, and reported as it was listed" {
+  text = each("Our R&amp;D shows it under &sect; 4.", "Our R&D shows it under section 4.")
+  report = Review.new(Setup { sections: ["&sect; 4", "4"], evidence: ["R&amp;D"] })
+    .report([Comment { id: "c", text }])
+  expect report.topics == [triage.Topic { section: "&sect; 4", comments: [0] }]
+
+  result = report.assessments[0]
+  expect result.priority == :high and result.topics == ["&sect; 4"]
+  expect result.passages[0].findings.map(found => found.listed) == ["R&amp;D", "&sect; 4"]
+}
+
+test "a section's markup is read once, and in its labels too" {
+  result = Review.new(Setup { sections: ["&amp;sect; 4", "&sect;&nbsp;3.2(fees)"] })
+    .assess(Comment { id: "c", text: "Drop § 4, and 3.2(a) or (fees)." })
+  expect result.topics == ["&sect;&nbsp;3.2(fees)"]
+}
+
+test "a phrase or a section whose markup leaves nothing to match is refused" {
+  expect Review.new(Setup { evidence: ["&nbsp;"] }) fails :empty_phrase("&nbsp;")
+  expect Review.new(Setup { alternatives: ["<br>"] }) fails :empty_phrase("<br>")
+  expect Review.new(Setup { sections: ["&sect;"] }) fails :empty_section("&sect;")
 }

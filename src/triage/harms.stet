@@ -18,7 +18,7 @@ pub proof fn a_new_phrase_is_never_buried(
   claim if Review.new(setup) returns review {
     if review.report(comments) returns report {
       letter = words.split(markup.plain_of(comments[at].text))
-      phrase = words.split(listed).keys
+      phrase = keys_of(listed)
       if letter.keys.slice(start, start + phrase.size) == phrase
           and start <= word < start + phrase.size
           and is_new(letter.keys[word], setup.templates) {
@@ -32,7 +32,7 @@ pub proof fn a_new_phrase_is_never_buried(
   if Review.new(setup) returns review {
     if review.report(comments) returns report {
       letter = words.split(markup.plain_of(comments[at].text))
-      keys = words.split(listed).keys
+      keys = keys_of(listed)
       if letter.keys.slice(start, start + keys.size) == keys
           and start <= word < start + keys.size
           and is_new(letter.keys[word], setup.templates) {
@@ -215,10 +215,7 @@ spec fn Assessment.is_judged_as(self, other: Assessment) -> Bool {
 spec fn says(name: Text?, listed: Text, setup: Setup) -> Bool {
   any template in setup.templates {
     name == template.name
-      and phrases.has_in_a_row(
-        words.split(markup.plain_of(template.text)).keys,
-        words.split(listed).keys,
-      )
+      and phrases.has_in_a_row(words.split(markup.plain_of(template.text)).keys, keys_of(listed))
   }
 }
 

@@ -2,6 +2,7 @@
 part shorthand, proofs/spellings
 
 import unicode
+import ./markup
 import ./words { Span, Words }
 
 // `listed` is the section's number as the reviewers wrote it.
@@ -37,19 +38,21 @@ pub fn Index.new() -> Index { Index {} }
 
 // Returns false, and adds nothing, if `listed` holds no number.
 pub fn Index.add(edit self, listed: Str) -> Bool {
-  claim result == (number_in(words.split(listed)) is not none)
+  claim result == (number_in(words.split(markup.plain_of(listed))) is not none)
 
   // If two are spelled alike, the first is kept.
   claim every spelling: Spelling {
     @listed.get(spelling)
-      == if (old @listed).has(spelling) or number_in(words.split(listed)) != spelling {
-        (old @listed).get(spelling)
-      } else {
-        listed
-      }
+      == if (old @listed).has(spelling)
+          or number_in(words.split(markup.plain_of(listed))) != spelling {
+            (old @listed).get(spelling)
+          } else {
+            listed
+          }
   }
 
-  number = words.split(listed)
+  plain = markup.plain_of(listed)
+  number = words.split(plain)
   first = number.keys.find_where(key => not section_words.has(key)) else return false
 
   spelling = spell(number, first, number.size())
@@ -61,7 +64,7 @@ pub fn Index.add(edit self, listed: Str) -> Bool {
 
   @most_words = max(@most_words, number.size() - first)
   for at, span in number.spans {
-    if listed[..span.start].cut_last('(').1 is some(inside) and not inside.has(')') {
+    if plain[..span.start].cut_last('(').1 is some(inside) and not inside.has(')') {
       _ = @label_words.add(number.keys[at])
     }
   }

@@ -30,7 +30,8 @@ pub type Finding = passages.Finding
 pub type Passage = passages.Passage
 pub type Quote = passages.Quote
 
-// What the reviewers supply, besides the comments.
+// What the reviewers supply, besides the comments. Markup is read in a section or a phrase as it is
+// in a comment, but each is reported as it was listed.
 pub data Setup {
   templates: List<Template> = [],
   sections: List<Text> = [],      // the proposal's section numbers, such as 3.2 or 60.5(a)
@@ -160,10 +161,17 @@ fn add_phrases(edit index: phrases.Index, signal: phrases.Signal, list: [Text]) 
   }
 
   for listed in list {
-    keys = words.split(listed).keys
+    keys = keys_of(listed)
     if keys.is_empty() { fail SetupError.empty_phrase(listed) }
     index.add(phrases.Phrase { signal, listed, keys })
   }
+}
+
+fn keys_of(listed: Str) -> List<Text> {
+  claim result == words.split(markup.plain_of(listed)).keys
+
+  plain = markup.plain_of(listed)
+  words.split(plain).keys
 }
 
 fn index_sections(list: [Text]) -> sections.Index {
@@ -181,11 +189,13 @@ fn index_sections(list: [Text]) -> sections.Index {
 
 spec fn has_sections(index: sections.Index, list: [Text]) -> Bool {
   (every listed in list {
-    any spelling, _ in index.listed { sections.number_in(words.split(listed)) == spelling }
+    any spelling, _ in index.listed {
+      sections.number_in(words.split(markup.plain_of(listed))) == spelling
+    }
   })
     and every spelling, kept in index.listed {
       any listed in list {
-        listed == kept and sections.number_in(words.split(listed)) == spelling
+        listed == kept and sections.number_in(words.split(markup.plain_of(listed))) == spelling
       }
     }
 }
@@ -201,15 +211,13 @@ spec fn has_templates(index: templates.Index, list: [Template]) -> Bool {
 
 spec fn has_phrases(index: phrases.Index, signal: phrases.Signal, list: [Text]) -> Bool {
   every listed in list {
-    keys = words.split(listed).keys
+    keys = keys_of(listed)
     keys.size > 0 and index.has(phrases.Phrase { signal, listed, keys })
   }
 }
 
 spec fn is_listed(phrase: phrases.Phrase, list: [Text]) -> Bool {
-  any listed in list {
-    phrase.listed == listed and phrase.keys == words.split(listed).keys
-  }
+  any listed in list { phrase.listed == listed and phrase.keys == keys_of(listed) }
 }
 
 // A comment is judged by the plain characters that it stands for, and quoted as it was written.

@@ -13,7 +13,7 @@ proof fn credited_phrase_is_said(
   require has_templates(review.templates, setup.templates)
   require review.template_names == setup.templates.map(template => template.name)
   require every phrase: phrases.Phrase {
-    if review.criteria.phrases.has(phrase) { phrase.keys == words.split(phrase.listed).keys }
+    if review.criteria.phrases.has(phrase) { phrase.keys == keys_of(phrase.listed) }
   }
 
   require review.assess_plain(id, text).passages.has(passage), passage.findings.has(finding)
@@ -22,8 +22,8 @@ proof fn credited_phrase_is_said(
   claim says(review.assess_plain(id, text).template, finding.listed, setup)
 
   origin = review.templates.origin_of(words.split(text))
-  prove review.phrases_in(origin).has(words.split(finding.listed).keys)
+  prove review.phrases_in(origin).has(keys_of(finding.listed))
   if origin is :form_letter(at) | :personalized(at) {
-    prove phrases.has_in_a_row(review.templates.keys[at], words.split(finding.listed).keys)
+    prove phrases.has_in_a_row(review.templates.keys[at], keys_of(finding.listed))
   }
 }
