@@ -1,0 +1,48 @@
+// The owner's worked examples of everyday text that's easy to misread.
+import ./cases { wells_opening }
+import ./triage { Assessment, Comment, Review, Setup, Template }
+
+const evidence: List<Text> = ["studies show", "we measured"]
+
+fn assess(text: Str, sections: [Text] = []) -> Assessment {
+  Review.new(Setup { sections, evidence }).assess(Comment { id: "c", text })
+}
+
+// The template and the copy each have the same opening, and then the text that's given.
+fn campaign(template: Str) -> Review {
+  templates = [Template { name: "t", text: "{wells_opening} {template}" }]
+  Review.new(Setup { templates, evidence })
+}
+
+fn assess_copy(template: Str, text: Str) -> Assessment {
+  campaign(template).assess(Comment { id: "c", text: "{wells_opening} {text}" })
+}
+
+// Whether an objection is read first, though it comes after a thousand such copies.
+fn is_objection_first(template: Str, text: Str) -> Bool {
+  copies = List.filled_by(1_000, at => Comment { id: "{at}", text: "{wells_opening} {text}" })
+  objection = Comment { id: "last", text: "We measured 14 mg/L." }
+  campaign(template).report(copies + [objection]).reading_order[0] == 1_000
+}
+
+fn quotes_in(result: Assessment) -> List<Text> { result.passages.map(each => each.quote.text) }
+
+test "a zero-width space sets a signature apart" {
+  template = "Studies show harm."
+  signed = "{template}\u{200b}Ann Lee, Ames, Iowa"
+  result = assess_copy(template, signed)
+  expect (result.kind, result.priority) == (:personalized, :low)
+  expect quotes_in(result) == ["Ann Lee, Ames, Iowa"]
+  expect is_objection_first(template, signed)
+}
+
+test "an invisible character hides no section, and is quoted" {
+  (text, topics) = each(
+    ("I oppose 3.2\u{200b}(a).", "3.2(a)"),
+    ("I oppose 3.2(a) and \u{200e}(b).", "3.2(a), 3.2(b)"),
+    ("I oppose 3.2(a)\u{200e}(1).", "3.2(a)(1)"),
+    ("I oppose 3.\u{200e}2.", "3.2"),
+  )
+  result = assess(text, ["3.2", "3.2(a)", "3.2(b)", "3.2(a)(1)"])
+  expect result.topics.join(", ") == topics and quotes_in(result) == [text]
+}
