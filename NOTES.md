@@ -9,7 +9,8 @@ None.
 1. Every submission is counted exactly once, and none is discarded.
 2. An added passage that meets the review criteria always reaches a reader, however much of the
    letter was copied.
-3. Quoted passages match the original text character for character, markup and all.
+3. Quoted passages match the original text character for character, with any markup and invisible
+   characters.
 4. A comment is only set aside as a form letter if it has exactly a template's words. In a copy, a
    sentence is only passed over if the template has it as a whole.
 5. Every priority above low, and every topic, comes with the passage that earned it. In a copy,
@@ -27,8 +28,11 @@ None.
 12. A comment gets the same kind, template, priority, topics and place, in the listing and in the
     digest, as it would with the plain characters in place of its markup. Markup is read only once,
     so the plain characters of `&amp;sect;` aren't read again.
-13. Where there's no markup, a text is read just as it's written. Markup is never a reason to refuse
-    a comment.
+13. Where there's no markup and no invisible character, a text is read just as it's written. Neither
+    is ever a reason to refuse a comment.
+14. A comment is judged as it would be with a space for each zero-width space, and without its other
+    invisible characters. So is a template, a phrase or a section. But a piece of markup with one
+    inside it is ordinary text.
 
 ## Other rules
 
@@ -43,8 +47,10 @@ None.
 - A word is a run of letters, a number such as 1,500, 3.2 or .5, or one symbol such as $, % or an
   emoji. In Chinese, Japanese, Thai and the like, each character is a word. A comma is only part of
   a number before exactly three digits, so "sections 3,4" cites two.
-- Hyphens and apostrophes are punctuation, but the minus of -5 is a word. Ligatures and invisible
-  characters make no difference, but accents do. A zero-width space is a space.
+- Hyphens and apostrophes are punctuation, but the minus of -5 is a word. Ligatures make no
+  difference, but accents do.
+- The invisible characters are those that Unicode calls default ignorable. A passage's quote takes
+  in any at its ends but a zero-width space, and a word's quote takes in those right after it.
 - A sentence ends at a blank line, or at . ! or ? before a space, except after abbreviations such as
   "Dr." and "U.S.". A single line break doesn't end one. A line break is LF, CR LF or
   a `<br>`.

@@ -62,6 +62,9 @@ A comment is judged as it would be with those plain characters, but it's quoted 
 So a quote keeps its markup, as in `"Drop &sect;&nbsp;4."`, and `start` and `end` count the bytes of
 the text as it was given. A phrase can be copied out of a quote, and is reported as it was listed.
 
+A zero-width space is read as a space, and any other invisible character, such as a soft hyphen or a
+left-to-right mark, as if it weren't there. Quotes keep those too.
+
 ### Blanks
 
 Mark each blank in a template with three or more underscores in a row:
@@ -124,7 +127,8 @@ they hold two million different sentences of two words.
 A passage is listed even if a phrase or a citation in it isn't found.
 
 - Any other markup, such as `<b>` or `&copy;`, is ordinary text, so its letters count as the
-  sender's words. So is a code that isn't in lower case or has no semicolon.
+  sender's words. So is a code that isn't in lower case, has no semicolon or has an invisible
+  character inside it.
 - Markup is read once, so `&amp;sect;` isn't §, and `&lt;br&gt;` isn't a line break. It isn't read
   in ids or in templates' names.
 - A `<br/>` that's followed by a real line break makes a blank line, which ends the sentence.
@@ -159,7 +163,7 @@ that `review.report` made, and its `numbers` say which shared passage each passa
 ## What's proved
 
 These hold for every call that returns. They take a text's words as the library splits them, once
-any markup in it has been read. Most punctuation isn't part of a word, so no
+its markup and invisible characters have been read. Most punctuation isn't part of a word, so no
 proof tells "1/2 mile" from "1-2 mile". Splitting a text into words and sentences is mostly just
 tested, as the next section says.
 
@@ -227,13 +231,13 @@ passage.
 - Every quote is exactly the comment's text between its two offsets. A passage's quote holds every
   word of its sentence, and each of its findings.
 
-**Markup only shows in the quotes.**
+**Markup and invisible characters only show in the quotes.**
 
-- It's read once, from left to right, and a text with none is read just as it's written.
-- However a comment's text is marked up, it gets the same kind, template, priority, topics and place
-  in the listing. That its place in the digest is the same is only tested.
-- A quote, with its markup read, is exactly the text that was judged. It never starts or ends inside
-  a piece of markup.
+- They're read once, from left to right, and a text with none is read just as it's written.
+- Two comments that read as the same plain text get the same kind, template, priority, topics and
+  place in the listing. That their place in the digest is the same is only tested.
+- A quote, read in that way, is exactly the text that was judged. It never starts or ends inside a
+  piece of markup.
 
 **The command passes it all on.**
 
@@ -247,8 +251,9 @@ passage.
 
 ## What's only tested
 
-- The list of codes and what each stands for, and that markup changes no comment's entry or place in
-  the digest. Generated dockets are compared with the same ones in plain characters.
+- The list of codes and what each stands for, which characters are invisible, and that neither
+  changes a comment's entry or place in the digest. Generated dockets are compared with the same ones
+  in plain characters.
 - Where words begin and end, and which count as the same. What the splitter takes for punctuation
   is outside every proof above.
 - Which stops and line breaks end a sentence, in a comment or in a template.

@@ -46,3 +46,18 @@ test "an invisible character hides no section, and is quoted" {
   result = assess(text, ["3.2", "3.2(a)", "3.2(b)", "3.2(a)(1)"])
   expect result.topics.join(", ") == topics and quotes_in(result) == [text]
 }
+
+test "a passage keeps the invisible characters at its ends, and a word those after it" {
+  text = "\u{feff}We measured\u{200e} \u{200e}3.2(a)\u{200e} \u{2764}\u{fe0f}.\u{200e}"
+  result = assess(text, ["3.2(a)"])
+  expect quotes_in(result) == [text]
+
+  passage = result.passages[0]
+  expect passage.quote.plain() == text
+  expect passage.added.map(quote => quote.text) == [text[3..text.size - 4]]
+  expect passage.findings.map(found => found.quote.text) == ["We measured\u{200e}", "3.2(a)"]
+}
+
+test "a listed section may have invisible characters too" {
+  expect assess("Drop 3.2(a).", ["3.\u{200e}2\u{200b}(a)"]).topics == ["3.\u{200e}2\u{200b}(a)"]
+}

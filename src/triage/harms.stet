@@ -172,7 +172,8 @@ pub proof fn a_digest_drops_no_comment(review: Review, comments: [Comment], comm
   }
 }
 
-// However a docket's texts are marked up, each comment is judged alike and read in the same place.
+// Whatever markup and invisible characters a docket's texts have, each comment is judged alike and
+// read in the same place.
 pub proof fn markup_moves_no_comment(review: Review, exported: [Comment], cleaned: [Comment]) {
   require exported.size == cleaned.size
   require every at, comment in exported { comment.reads_as(cleaned[at]) }

@@ -1,21 +1,24 @@
-// Reads the markup that a docket's website puts in its export, such as <br/> and &sect;.
+// Reads the markup that a docket's website puts in its export, such as <br/> and &sect;, and the
+// characters that nobody can see. What's left is the plain text, which is all that's judged.
 part proofs/offsets
 
+import unicode
 import ./words { Span }
 
 // A text, and the plain characters that it stands for.
 pub type Reading {
   pub readonly source: Str,
   pub readonly plain: Text,
-  stretches: List<Stretch>,  // before, between and after the pieces of markup
+  stretches: List<Stretch>,  // before, between and after the pieces
 }
   claim @plain.bytes == meaning_of(@source.bytes)
   claim every stretch in @stretches { stretch.is_of(@source.bytes) }
   claim @stretches.size > 1 or is_unchanged(@source.bytes)
 
-// Some bytes that are the same in both texts. There may be none, as between two pieces of markup.
+// Some bytes that are the same in both texts. There may be none, as between two pieces.
 data Stretch { in_plain: Span, source_start: Size }
 
+// A piece of markup, or an invisible character.
 data Piece { size: Size, meaning: Str }
 
 table Code     | written: Str | meaning: Str {
@@ -34,7 +37,10 @@ table Code     | written: Str | meaning: Str {
   hard_space   | "&nbsp;"     | "\u{a0}"
 }
 
-const openers = ascii_set("&<")
+const zero_width_space = '\u{200b}'
+
+// The least byte that starts a character outside ASCII, where all the invisible ones are.
+const first_wide_byte: u8 = 0xc2
 
 // What a text stands for. It's read from left to right, and what's been read isn't read again.
 pub spec fn meaning_of(source: [u8]) -> [u8] {
@@ -45,13 +51,32 @@ pub spec fn meaning_of(source: [u8]) -> [u8] {
   step.meaning + meaning_of(source[step.size..])
 }
 
-// A piece of markup, or else one byte, which stands for itself.
+// The same, but that its invisible characters are kept.
+pub spec fn shown_as(source: [u8]) -> [u8] {
+  decreases source.size
+
+  if source.size == 0 { return [] }
+  step = markup_at(source) else Step { size: 1, meaning: source.first_items(1) }
+  step.meaning + shown_as(source[step.size..])
+}
+
+// A piece, or else one byte, which stands for itself.
 spec data Step { size: Int, meaning: [u8] }
 
 spec fn first_step(source: [u8]) -> Step {
-  claim if source.size > 0 { 1 <= result.size <= source.size and result.meaning.size > 0 }
+  claim if source.size > 0 { 1 <= result.size <= source.size }
 
-  markup_at(source) else Step { size: 1, meaning: source.first_items(1) }
+  special_at(source) else Step { size: 1, meaning: source.first_items(1) }
+}
+
+spec fn special_at(source: [u8]) -> Step? { markup_at(source) else invisible_at(source) }
+
+spec fn invisible_at(source: [u8]) -> Step? {
+  if (try source.get(0)) < first_wide_byte { return none }
+
+  (char, size) = try source.first_items(4).decode_char(0)
+  if not unicode.is_default_ignorable(char) { return none }
+  Step { size, meaning: if char == zero_width_space { [' '] } else { [] } }
 }
 
 spec fn markup_at(source: [u8]) -> Step? {
@@ -70,15 +95,15 @@ spec fn markup_at(source: [u8]) -> Step? {
 }
 
 spec fn has_none_in(source: [u8], start: Int, end: Int) -> Bool {
-  0 <= start <= end <= source.size and every at in start..end { markup_at(source[at..]) is none }
+  0 <= start <= end <= source.size and every at in start..end { special_at(source[at..]) is none }
 }
 
-// Whether the source's first `at` bytes stand for `plain_at` bytes, and don't end inside markup.
+// Whether the source's first `at` bytes stand for `plain_at` bytes, and don't end inside a piece.
 pub spec fn lines_up(source: [u8], at: Int, plain_at: Int) -> Bool {
   decreases source.size
 
   claim if result {
-    0 <= at <= source.size and 0 <= plain_at and (at == 0) == (plain_at == 0)
+    0 <= at <= source.size and 0 <= plain_at and (at > 0 or plain_at == 0)
   }
 
   if at <= 0 or source.size == 0 { return at == 0 and plain_at == 0 }
@@ -119,7 +144,28 @@ pub fn plain_of(source: Str) -> Text {
   read(source).plain
 }
 
-// A text with no markup is read just as it's written.
+// A text that's shown to a person needs its invisible characters, which join emoji and set the
+// direction of a line.
+pub fn shown_of(source: Str) -> Text {
+  claim result.bytes == shown_as(source.bytes)
+
+  var shown = List<u8>(), at = 0
+  while at < source.size {
+    invariant at <= source.size and shown + shown_as(source.bytes[at..]) == shown_as(source.bytes)
+
+    if markup_piece(source.bytes[at..]) is some(piece) {
+      shown.extend(piece.meaning)
+      at += piece.size
+    } else {
+      shown.push(source[at])
+      at += 1
+    }
+  }
+
+  shown.into_text() else panic("markup is ASCII, so it splits no character")
+}
+
+// A text with no markup and no invisible characters is read just as it's written.
 pub proof fn other_text_is_left_alone(source: Str) {
   require has_none_in(source.bytes, 0, source.size)
 
@@ -128,13 +174,14 @@ pub proof fn other_text_is_left_alone(source: Str) {
   over_plain_text(source.bytes, 0, source.size, 0)
 }
 
-pub fn Reading.has_markup(self) -> Bool {
+pub fn Reading.has_pieces(self) -> Bool {
   claim result or is_unchanged(@source.bytes)
 
   @stretches.size > 1
 }
 
 // Where the source has what's at this byte of the plain text, which can't be inside a character.
+// If invisible characters were dropped there, it's before them.
 pub fn Reading.source_offset(self, at: Size) -> Size {
   claim lines_up(@source.bytes, result, at)
 
@@ -143,7 +190,22 @@ pub fn Reading.source_offset(self, at: Size) -> Size {
   stretch.source_start + at - stretch.in_plain.start
 }
 
-// The first piece of markup from `start` on and where it is, or else the end of the text.
+// The same, but after them.
+pub fn Reading.last_source_offset(self, at: Size) -> Size {
+  claim lines_up(@source.bytes, result, at) and result >= @source_offset(at)
+
+  var offset = @source_offset(at)
+  while piece_at(@source.bytes[offset..]) is some(piece) and piece.meaning.is_empty() {
+    invariant lines_up(@source.bytes, offset, at) and offset >= @source_offset(at)
+
+    proof one_step_on(@source.bytes, offset, at)
+    offset += piece.size
+  }
+
+  offset
+}
+
+// The first piece from `start` on and where it is, or else the end of the text.
 fn next_piece(source: Str, start: Size) -> (Size, Piece?) {
   proved require start <= source.size
 
@@ -154,7 +216,7 @@ fn next_piece(source: Str, start: Size) -> (Size, Piece?) {
   }
 
   var at = start
-  while source.bytes[at..].find_in(openers) is some(ahead) {
+  while source.bytes[at..].find_where(may_start_piece) is some(ahead) {
     invariant has_none_in(source.bytes, start, at)
 
     at += ahead
@@ -165,17 +227,30 @@ fn next_piece(source: Str, start: Size) -> (Size, Piece?) {
   (source.size, none)
 }
 
-// The piece of markup that `rest` starts with.
+fn may_start_piece(byte: u8) -> Bool { byte is '&' | '<' or byte >= first_wide_byte }
+
+// The piece that `rest` starts with.
 fn piece_at(rest: [u8]) -> Piece? {
-  claim if result is some(piece) { piece.is_at(rest) } else { markup_at(rest) is none }
+  claim if result is some(piece) { piece.is_at(rest) } else { special_at(rest) is none }
+
+  if (try rest.get(0)) < first_wide_byte { return markup_piece(rest) }
+
+  (char, size) = try rest.first_items(4).decode_char(0)
+  if not unicode.is_default_ignorable(char) { return none }
+  Piece { size, meaning: if char == zero_width_space { " " } else { "" } }
+}
+
+fn markup_piece(rest: [u8]) -> Piece? {
+  claim if result is some(piece) { piece.is_step(markup_at(rest)) } else { markup_at(rest) is none }
 
   match rest {
     ['<', 'b' | 'B', 'r' | 'R', '>', ..] => Piece { size: 4, meaning: "\n" }
     ['<', 'b' | 'B', 'r' | 'R', '/', '>', ..] => Piece { size: 5, meaning: "\n" }
     ['<', 'b' | 'B', 'r' | 'R', ' ', '/', '>', ..] => Piece { size: 6, meaning: "\n" }
-    else => {
+    ['&', ..] => {
       code = try Code.all.first_where(each => rest.starts_with(each.written))
       Piece { size: code.written.size, meaning: code.meaning }
     }
+    else => none
   }
 }

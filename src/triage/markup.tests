@@ -13,6 +13,18 @@ test "markup is read once" {
     == "&sect; &amp; <br> <br> <br\u{a0}/>"
 }
 
+test "a zero-width space is a space, and any other invisible character is dropped" {
+  expect plain_of("\u{feff}a\u{200b}b\u{ad}c\u{200e}\u{e0041}é&amp;\u{2060}") == "a bcé&"
+}
+
+test "markup with an invisible character inside it is ordinary text" {
+  expect plain_of("&se\u{200e}ct; <b\u{ad}r> <br\u{200b}/>") == "&sect; <br> <br />"
+}
+
+test "a text that's shown has its markup read, and keeps its invisible characters" {
+  expect shown_of("é\u{200b}&amp;lt;<br>&se\u{200e}ct;") == "é\u{200b}&lt;\n&se\u{200e}ct;"
+}
+
 const lookalikes: List<Text> = [
   "<b>", "</br>", "<br", "<br/", "<br >", "< br>", "<br  />", "<br/ >", "<br\n/>", "<5 mg/L", "<",
   "&copy;", "&sect 4", "&sect", "&SECT;", "&Amp;", "&apos;", "&#039;", "&#x27;", "&#167;", "&",
@@ -20,7 +32,7 @@ const lookalikes: List<Text> = [
 
 test "anything else is ordinary text" {
   for text in lookalikes {
-    expect plain_of(text) == text and not read(text).has_markup()
+    expect plain_of(text) == text and not read(text).has_pieces()
   }
 }
 
@@ -31,7 +43,22 @@ test "an offset is taken back to where the source has that character" {
 
 // Some of these only make markup together.
 const scraps: List<Text> = [
-  "&", "amp;", "sect;", "&amp;", "&lt;", "&rdquo;", "&nbsp;", "<", "br", "<BR", " ", "/", ">", "é",
+  "&",
+  "amp;",
+  "sect;",
+  "&amp;",
+  "&lt;",
+  "&rdquo;",
+  "&nbsp;",
+  "<",
+  "br",
+  "<BR",
+  " ",
+  "/",
+  ">",
+  "é",
+  "\u{200b}",
+  "\u{200e}",
 ]
 
 type Picks = List<u8> where it.size <= 12
@@ -46,5 +73,5 @@ test "any part of the plain text is what that part of the source stands for" (pi
     }
   }
 
-  expect reading.source_offset(reading.plain.size) == source.size
+  expect reading.last_source_offset(reading.plain.size) == source.size
 }

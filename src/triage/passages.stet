@@ -12,11 +12,11 @@ import ./words { Span, Words }
 // UTF-8 text.
 pub data Quote { start: Size, end: Size, text: Text }
 
-// The characters that the quote stands for, with its markup read.
+// The characters that the quote stands for, with its markup read. Invisible ones are kept.
 pub fn Quote.plain(self) -> Text {
-  claim result.bytes == markup.meaning_of(@text.bytes)
+  claim result.bytes == markup.shown_as(@text.bytes)
 
-  markup.plain_of(@text)
+  markup.shown_of(@text)
 }
 
 pub type Criterion = evidence | alternative | section
@@ -321,8 +321,14 @@ pub fn as_written(passage: Passage, reading: Reading) -> Passage {
 
   claim result.is_quoted_from(reading.source) and result.stands_for(passage, reading.source)
 
+  // It takes in the invisible characters at either end.
+  bytes = Span {
+    start: reading.source_offset(passage.quote.start),
+    end: reading.last_source_offset(passage.quote.end),
+  }
+
   Passage {
-    quote: passage.quote.as_written(reading),
+    quote: passage.quote.at_source(bytes, reading),
     authorship: passage.authorship,
     added: passage.added.map(quote => quote.as_written(reading)),
     added_words: passage.added_words,
@@ -333,12 +339,29 @@ pub fn as_written(passage: Passage, reading: Reading) -> Passage {
   }
 }
 
+// An invisible character belongs to the word before it, as the one that colors an emoji does, but
+// not to a label's bracket.
 fn Quote.as_written(self, reading: Reading) -> Quote {
   proved require @is_from(reading.plain)
 
   claim result.is_from(reading.source) and result.stands_for(self, reading.source)
 
-  bytes = Span { start: reading.source_offset(@start), end: reading.source_offset(@end) }
+  end = if @text.ends_with(")") {
+    reading.source_offset(@end)
+  } else {
+    reading.last_source_offset(@end)
+  }
+
+  @at_source(Span { start: reading.last_source_offset(@start), end }, reading)
+}
+
+fn Quote.at_source(self, bytes: Span, reading: Reading) -> Quote {
+  proved require @is_from(reading.plain) and bytes.start <= bytes.end
+  proved require markup.lines_up(reading.source.bytes, bytes.start, @start)
+  proved require markup.lines_up(reading.source.bytes, bytes.end, @end)
+
+  claim result.is_from(reading.source) and result.stands_for(self, reading.source)
+
   proof markup.parts_agree(reading.source.bytes, bytes.start, bytes.end, @start, @end)
   quote_of(reading.source, bytes)
 }

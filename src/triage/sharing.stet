@@ -26,7 +26,7 @@ data Gist {
 spec fn are_same(a: Passage, b: Passage) -> Bool {
   opaque
 
-  words.split(a.quote.plain()).keys == words.split(b.quote.plain()).keys
+  words.split(markup.plain_of(a.quote.text)).keys == words.split(markup.plain_of(b.quote.text)).keys
     and finds_all_of(a, b)
     and finds_all_of(b, a)
     and earned_by(a) == earned_by(b)
@@ -159,7 +159,7 @@ fn gist_of(passage: Passage) -> Gist {
   listed.sort()
   listed.dedup()
   Gist {
-    wording: packed(words.split(passage.quote.plain()).keys),
+    wording: packed(words.split(markup.plain_of(passage.quote.text)).keys),
     listed,
     priority: priority_of([passage]),
   }

@@ -231,7 +231,7 @@ pub fn Review.assess(self, comment: Comment) -> Assessment {
 
   reading = markup.read(comment.text)
   var assessment = @assess_plain(comment.id, reading.plain)
-  if reading.has_markup() {
+  if reading.has_pieces() {
     assessment.passages = assessment.passages.map(passage => passages.as_written(passage, reading))
   } else {
     prove every passage in assessment.passages { passage.stands_for(passage, comment.text) } by {

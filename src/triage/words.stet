@@ -1,4 +1,5 @@
-// Splits a text into words, and gives each a key by which it's compared.
+// Splits a text into words, and gives each a key by which it's compared. The text is a plain one,
+// from which markup.stet has taken the invisible characters.
 import unicode
 
 // The positions from `start` up to but not including `end`.
@@ -32,7 +33,7 @@ type CharClass =
   | letter
   | digit
   | symbol    // a word by itself
-  | modifier  // an accent or an invisible character, which belongs to the word before it
+  | modifier  // an accent, which belongs to the word before it
   | separator
 
 pub fn split(text: Str) -> Words {
@@ -156,7 +157,7 @@ fn is_digit_at(text: Str, at: Int) -> Bool { text.get(at) is some(byte) and byte
 fn class_of(char: Char) -> CharClass {
   match char {
     'a'..='z' | 'A'..='Z' => return :letter
-    ' ' | '\u{200b}' => return :separator
+    ' ' => return :separator
     // Unicode calls these punctuation, but they stand for words.
     '%' | '％' | '﹪' | '٪' | '‰' | '‱' | '§' | '&' | '＆' | '﹠' => return :symbol
     // This letter is often typed for an apostrophe.
@@ -164,7 +165,6 @@ fn class_of(char: Char) -> CharClass {
     else => {}
   }
 
-  if unicode.is_default_ignorable(char) { return :modifier }
   if unicode.is_letter(char) {
     return if is_written_unspaced(char) { :symbol } else { :letter }
   }
@@ -183,14 +183,8 @@ fn is_written_unspaced(char: Char) -> Bool {
   unicode.script(char) is :han | :hiragana | :katakana | :thai | :lao | :khmer | :myanmar
 }
 
-// Drops the differences that copying and pasting makes: case, ligatures and invisible characters.
+// Drops the differences that copying and pasting makes: case and ligatures.
 fn key_of(word: Str) -> Text {
   if word.bytes.is_ascii() { return word.lower_ascii() }
-
-  var visible = ""
-  for char in word.chars {
-    if not unicode.is_default_ignorable(char) { visible.push_char(char) }
-  }
-
-  unicode.nfkc(unicode.fold_full(unicode.nfkc(visible)))
+  unicode.nfkc(unicode.fold_full(unicode.nfkc(word)))
 }

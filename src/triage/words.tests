@@ -1,4 +1,9 @@
-fn keys_of(text: Str) -> Text { split(text).keys.join("|") }
+import ./markup
+
+fn keys_of(text: Str) -> Text {
+  plain = markup.plain_of(text)
+  split(plain).keys.join("|")
+}
 
 test keys_of {
   ""                                => ""

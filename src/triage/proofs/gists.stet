@@ -4,7 +4,7 @@ part of triage
 spec fn Gist.is_of(self, passage: Passage) -> Bool {
   opaque
 
-  @wording == packing(words.split(passage.quote.plain()).keys)
+  @wording == packing(words.split(markup.plain_of(passage.quote.text)).keys)
     and @priority == earned_by(passage)
     and (every finding in passage.findings {
       @listed.has((Int(finding.criterion), finding.listed))
@@ -24,7 +24,10 @@ proof fn one_gist_is_same(gist: Gist, a: Passage, b: Passage) {
   claim if gist.is_of(a) and gist.is_of(b) { are_same(a, b) }
 
   if gist.is_of(a) and gist.is_of(b) {
-    packing_is_unique(words.split(a.quote.plain()).keys, words.split(b.quote.plain()).keys)
+    packing_is_unique(
+      words.split(markup.plain_of(a.quote.text)).keys,
+      words.split(markup.plain_of(b.quote.text)).keys,
+    )
   }
 }
 

@@ -7,8 +7,10 @@ spec fn Stretch.is_of(self, source: [u8]) -> Bool {
   }
 }
 
-spec fn Piece.is_at(self, rest: [u8]) -> Bool {
-  markup_at(rest) is some(step) and step.size == @size and step.meaning == @meaning.bytes
+spec fn Piece.is_at(self, rest: [u8]) -> Bool { @is_step(special_at(rest)) }
+
+spec fn Piece.is_step(self, found: Step?) -> Bool {
+  found is some(step) and step.size == @size and step.meaning == @meaning.bytes
 }
 
 proof fn markup_has_an_opener(source: [u8]) {
@@ -69,22 +71,21 @@ pub proof fn beginnings_agree(source: [u8], at: Int, plain_at: Int) {
   }
 }
 
-proof fn order_is_kept(source: [u8], start: Int, end: Int, plain_start: Int, plain_end: Int) {
+pub proof fn order_is_kept(source: [u8], start: Int, end: Int, plain_start: Int, plain_end: Int) {
   about lines_up(source, start, plain_start), lines_up(source, end, plain_end)
 
   claim if lines_up(source, start, plain_start)
       and lines_up(source, end, plain_end)
-      and plain_start <= plain_end {
-    start <= end
+      and plain_start < plain_end {
+    start < end
   }
 }
 
 pub proof fn parts_agree(source: [u8], start: Int, end: Int, plain_start: Int, plain_end: Int) {
   require lines_up(source, start, plain_start), lines_up(source, end, plain_end)
-  require plain_start <= plain_end
+  require start <= end
   decreases start
 
-  claim start <= end
   claim meaning_of(source).slice(plain_start, plain_end) == meaning_of(source[start..end])
 
   if start > 0 {
