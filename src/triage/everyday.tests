@@ -61,3 +61,10 @@ test "a passage keeps the invisible characters at its ends, and a word those aft
 test "a listed section may have invisible characters too" {
   expect assess("Drop 3.2(a).", ["3.\u{200e}2\u{200b}(a)"]).topics == ["3.\u{200e}2\u{200b}(a)"]
 }
+
+test "a reference is one passage" {
+  text = "See Docket No. 5 and 88 Fed. Reg. 1234 (Jan. 5, 2026), where we measured it."
+  expect assess(text).priority == :high and quotes_in(assess(text)) == [text]
+  expect assess("I say no. Our cattle are fed. We measured it.").passages.size == 3
+  expect assess("I am John Q. Public.").passages.size == 2
+}
