@@ -51,3 +51,52 @@ test "an abbreviation's period doesn't end a sentence, but a later one does" {
   expect marked("See {word}. Lee") == "See {word}. Lee"
   expect marked("See ({word}.). Lee") == "See ({word}.).|Lee"
 }
+
+// Whether a sentence ends at the period after each of these words.
+table Before     | text: Str        | ends: Bool {
+  title          | "Dr"             | false
+  page           | "p"              | false
+  january        | "Jan"            | false
+  february       | "Feb"            | false
+  march          | "Mar"            | false
+  april          | "Apr"            | false
+  june           | "Jun"            | false
+  july           | "Jul"            | false
+  august         | "Aug"            | false
+  september      | "Sep"            | false
+  long_september | "Sept"           | false
+  october        | "Oct"            | false
+  november       | "Nov"            | false
+  december       | "Dec"            | false
+  docket         | "Docket No"      | false
+  wrapped_docket | "Docket\r\nNo"   | false
+  register       | "Fed. Reg"       | false
+  tight_register | "Fed.Reg"        | false
+  loose_register | "Fed\u{a0}Reg"   | false
+  may            | "May"            | true
+  whole_month    | "March"          | true
+  initial        | "John Q"         | true
+  permit         | "permit No"      | true
+  refusal        | "the docket, no" | true
+  docket_alone   | "the docket"     | true
+  fed_alone      | "are fed"        | true
+  reg_alone      | "the reg"        | true
+  other_pair     | "Docket Reg"     | true
+}
+
+test "only the listed periods keep a sentence whole, in either case" (items: List<Before>) {
+  expected = items.map(item => "{item.text}.{if item.ends { "|" } else { " " }}5 x ").join("") + "y"
+  text = expected.replace("|", " ")
+  expect marked(text) == expected
+  expect marked(text.upper_ascii()) == expected.upper_ascii()
+  expect marked(text.lower_ascii()) == expected.lower_ascii()
+}
+
+test marked {
+  "See 88 Fed. Reg 12 now"       => "See 88 Fed. Reg 12 now"
+  "Read the docket. No. Stop"    => "Read the docket.|No.|Stop"
+  "My docket\n\nNo. Stop"        => "My docket|No.|Stop"
+  "They are fed.\n\nReg. 5"      => "They are fed.|Reg.|5"
+  "(They are fed.) Reg. 5"       => "(They are fed.)|Reg.|5"
+  "It was in Dec.\n\nSee (p). 5" => "It was in Dec.|See (p).|5"
+}
