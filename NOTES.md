@@ -54,6 +54,8 @@ None.
 - A sentence ends at a blank line, or at . ! or ? before a space, except after abbreviations such as
   "Dr." and "U.S.". A single line break doesn't end one. A line break is LF, CR LF or
   a `<br>`.
+- The words of "Docket No." and "Fed. Reg." come together if there are only spaces within a
+  paragraph between them, besides the period of "Fed.". So "the docket, no." ends a sentence.
 - Phrases match whole words, with no stemming, so list "study" and "studies" separately.
 - Punctuation doesn't matter in a phrase, so "the first phase. In 2020" has "phase in", and "we
   can't" has "we can".

@@ -132,9 +132,14 @@ A passage is listed even if a phrase or a citation in it isn't found.
 - Markup is read once, so `&amp;sect;` isn't §, and `&lt;br&gt;` isn't a line break. It isn't read
   in ids or in templates' names.
 - A `<br/>` that's followed by a real line break makes a blank line, which ends the sentence.
+- The text can't always tell where a sentence ends. Like that of "Dr.", the periods of "Docket No."
+  and "Fed. Reg." don't end one, and nor does one after p, Jan, Feb, Mar, Apr, Jun, Jul, Aug, Sep,
+  Sept, Oct, Nov or Dec, in upper or lower case. "John Q. Public" and "permit No. 12" are still cut,
+  and a sentence that really ends in one of these abbreviations is joined to the next.
 - A sentence that's changed outside its blanks is judged as if it had none.
 - So is one whose filling seems to split it, as "Ft. Dodge" does, or to join it to the next, as
-  "Acme Inc." does in a last blank. That signer can get high priority for the template's phrase.
+  "Acme Inc." or "Jan" does in a last blank. That signer can get high priority for the template's
+  phrase.
 - A phrase isn't found if it's split by a symbol, a footnote's mark or a hyphenated line break. Text
   that's taken from a PDF may need its hyphens mended first.
 - "3.2(a) and (b)" cites both subsections, but other shorthand isn't found: "¶ 4", "40CFR3.2",

@@ -36,7 +36,8 @@ pub spec fn Sentence.is_in(self, letter: Words) -> Bool {
 
 const abbreviations: List<Text> = [
   "al", "approx", "cf", "dr", "fig", "inc", "mr", "mrs", "ms", "pp", "prof", "sec", "secs", "st",
-  "vol", "vs",
+  "vol", "vs", "p", "jan", "feb", "mar", "apr", "jun", "jul", "aug", "sep", "sept", "oct", "nov",
+  "dec",
 ]
 
 pub fn split(letter: Words) -> List<Sentence> {
@@ -136,7 +137,24 @@ fn break_in(gap: Str, follows_abbreviation: Bool) -> Size? {
 fn is_abbreviation(letter: Words, at: Size) -> Bool {
   key = letter.keys[at]
   is_initial = key.size == 1 and key[0].is_letter() and at > 0 and letter.gap_before(at) == "."
-  is_initial or abbreviations.has(key)
+  is_initial
+    or abbreviations.has(key)
+    or ends_pair(letter, at)
+    or (key == "fed" and ends_pair(letter, at + 1))
+}
+
+// True for the No of "Docket No." and the Reg of "Fed. Reg.". Alone, any of those words may well
+// end a sentence.
+fn ends_pair(letter: Words, at: Size) -> Bool {
+  if not 0 < at < letter.size() { return false }
+
+  spacing = match (letter.keys[at - 1][..], letter.keys[at][..]) {
+    ("docket", "no") => letter.gap_before(at)
+    ("fed", "reg") => letter.gap_before(at).trim_prefix(".")
+    else => return false
+  }
+
+  unicode.trim(spacing).is_empty() and spacing.count("\n") < 2
 }
 
 // Drops the spaces at either end of `bytes`, but never any of `kept`.
