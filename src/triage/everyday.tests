@@ -68,3 +68,21 @@ test "a reference is one passage" {
   expect assess("I say no. Our cattle are fed. We measured it.").passages.size == 3
   expect assess("I am John Q. Public.").passages.size == 2
 }
+
+test "a list of sections goes on past a remark" {
+  remark = each(
+    `("Fees")`,
+    "(&ldquo;Fees&rdquo;)",
+    "( fees )",
+    "[fees]",
+    "(the fees in (b) especially)",
+    "(see p. 12)",
+  )
+  expect assess("I oppose sections 3 {remark} and 4.", ["3", "4"]).topics == ["3", "4"]
+  expect assess("I oppose section 3 {remark} because 4 farms closed.", ["3", "4"]).topics == ["3"]
+}
+
+test "a list of sections goes on past one that isn't listed" {
+  result = assess("I oppose sections {each(`2 ("Fees")`, "2-b")} and 4.", ["3", "4"])
+  expect result.priority == :medium and result.topics == ["4"]
+}
