@@ -140,6 +140,8 @@ table Item   | text: Str {
   explained  | "9 (which shuts 4 farms)"
   footnoted  | "9⁴"
   endnoted   | "9[4]"
+  hyphenated | "9-b"
+  ranged     | "9(a)\u{2013}c"
 }
 
 test "a list cites its last section, whatever items come before" (items: List<Item>) {
@@ -147,6 +149,50 @@ test "a list cites its last section, whatever items come before" (items: List<It
   list = items.map(item => "{item.text}{joint}").join("")
   expect cited("sections {list}41 hurt 4 farms", among: ["3", "4", "41", "A"])
     == "{"3=3 | ".repeat(items.count(item => item is :listed))}41=41"
+}
+
+// Any of these may be anywhere in a remark.
+const remark_scraps: List<Text> = [
+  "fees", " ", "“", "\"", ", ", "; ", "\n", " and ", " 9 ", " 3.2(a) ", " see section 9 ",
+  " p. 12 ", "$",
+]
+
+type Scrap = text(u8) | open_round | open_square | close
+
+// Closes every bracket that it opens.
+fn remark_of(scraps: [Scrap], is_round: Bool) -> Text {
+  var text = "", closers = List<Text>()
+  for scrap in [if is_round { Scrap.open_round } else { :open_square }] + scraps {
+    match scrap {
+      :text(at) => text.add(remark_scraps[Int(at) % remark_scraps.size])
+      :open_round | :open_square => {
+        text.add(if scrap is :open_round { "(" } else { "[" })
+        closers.push(if scrap is :open_round { ")" } else { "]" })
+      }
+      :close => if closers.size > 1 { text.add(closers.remove(closers.size - 1)) }
+    }
+  }
+
+  text + closers.reversed().join("")
+}
+
+test "a list cites the same sections whatever remarks it has" (remarks: List<(List<Scrap>, Bool)>) {
+  space = each("", " ")
+  list = remarks.map(((scraps, is_round)) => "3{space}{remark_of(scraps, is_round)}, ").join("")
+  expect sections_in("sections {list}41 hurt (us) 4 times", ["3", "4", "41", "3.2(a)"])
+      .filter(each => each != "3.2(a)")
+    == List.filled(remarks.size, Text("3")) + ["41"]
+}
+
+test "a remark may hold a list of its own, or a bracket of the other kind" {
+  expect cited(`sections 3 ("as" in sections 9 ["x"] and 41 too) and 4`) == "3=3 | 41=41 | 4=4"
+  expect cited("sections 3 {each("[see a) too]", "(see [a too)")} and 4") == "3=3 | 4=4"
+}
+
+test "only a list that had begun goes on past a remark" {
+  expect cited(each("this section (“Fees”) 4 times", "my 3 farms [big] and 4")) == ""
+  expect cited(each("section 3 hurts (a lot) and 4", "section 3 (“my” (big) 4 farms)")) == "3=3"
+  expect cited("section 3 - a 4 year delay") == "3=3"
 }
 
 test "each currency and unit makes an amount" {
