@@ -65,7 +65,8 @@ None.
 - A section number with several parts, such as 3.2 or 4(b), counts anywhere but in an amount, such
   as $3.2 or 3.2%. A plain one, such as 4, needs a word like "section" or "§" before it or its list.
   A sign or a unit makes an amount only across spaces or a hyphen, and never across a blank line.
-- A list of sections goes on past what's in brackets, and past sections that aren't listed.
+- A list of sections goes on past a remark in round or square brackets, whatever it holds, so long as
+  the sentence doesn't end inside it. It also goes on past sections that aren't listed, such as 2-b.
 - A footnote's raised digit is no part of a section's number, unless the section is listed with it.
 - A citation goes to the most exact section that's listed: 3.2(a)(1) cites 3.2 unless 3.2(a) is
   listed too. A remark such as "3.2 (a bad rule)" names no subsection. A range cites only its ends.

@@ -223,7 +223,7 @@ pub fn Index.find(self, letter: Words, sentence: Span) -> List<Citation> {
     }
   }
 
-  var list = ListState.outside, items = Set<Size>(), at = sentence.start
+  var list = ListState.outside, brackets = Brackets {}, items = Set<Size>(), at = sentence.start
   while at < sentence.end {
     invariant every place: Place {
       if sentence.start <= place.start < at and @is_cited_at(letter, place) {
@@ -237,18 +237,18 @@ pub fn Index.find(self, letter: Words, sentence: Span) -> List<Citation> {
         and sentence.start < citation.words.end
     }
 
+    if brackets.resume_list(list, letter, at) { list = :among_items }
     is_announced = follows_marker(letter, at)
     list = if is_announced { :among_items } else { list.on_reaching(letter, at) }
     is_item = list is :among_items and not is_attached(letter, at)
     if is_item { _ = items.add(at) }
     if @citation_at(letter, at, is_announced, is_item) is some(citation) {
+      // The number may open a bracket of its own, as 3.2(a) does.
+      for part in at + 1..citation.words.end { _ = brackets.resume_list(list, letter, part) }
       at = citation.words.end
       citations.push(citation)
     } else {
-      if is_item and not is_label(letter, at) and not list_words.has(letter.keys[at]) {
-        list = :outside
-      }
-
+      if is_item and not continues_list(letter, at) { list = :outside }
       at += 1
     }
   }
@@ -273,6 +273,37 @@ fn ListState.on_reaching(self, letter: Words, at: Size) -> ListState {
   }
 
   if gap.has(')') or gap.has(']') { :among_items } else { self }
+}
+
+// For each bracket that's open, whether a list was going on where it opened.
+data Brackets { round: List<Bool> = [], square: List<Bool> = [] }
+
+// Reads the brackets before word `at`, and returns true if one closes a remark in a list.
+fn Brackets.resume_list(edit self, list: ListState, letter: Words, at: Size) -> Bool {
+  if list is :outside and @round.is_empty() and @square.is_empty() { return false }
+
+  var resumes = false
+  for byte in letter.gap_before(at).bytes {
+    edit open = if byte is '(' | ')' { @round } else { @square }
+    match byte {
+      '(' | '[' => open.push(resumes or list is not :outside)
+      ')' | ']' => if open.pop() == true { resumes = true }
+      else => {}
+    }
+  }
+
+  resumes
+}
+
+fn continues_list(letter: Words, at: Size) -> Bool {
+  is_label(letter, at) or list_words.has(letter.keys[at]) or is_hyphenated_letter(letter, at)
+}
+
+// True for the b of 2-b, but not for the a of "section 3 - a 4 year delay".
+fn is_hyphenated_letter(letter: Words, at: Size) -> Bool {
+  letter.keys[at].bytes is ['a'..='z']
+    and joiner(letter, at) == "-"
+    and not letter.gap_before(at).chars.any(char => char.is_space())
 }
 
 // Whether this word is the rest of the item before it, as in 9a and II.4.
