@@ -345,3 +345,52 @@ test "a remark is no label, and ends the list" {
   remark = each("(a rule)", "(fees)", "(b, I think)", "(5%)", "(9.9)", "(b.)", "[b]", "(b")
   expect labels_cited("3.2(a) and {remark} and (b)") == "3.2(a)=3.2(a)"
 }
+
+// These are all under 60.
+table Subdivision | text: Str {
+  dotted          | "60.5"
+  longer          | "60.5.1"
+  other           | "60.7"
+  divided         | "60.5(a)"
+  second          | "60.5(b)"
+  deeper          | "60.5(b)(1)"
+  bracketed       | "60(a)"
+  next_bracket    | "60(b)"
+  suffixed        | "60a"
+  dashed          | "60-2"
+}
+
+test "a listed part takes just the citations that name nothing more exact" (
+  listed: List<Subdivision>,
+  number: Subdivision,
+  further: List<LabelText>,
+) {
+  name = each("Part ", "Article ", "40 CFR Part ", "Title 40, Part ", "40 CFR § ", "Art. ", "Rule ")
+  part = Text("{name}60")
+  under = listed.map(each => Text(each.text))
+  labels = if number.text.ends_with(")") { further.map(label => "({label.text})") } else { [] }
+
+  // Each citation goes where it would if the part weren't listed, or else to the part.
+  stem = number.text.cut_last('(').0
+  expected = ([Text(number.text)] + labels.map(label => "{stem}{label}")).map(full => {
+    found = sections_in("section {full}", under)[0]
+    if found == "" { part } else { found }
+  })
+
+  text = "{name}{number.text}{labels.map(label => " and {label}").join("")}"
+  expect sections_in(text, each([part] + under, under + [part])) == expected
+}
+
+test "the end of a number isn't taken for the start of a more exact one" {
+  expect cited("52.212-4(a), (b)", among: ["52.212-4", "4(a)", "4(b)"])
+    == "52.212-4=52.212-4 | 52.212-4=(b)"
+  expect cited("II.4.1", among: ["II.4", "4.1"]) == "II.4=II.4.1"
+  expect cited("3.2 (aa)(1)", among: ["3.2(aa)", "(aa)(1)"]) == "3.2(aa)=3.2 (aa)"
+}
+
+test "a part keeps a citation that's no more exact without its name" {
+  expect cited("Part 60.5", among: ["60", "Part 60"]) == "Part 60=Part 60.5"
+  expect sections_in("Part 60(a), (b)", ["60(a)", "60(b)", "Part 60(a)", "Part 60(b)"])
+    == ["Part 60(a)", "Part 60(b)"]
+  expect sections_in("Part 60.5(c), (d)", ["Part 60.5", "60"]) == ["Part 60.5", "Part 60.5"]
+}
