@@ -33,6 +33,7 @@ None.
 14. A comment is judged as it would be with a space for each zero-width space, and without its other
     invisible characters. So is a template, a phrase or a section. But a piece of markup with one
     inside it is ordinary text.
+15. Listing a part or an article never takes a comment away from a more exact section that it cites.
 
 ## Other rules
 
@@ -70,6 +71,9 @@ None.
 - A footnote's raised digit is no part of a section's number, unless the section is listed with it.
 - A citation goes to the most exact section that's listed: 3.2(a)(1) cites 3.2 unless 3.2(a) is
   listed too. A remark such as "3.2 (a bad rule)" names no subsection. A range cites only its ends.
+- That holds after any name too: "Part 60.5" cites 60.5 if that's listed, and otherwise Part 60. If
+  both go as far, as Part 60 and 60 do, it's the one with the name. The end of a number is no number
+  by itself, so "52.212-4(a)" cites 52.212-4, and not 4(a).
 - A further label in the same sentence stands for the number before it, listed or not, with this
   label in place of its last. It's joined on by a comma, or by a dash, "and", "or", "to" or
   "through", with or without a comma first. Its finding quotes just the label and its brackets.

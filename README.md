@@ -146,7 +146,8 @@ A passage is listed even if a phrase or a citation in it isn't found.
   "sections 101,102", or the (b) of "3.2(a) & (b)".
 - A further label always replaces the last one. So the (b) of "3.2(a)(1) and (b)" is read as
   3.2(a)(b), and is filed under 3.2(a) and not 3.2(b).
-- "Articles 5 and 6" doesn't cite a section that's listed as "Article 5", so it's best listed as 5.
+- "Articles 5 and 6" doesn't cite a section that's listed as "Article 5", and "Article 5 and 6" then
+  doesn't cite 6, so it's best listed as 5.
 
 The digest takes "No, more wells" and "No more wells" for the same passage, since only their
 punctuation differs. A number may also stand for a passage that's quoted further down, if the first
@@ -200,6 +201,8 @@ passage.
 - It has one for each listed section that's cited right after a word like "section", or by a number
   of several parts, such as 3.2, that isn't an amount. The finding is of the most exact section
   that's listed, unless the number is part of a longer citation that was found.
+- A listed name, such as Part 60, never hides a more exact section that's cited in that way after the
+  name, such as the 60.5 of "Part 60.5". The part only loses its finding to such a section.
 - A number is only taken for an amount if it touches a letter before it, as in PM2.5, or is next to
   a currency or a unit, as in $3.2 or 3.2%.
 - No finding is made up: its phrase or section is listed, and is at least partly in that sentence.
@@ -266,8 +269,9 @@ passage.
 - Finding a template's blanks, and choosing among several sentences that a copy's sentence fills.
 - For citations: the plain numbers later in a list, as in "sections 3 and 4"; one that begins in the
   sentence before; the lists of words like "section" and "percent"; which punctuation in a number
-  counts as the same; telling a footnote or a remark in brackets from part of a number; and that
-  the amounts above, and bare plain numbers, aren't taken for citations.
+  counts as the same; telling a footnote, a name or a remark in brackets from part of a number; that
+  "Part 60.5" isn't filed under Part 60 as well as 60.5; and that the amounts above, and bare plain
+  numbers, aren't taken for citations.
 - Further labels, as in "3.2(a) and (b)": that they're found, what joins them on, and which section
   each one cites. Generated lists are compared with the same numbers written in full.
 - The stretches that a passage shows as added, and the rest of the rule for noting a finding as the

@@ -119,7 +119,8 @@ spec fn has_only_phrases(
   }
 }
 
-// A citation may also be inside a longer one that began before it, as 4.1 is in "Table 4.1".
+// A citation may also be inside a longer one that began before it, as 4.1 is in "Table 4.1", but
+// not inside a less exact one, such as "Table 4".
 spec fn has_every_citation(
   findings: [Finding],
   letter: Words,
@@ -132,7 +133,7 @@ spec fn has_every_citation(
       any finding in findings {
         finding.criterion is :section
           and word.end <= finding.quote.end
-          and (finding.quote.start < word.start
+          and ((finding.quote.start < word.start and index.takes_in(letter, finding.listed, place))
             or (finding.quote.start == word.start
               and index.section_at(letter, place) == finding.listed))
       }

@@ -6,7 +6,15 @@ import ./markup
 import ./words { Span, Words }
 
 // `listed` is the section's number as the reviewers wrote it.
-pub data Citation { listed: Text, words: Span, bytes: Span }
+pub data Citation { listed: Text, words: Span, bytes: Span, reach: Reach }
+
+// How far a section's number goes: up to word `end`, less `unread` bytes of its last word. In
+// "Part 60.5", the section Part 60 leaves the .5 unread.
+pub data Reach { end: Size, unread: Size }
+
+fn Reach.is_past(self, other: Reach) -> Bool {
+  @end > other.end or (@end == other.end and @unread < other.unread)
+}
 
 // A section's number, spelled in one way, such as 3.2(a for "§ 3.2 (A)".
 pub type Spelling = List<u8>
@@ -162,10 +170,32 @@ spec fn Place.is_shorter_than(self, other: Place) -> Bool {
   @end < other.end or (@end == other.end and @size < other.size)
 }
 
+spec fn Place.unread_in(self, letter: Words) -> Int {
+  spelling_of(letter, @start, @end).size - @size
+}
+
+spec fn Place.has_reach(self, reach: Reach, letter: Words) -> Bool {
+  @end == reach.end and @unread_in(letter) == reach.unread
+}
+
+// Whether this number starts after a name in the other, and goes further, as 60.5 does in Part 60.
+spec fn Place.is_under(self, other: Place, letter: Words) -> Bool {
+  0 <= other.start < @start < other.end <= letter.keys.size
+    and follows_name(letter, @start)
+    and (@end > other.end or (@end == other.end and @unread_in(letter) < other.unread_in(letter)))
+}
+
+// Whether a section is named here, and none that's under it is spelled.
+pub spec fn Index.is_cited_at(self, letter: Words, place: Place) -> Bool {
+  @is_named_at(letter, place) and every inner: Place {
+    if inner.is_under(place, letter) { @section_at(letter, inner) is none }
+  }
+}
+
 // Whether the most exact section from a word on is spelled here, and it either follows a word like
 // "section", or has several parts and isn't an amount. This leaves out the plain numbers that come
 // later in a list, such as the 4 of "sections 3 and 4".
-pub spec fn Index.is_cited_at(self, letter: Words, place: Place) -> Bool {
+spec fn Index.is_named_at(self, letter: Words, place: Place) -> Bool {
   0 <= place.start < place.end <= letter.keys.size
     and @section_at(letter, place) is not none
     and (has_marker(letter, place.start)
@@ -185,6 +215,7 @@ pub spec fn Index.is_spelled(self, letter: Words, citation: Citation) -> Bool {
     and any place: Place {
       place.start == citation.words.start
         and place.end == citation.words.end
+        and place.has_reach(citation.reach, letter)
         and @section_at(letter, place) == citation.listed
     }
 }
@@ -193,7 +224,17 @@ pub spec fn Index.is_spelled(self, letter: Words, citation: Citation) -> Bool {
 // takes it in, as "Part 4" does its 4.
 pub spec fn Index.accounts_for(self, letter: Words, citation: Citation, place: Place) -> Bool {
   (citation.words.start == place.start and @section_at(letter, place) == citation.listed)
-    or citation.words.start < place.start < citation.words.end
+    or (citation.words.start < place.start < citation.words.end
+      and @takes_in(letter, citation.listed, place))
+}
+
+// Whether this section is spelled around the place's first word, and the place isn't under it.
+pub spec fn Index.takes_in(self, letter: Words, listed: Text, place: Place) -> Bool {
+  any outer: Place {
+    outer.start < place.start < outer.end
+      and @section_at(letter, outer) == listed
+      and not place.is_under(outer, letter)
+  }
 }
 
 // Finds the citations that have a word in a sentence. One may begin before it, so a period that was
@@ -303,7 +344,7 @@ fn continues_list(letter: Words, at: Size) -> Bool {
 fn is_hyphenated_letter(letter: Words, at: Size) -> Bool {
   letter.keys[at].bytes is ['a'..='z']
     and joiner(letter, at) == "-"
-    and not letter.gap_before(at).chars.any(char => char.is_space())
+    and not has_space(letter.gap_before(at))
 }
 
 // Whether this word is the rest of the item before it, as in 9a and II.4.
@@ -319,6 +360,8 @@ fn is_label(letter: Words, at: Size) -> Bool {
     or letter.written(at).bytes is ['A'..='Z']
 }
 
+// A part or an article gives way to a section under it, which is found when its own word is
+// reached.
 fn Index.citation_at(
   self,
   letter: Words,
@@ -335,6 +378,62 @@ fn Index.citation_at(
   claim every place: Place {
     if place.start == start and @is_cited_at(letter, place) {
       result is some(citation) and @section_at(letter, place) == citation.listed
+    }
+  }
+
+  // It never hides a section that's under it.
+  claim if result is some(citation) {
+    every place: Place {
+      if start < place.start < citation.words.end and @is_named_at(letter, place) {
+        @takes_in(letter, citation.listed, place)
+      }
+    }
+  }
+
+  citation = try @named_at(letter, start, is_announced, is_in_list)
+  for at in start + 1..citation.words.end {
+    if follows_name(letter, at)
+        and @named_at(letter, at, follows_marker(letter, at), false) is some(inner)
+        and inner.reach.is_past(citation.reach) {
+      return none
+    }
+  }
+
+  citation
+}
+
+// True for the 60.5 of "Part 60.5", which is a number by itself, but not for the 4 of 52.212-4.
+fn follows_name(letter: Words, at: Size) -> Bool {
+  require 0 < at < letter.keys.size
+
+  claim never panics
+  claim terminates
+
+  gap = letter.gap_before(at)
+  is_name = letter.keys[at - 1].size > 1 and not is_label(letter, at - 1)
+  not gap.has('(') and (is_name or has_space(gap))
+}
+
+fn has_space(gap: Str) -> Bool { gap.chars.any(char => char.is_space()) }
+
+fn Index.named_at(
+  self,
+  letter: Words,
+  start: Size,
+  is_announced: Bool,
+  is_in_list: Bool,
+) -> Citation? {
+  proved require start < letter.keys.size and is_announced == has_marker(letter, start)
+
+  claim if result is some(citation) {
+    citation.words.start == start and @is_spelled(letter, citation)
+  }
+
+  claim every place: Place {
+    if place.start == start and @is_named_at(letter, place) {
+      result is some(citation)
+        and @section_at(letter, place) == citation.listed
+        and place.has_reach(citation.reach, letter)
     }
   }
 
@@ -381,7 +480,7 @@ fn Index.longest_at(self, letter: Words, start: Size, end: Size, accepts_plain: 
 
       is_plain = at == start and not number.has('.')
       if @listed.get(number) is some(listed) and (accepts_plain or not is_plain) {
-        longest = citation_of(listed, letter, Span { start, end: at + 1 })
+        longest = citation_of(listed, letter, Span { start, end: at + 1 }, spelling.size - size)
       }
     }
   }
@@ -389,10 +488,11 @@ fn Index.longest_at(self, letter: Words, start: Size, end: Size, accepts_plain: 
   longest
 }
 
-fn citation_of(listed: Str, letter: Words, range: Span) -> Citation {
+fn citation_of(listed: Str, letter: Words, range: Span, unread: Size) -> Citation {
   proved require range.start < range.end <= letter.keys.size
 
   claim result.listed == listed and result.words == range
+  claim result.reach == Reach { end: range.end, unread }
   claim result.bytes.start == letter.spans[range.start].start
   claim result.bytes.end >= letter.spans[range.end - 1].end
 
@@ -401,7 +501,7 @@ fn citation_of(listed: Str, letter: Words, range: Span) -> Citation {
     bytes.end += 1
   }
 
-  Citation { listed, words: range, bytes }
+  Citation { listed, words: range, bytes, reach: Reach { end: range.end, unread } }
 }
 
 // Spells one part of a number. A footnote's mark has a plain digit's key, so it's left as written.

@@ -10,6 +10,8 @@ data Stem {
   spelling: Spelling?,  // none if no listed number starts this way
   listed: Text?,        // the most exact section so far
   label: Label?,        // the label that completed that section's number, if one did
+  reach: Reach,         // how far that section's number goes
+  follows_name: Bool,   // whether it starts as the 60.5 of "Part 60.5" does
 }
 
 // Whether these bytes are in brackets, hold a word of the sentence, and are joined on to brackets
@@ -141,12 +143,22 @@ fn Index.cited_by(
     }
 
     numbers = stems.map(stem => @with_label(stem, letter, labels[labels.size - 1]))
-    if numbers.filter_map(number => citation_by(labels, number)).first() is some(citation) {
+    if most_exact(numbers) is some(at) and citation_by(labels, numbers[at]) is some(citation) {
       citations.push(citation)
     }
   }
 
   citations
+}
+
+// The first that has a section, unless a later one is under it.
+fn most_exact(numbers: [Stem]) -> Size? {
+  var best = try numbers.find_where(number => number.listed is not none)
+  for at in best + 1..numbers.size {
+    if numbers[at].follows_name and numbers[at].reach.is_past(numbers[best].reach) { best = at }
+  }
+
+  best
 }
 
 // Quotes the first label, and also the (1) of (b)(1) if the section's number goes that far.
@@ -161,6 +173,7 @@ fn citation_by(labels: [Label], number: Stem) -> Citation? {
     listed: try number.listed,
     words: Span { start: first.words.start, end: last.words.end },
     bytes: Span { start: first.bytes.start, end: last.bytes.end },
+    reach: number.reach,
   }
 }
 
@@ -179,14 +192,24 @@ fn Index.stems_of(self, letter: Words, first: Size, last: Label, items: Set<Size
     if not is_announced and is_amount(letter, Span { start, end: last.words.end }) { continue }
 
     spelling = @if_prefix(spell(letter, start, end) + joiner(letter, end).bytes)
-    listed = if @longest_at(letter, start, end, is_announced or items.has(start)) is some(found)
-        and (spelling is not none or reaches(letter, found.words, first)) {
-      found.listed
+    (listed, reach): (Text?, Reach) = if @longest_at(
+      letter,
+      start,
+      end,
+      is_announced or items.has(start),
+    ) is some(found) and (spelling is not none or reaches(letter, found.words, first)) {
+      (found.listed, found.reach)
     } else {
-      none
+      (none, Reach { end: 0, unread: 0 })
     }
 
-    stems.push(Stem { spelling, listed, label: none })
+    stems.push(Stem {
+      spelling,
+      listed,
+      label: none,
+      reach,
+      follows_name: start > 0 and follows_name(letter, start),
+    })
   }
 
   stems
@@ -207,7 +230,10 @@ fn Index.with_label(self, stem: Stem, letter: Words, label: Label) -> Stem {
     if at > label.words.start { spelling.extend(joiner(letter, at)) }
     spelling.extend(spelled(letter, at))
     if not @prefixes.has(spelling) { break }
-    if @listed.get(spelling) is some(listed) { (longer.listed, longer.label) = (listed, label) }
+    if @listed.get(spelling) is some(listed) {
+      (longer.listed, longer.label, longer.reach) =
+        (listed, label, Reach { end: at + 1, unread: 0 })
+    }
   }
 
   spelling.push('(')

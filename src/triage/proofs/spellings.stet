@@ -20,6 +20,7 @@ spec fn Index.is_longest(
       and any best: Place {
         @is_candidate(letter, best, accepts_plain, limit)
           and best.end == citation.words.end
+          and best.has_reach(citation.reach, letter)
           and @section_at(letter, best) == citation.listed
           and every place: Place {
             not (@is_candidate(letter, place, accepts_plain, limit) and best.is_shorter_than(place))
