@@ -322,3 +322,67 @@ test "a phrase that's made by any cut is the sender's, unless the copied templat
     == [not is_in_template]
   expect result.priority == if is_in_template { :medium } else { :high }
 }
+
+// What's around a blank or a row of them. None ends the sentence if each blank has a word in it.
+table Setting | text: Str {
+  spaced      | " ___ "
+  own_line    | "\n___\n"
+  wrapped     | ",\r\n(___)\r\n"
+  address     | "\n___\n___\n___\n"
+  cents       | " $___.___ "
+  permit      | " No.___, "
+  site        | " ___.___.org "
+  initial     | " ___.C. "
+  asked       | " (?___) "
+}
+
+// `left` has a bit for each blank whose underscores the signer left.
+data Field { setting: Setting, left: u8, has_phrase: Bool }
+
+type Fields = List<Field> where it.size <= 6
+
+fn Field.signed(self) -> Text {
+  var text = ""
+  for at, part in @setting.text.split_text(blank).list() {
+    if at > 0 {
+      text.add(if ((@left >> at) & 1) == 1 { blank } else { "mine" })
+    }
+
+    text.add(part)
+  }
+
+  text
+}
+
+fn assess_copy(template: Str, text: Str) -> triage.Assessment {
+  opening = "we oppose the rule as written. ".repeat(12)
+  templates = [triage.Template { name: "t", text: "{opening}{template}" }]
+  triage.Review.new(triage.Setup { templates, evidence: signals })
+    .assess(Comment { id: "c", text: "{opening}{text}" })
+}
+
+test "however blanks are laid out, and whichever are filled, the signer adds only the fillings" (
+  fields: Fields,
+) {
+  var marked = "so studies show", signed = "so studies show"
+  for at, field in fields {
+    piece = "w{"x".repeat(at)}{if field.has_phrase { " studies show" } else { "" }}"
+    marked.add("{field.setting.text}{piece}")
+    signed.add("{field.signed()}{piece}")
+  }
+
+  result = assess_copy("{marked}. thanks", "{signed}. thanks")
+  added = result.passages.flat_map(passage => passage.added).map(quote => quote.text).join(" ")
+  expect result.priority is not :high
+  expect added.count("mine") == signed.count("mine")
+  expect added.replace("mine", "").bytes.all(byte => not byte.is_letter())
+}
+
+test "a sentence that's changed outside its blanks is judged as if it had none, in any layout" {
+  setting = each(Setting.all).text
+  filled = setting.replace(blank, "mine")
+  ending = each("and studies show that our small farms will not last", "who has no view")
+  template = "I am one{setting}and studies show that our small farms will last."
+  text = "I am one{filled}{ending}."
+  expect assess_copy(template, text) == assess_copy(template.replace(blank, "--"), text)
+}
