@@ -94,6 +94,9 @@ None.
   the template's, it's the one with the most words, and then the first.
 - Only one sentence can fill one sentence. A filling that seems to split it, as "Ft. Dodge" does, or
   to join it to the next, as "Acme Inc." does in a last blank, fills nothing.
+- A blank that's left unfilled can cut a copy's sentence, as one on a line of its own does. Each part
+  then fills its own part of the template's sentence, if the cut has underscores in it, or the
+  template's words for that place on one side.
 - A sentence that the template has as a whole is passed over, even if it would fill another's blank.
 - A blank is in the sentence that a word in its place would be in. One that stands alone, as a
   paragraph or a sentence, marks nothing. Only the plain underscore, _, makes a blank.

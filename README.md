@@ -76,6 +76,9 @@ blanks. Just those other words are the sender's, and the sentence counts as edit
 are. So the template's "studies show" earns medium priority, and a phrase with a word in a filling
 earns high.
 
+A blank is in the sentence that a word in its place would be in, so it may be on a line of its own,
+or after a period, as in `$___.___`. If a signer skips such a blank, the others still count.
+
 ### The digest
 
 `--digest` is for a campaign that nobody listed, or an insert that many people paste in. After the
@@ -220,9 +223,9 @@ passage.
 - In a filled sentence, the sender's words are just those at the blanks, and an earlier blank takes
   as few as it can. In any other, a word is the sender's unless it's in a run of words that the
   template has too.
-- A passage counts as filled exactly when it fills a template's sentence in which blanks were found.
-  Finding them is only tested, so it isn't proved that a signer never gets high priority for the
-  template's phrase.
+- A passage counts as filled exactly when it fills a template's sentence in which blanks were found,
+  or a part of one that a skipped blank was found to cut off. Finding those is only tested, so it
+  isn't proved that a signer never gets high priority for the template's phrase.
 - A phrase is only marked as the template's if the copied template has its words in a row.
 
 **The digest loses nothing.**
@@ -266,7 +269,8 @@ passage.
   is outside every proof above.
 - Which stops and line breaks end a sentence, in a comment or in a template.
 - Telling a personalized copy from an original, choosing its template, and that a run is five words.
-- Finding a template's blanks, and choosing among several sentences that a copy's sentence fills.
+- Finding a template's blanks and where a skipped one cuts a copy, and choosing among several
+  sentences that a copy's sentence fills.
 - For citations: the plain numbers later in a list, as in "sections 3 and 4"; one that begins in the
   sentence before; the lists of words like "section" and "percent"; which punctuation in a number
   counts as the same; telling a footnote, a name or a remark in brackets from part of a number; that

@@ -229,6 +229,21 @@ def filled_blanks():
         assert [quote["text"] for quote in passage["added"]] == [each.strip() for each in filling]
 
 
+def blanks_on_their_own_lines():
+    lines = [f"bara data {n}" for n in range(2_000)]
+    opening = "I urge you to withdraw the rule. " * 2_000
+    template = opening + "\n___\n".join(lines)
+    fillings = [["mine"], ["mine", "___"], ["mine", "mine", ""]]
+    texts = [opening + lines[0]] * len(fillings)
+    for at, each in enumerate(fillings):
+        for word, line in zip(itertools.cycle(each), lines[1:]):
+            texts[at] += f"\n{word}\n{line}"
+    report = triage("blanks on their own lines", [template], texts)
+    for text, assessment in zip(texts, report["assessments"]):
+        added = [quote["text"] for passage in assessment["passages"] for quote in passage["added"]]
+        assert added == ["mine"] * text.count("mine")
+
+
 def long_lists_of_labels():
     numbers = ["3.2(a)", "3.2" + "(1)" * 100_000, f"3.2({'1' * 1_000_000})(a)"]
     texts = [number + ", (b)" * 100_000 for number in numbers]
@@ -275,4 +290,5 @@ unlisted_campaigns(docket_size)
 exported_docket(docket_size)
 awkward_letters()
 filled_blanks()
+blanks_on_their_own_lines()
 long_lists_of_labels()

@@ -9,13 +9,15 @@ fn forms_of(text: Str) -> Text {
 }
 
 test forms_of {
-  "a _ b __ c _ _ _ d."        => ""
-  "a ___ b_______c. No blank." => "a _ b _ c"
-  "a ___, ___ b"               => "a _ b"
-  "___ a ___. “___” b (___)!"  => "_ a _ | _ b _"
-  "a ___\n\nb. ___\nc"         => "a _ | _ c"
-  "Signed, Dr. ___"            => "signed dr _"
-  "我是___。___好"             => "我 是 _ | _ 好"
+  "a _ b __ c _ _ _ d."           => ""
+  "a ___ b_______c. No blank."    => "a _ b _ c"
+  "a ___, ___ b"                  => "a _ b"
+  "___ a ___. “___” b (___)!"     => "_ a _ | _ b _"
+  "a ___\n\nb. ___\nc"            => "a _ | _ c"
+  "Signed, Dr. ___"               => "signed dr _"
+  "a\n___\nb $___.___ c No.___ d" => "a _ b $ _ c no _ d"
+  "a. ___.___ b.\n\nc"            => "_ b"
+  "我是___。___好"                => "我 是 _ | _ 好"
 }
 
 test "a blank that stands alone is in no sentence" {

@@ -133,3 +133,10 @@ test "a copy that leaves such blanks as they are adds only its signature" {
   expect (result.kind, result.priority) == (:personalized, :low)
     and quotes_in(result) == ["Ann Lee"]
 }
+
+test "a signer who skips such a blank is still quoted only for the other" {
+  blank = each(Blank.all).template
+  skipped = blank.replace("___", each("___", ""))
+  result = assess_copy(suffering(blank, "___"), suffering(skipped, "Ames"))
+  expect result.priority == :medium and added_in(result) == ["Ames"]
+}

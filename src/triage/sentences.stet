@@ -14,21 +14,6 @@ pub fn Sentence.keys_in(self, letter: Words) -> [Text] {
   letter.keys[@words.start..@words.end]
 }
 
-// The punctuation before the first word. `bytes` also takes in a paragraph or a sentence before it
-// that has no words, and this doesn't.
-pub fn Sentence.gap_before(self, letter: Words) -> Str {
-  var gap = letter.text[@bytes.start..letter.spans[@words.start].start]
-  while break_in(gap, false) is some(offset) { gap = gap[offset..] }
-  gap
-}
-
-// The same, after the last word.
-pub fn Sentence.gap_after(self, letter: Words) -> Str {
-  last = @words.end - 1
-  gap = letter.text[letter.spans[last].end..@bytes.end]
-  gap[..(break_in(gap, is_abbreviation(letter, last)) else gap.size)]
-}
-
 // Whether the sentence has some words, and its bytes hold them all.
 pub spec fn Sentence.is_in(self, letter: Words) -> Bool {
   @words.start < @words.end and letter.are_between(@words, @bytes.start, @bytes.end)
