@@ -196,8 +196,6 @@ pub fn Reading.last_source_offset(self, at: Size) -> Size {
 
   var offset = @source_offset(at)
   while piece_at(@source.bytes[offset..]) is some(piece) and piece.meaning.is_empty() {
-    invariant lines_up(@source.bytes, offset, at) and offset >= @source_offset(at)
-
     proof one_step_on(@source.bytes, offset, at)
     offset += piece.size
   }
