@@ -2,7 +2,9 @@
 
 ## Open questions about the spec
 
-None.
+- **Should a listed article begin a list?** With Article 5 and 6 both listed, "Article 5 and 6" cites
+  only Article 5, though it would cite 6 if Article 5 weren't listed. That's left as it was, since 6
+  isn't a section under Article 5.
 
 ## Rules that must always hold
 
@@ -68,6 +70,8 @@ None.
   A sign or a unit makes an amount only across spaces or a hyphen, and never across a blank line.
 - A list of sections goes on past a remark in round or square brackets, whatever it holds, so long as
   the sentence doesn't end inside it. It also goes on past sections that aren't listed, such as 2-b.
+- A plain number at the start of a remark is no item in "3 (5 farms)" or "3[5]". After other marks,
+  as in "3 [5 farms]", it's kept as a doubtful citation.
 - A footnote's raised digit is no part of a section's number, unless the section is listed with it.
 - A citation goes to the most exact section that's listed: 3.2(a)(1) cites 3.2 unless 3.2(a) is
   listed too. A remark such as "3.2 (a bad rule)" names no subsection. A range cites only its ends.

@@ -205,7 +205,8 @@ passage.
   of several parts, such as 3.2, that isn't an amount. The finding is of the most exact section
   that's listed, unless the number is part of a longer citation that was found.
 - A listed name, such as Part 60, never hides a more exact section that's cited in that way after the
-  name, such as the 60.5 of "Part 60.5". The part only loses its finding to such a section.
+  name, such as the 60.5 of "Part 60.5". The part only goes without a finding if a more exact
+  listed number is written there.
 - A number is only taken for an amount if it touches a letter before it, as in PM2.5, or is next to
   a currency or a unit, as in $3.2 or 3.2%.
 - No finding is made up: its phrase or section is listed, and is at least partly in that sentence.

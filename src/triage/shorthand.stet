@@ -7,11 +7,11 @@ data Label { words: Span, bytes: Span }
 // A number that's been read up to an opening bracket. Keeping this, and not its text, saves reading
 // a long number again for each label in a long list.
 data Stem {
-  spelling: Spelling?,  // none if no listed number starts this way
-  listed: Text?,        // the most exact section so far
-  label: Label?,        // the label that completed that section's number, if one did
-  reach: Reach,         // how far that section's number goes
-  follows_name: Bool,   // whether it starts as the 60.5 of "Part 60.5" does
+  spelling: Spelling?,                         // none if no listed number starts this way
+  follows_name: Bool,                          // whether it starts as the 60.5 of "Part 60.5" does
+  listed: Text? = none,                        // the most exact section so far
+  label: Label? = none,                        // the label that completed that section's number
+  reach: Reach = Reach { end: 0, unread: 0 },  // how far that number goes
 }
 
 // Whether these bytes are in brackets, hold a word of the sentence, and are joined on to brackets
@@ -192,24 +192,13 @@ fn Index.stems_of(self, letter: Words, first: Size, last: Label, items: Set<Size
     if not is_announced and is_amount(letter, Span { start, end: last.words.end }) { continue }
 
     spelling = @if_prefix(spell(letter, start, end) + joiner(letter, end).bytes)
-    (listed, reach): (Text?, Reach) = if @longest_at(
-      letter,
-      start,
-      end,
-      is_announced or items.has(start),
-    ) is some(found) and (spelling is not none or reaches(letter, found.words, first)) {
-      (found.listed, found.reach)
-    } else {
-      (none, Reach { end: 0, unread: 0 })
+    var stem = Stem { spelling, follows_name: start > 0 and follows_name(letter, start) }
+    if @longest_at(letter, start, end, is_announced or items.has(start)) is some(found)
+        and (stem.spelling is not none or reaches(letter, found.words, first)) {
+      (stem.listed, stem.reach) = (found.listed, found.reach)
     }
 
-    stems.push(Stem {
-      spelling,
-      listed,
-      label: none,
-      reach,
-      follows_name: start > 0 and follows_name(letter, start),
-    })
+    stems.push(stem)
   }
 
   stems
