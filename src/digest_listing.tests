@@ -1,9 +1,11 @@
-import ./triage/cases { docket, limit_letter, opposition, wells, wells_claim }
-import ./triage/export
+import ./triage/helpers { report_on }
+import ./triage/samples {
+  exported, limit_letter, opposition, ranches_setup, wells, wells_claim, wells_setup,
+}
 
 // What follows the counts, which have to be the listing's.
 fn digest_of(texts: [Text]) -> Text {
-  report = docket(texts)
+  report = report_on(texts, wells_setup)
   (counts, some(rest)) =
     render_digest(report, report.digest()).cut_text("\nDigest: ") else panic("no digest")
   expect render(report).cut_text("\n[").0 == counts
@@ -119,7 +121,7 @@ test "if nothing is shared, the entries are the listing's" {
     ["I oppose 3.2(a).", "I oppose 3.2 a.", "I do not oppose 3.2(a)."],
     ["No. No. Never.", "", limit_letter, ""],
   )
-  entries = render(docket(texts)).cut_text("\n[").1 else panic("no entries")
+  entries = render(report_on(texts, wells_setup)).cut_text("\n[").1 else panic("no entries")
   expect digest_of(texts) == "Digest: 3 passages, 3 quoted\n\n[{entries}"
 }
 
@@ -143,10 +145,7 @@ test "comments only share a line if they have the same numbers in the same order
 }
 
 test "a passage is the same in an exported letter as it is alone" {
-  report = export.review().report([
-    triage.Comment { id: "A", text: "We measured lead." },
-    triage.Comment { id: "B", text: "We measured lead.<br/><br/>{export.exported}" },
-  ])
+  report = report_on(["We measured lead.", "We measured lead.<br/><br/>{exported}"], ranches_setup)
   expect render_digest(report, report.digest()).ends_with("""
     Digest: 2 passages, 1 quoted
 

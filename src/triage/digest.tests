@@ -1,17 +1,23 @@
-import ./cases { docket, limit_letter, opposition, wells }
+import ./helpers { report_on }
+import ./samples { limit_letter, opposition, wells, wells_setup }
 
 // Each entry's comment, its priority and what it quotes.
 fn entries_in(texts: [Text]) -> List<(Size, Priority, List<Size>)> {
-  docket(texts).digest().entries.map(entry => (entry.comment, entry.priority, entry.quoted))
+  report_on(texts, wells_setup)
+    .digest().entries
+    .map(entry => (entry.comment, entry.priority, entry.quoted))
 }
 
 test "an entry is judged by what it quotes" {
-  digest = docket([
-    "{opposition} We measured 14 mg/L at our school.",
-    "I oppose this rule. Fix 3.2. Our data show harm under section 4.",
-    "{opposition} Bo Diaz",
-    "Please clarify what 3.2(a) means.",
-  ]).digest()
+  digest = report_on(
+    [
+      "{opposition} We measured 14 mg/L at our school.",
+      "I oppose this rule. Fix 3.2. Our data show harm under section 4.",
+      "{opposition} Bo Diaz",
+      "Please clarify what 3.2(a) means.",
+    ],
+    wells_setup,
+  ).digest()
   expect digest.nothing_new.is_empty()
   expect digest.entries == [
     Entry { comment: 0, priority: :high, topics: ["4"], quoted: [0, 1, 2] },
@@ -47,13 +53,13 @@ test "a comment of nothing but repeats has no entry" {
   signed = wells("nurse", "Ames")
   texts: List<Text> = ["{limit_letter} {insert}", "{signed} {insert}", signed]
   expect entries_in(texts) == [(1, :high, [0, 1])]
-  expect docket(texts).digest().nothing_new == [0, 2]
+  expect report_on(texts, wells_setup).digest().nothing_new == [0, 2]
 }
 
 test "a comment with no passages keeps its entry, and a form letter has none" {
   texts: List<Text> = ["No. No. Never.", "", limit_letter, ""]
   expect entries_in(texts) == [(0, :low, [0, 1, 2]), (1, :low, []), (3, :low, [])]
-  expect docket(texts).digest().nothing_new.is_empty()
+  expect report_on(texts, wells_setup).digest().nothing_new.is_empty()
 }
 
 test "entries that tie are in the order given" {
@@ -63,7 +69,7 @@ test "entries that tie are in the order given" {
 
 test "a thousand signers of an unlisted campaign don't bury an objection" {
   signers = List.filled_by(1_000, at => "{opposition} Signer {at + 1}")
-  report = docket(signers + ["We measured lead."])
+  report = report_on(signers + ["We measured lead."], wells_setup)
   expect report.reading_order[1_000] == 1_000
 
   digest = report.digest()

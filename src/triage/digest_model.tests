@@ -1,6 +1,7 @@
 // Compares the digest with a slow model, which follows the owner's words and compares every pair of
 // passages. It starts from the report, and calls none of the library.
-import ./cases { docket, limit_letter, wells_claim, wells_opening }
+import ./helpers { report_on }
+import ./samples { limit_letter, wells_claim, wells_opening, wells_setup }
 import ./triage { Digest, Entry, Passage, Priority, Report, SharedPassage }
 
 // Some of these have the same words, and some earn more in an original than in a copy.
@@ -32,10 +33,8 @@ data Draft { opening: Opening, picks: Picks }
 
 type Drafts = List<Draft> where it.size <= 10
 
-fn report_on(drafts: [Draft]) -> Report {
-  docket(drafts.map(draft => {
-    "{draft.opening.text} {draft.picks.map(at => sentences[Int(at) % sentences.size]).join(" ")}"
-  }))
+fn Draft.text(self) -> Text {
+  "{@opening.text} {@picks.map(at => sentences[Int(at) % sentences.size]).join(" ")}"
 }
 
 // This is enough for the sentences above.
@@ -138,13 +137,13 @@ fn model(report: Report) -> Digest {
 }
 
 test "a digest agrees with the model" (drafts: Drafts) {
-  report = report_on(drafts)
+  report = report_on(drafts.map(Draft.text), wells_setup)
   expect report.digest() == model(report)
 }
 
 // This one looks only at the harm, and not at how the library decides.
 test "nothing is lost in a digest, or read later than it earned" (drafts: Drafts) {
-  report = report_on(drafts)
+  report = report_on(drafts.map(Draft.text), wells_setup)
   digest = report.digest()
   expect (digest.entries.map(entry => entry.comment) + digest.nothing_new).sorted()
     == report.reading_order.sorted()

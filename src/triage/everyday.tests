@@ -1,31 +1,5 @@
 // The owner's worked examples of everyday text that's easy to misread.
-import ./cases { wells_opening }
-import ./triage { Assessment, Comment, Review, Setup, Template }
-
-const evidence: List<Text> = ["studies show", "we measured"]
-
-fn assess(text: Str, sections: [Text] = []) -> Assessment {
-  Review.new(Setup { sections, evidence }).assess(Comment { id: "c", text })
-}
-
-// The template and the copy each have the same opening, and then the text that's given.
-fn campaign(template: Str) -> Review {
-  templates = [Template { name: "t", text: "{wells_opening} {template}" }]
-  Review.new(Setup { templates, evidence })
-}
-
-fn assess_copy(template: Str, text: Str) -> Assessment {
-  campaign(template).assess(Comment { id: "c", text: "{wells_opening} {text}" })
-}
-
-// Whether an objection is read first, though it comes after a thousand such copies.
-fn is_objection_first(template: Str, text: Str) -> Bool {
-  copies = List.filled_by(1_000, at => Comment { id: "{at}", text: "{wells_opening} {text}" })
-  objection = Comment { id: "last", text: "We measured 14 mg/L." }
-  campaign(template).report(copies + [objection]).reading_order[0] == 1_000
-}
-
-fn quotes_in(result: Assessment) -> List<Text> { result.passages.map(each => each.quote.text) }
+import ./helpers { added_in, assess, assess_copy, is_objection_first, quotes_in, with_sections }
 
 test "a zero-width space sets a signature apart" {
   template = "Studies show harm."
@@ -43,13 +17,13 @@ test "an invisible character hides no section, and is quoted" {
     ("I oppose 3.2(a)\u{200e}(1).", "3.2(a)(1)"),
     ("I oppose 3.\u{200e}2.", "3.2"),
   )
-  result = assess(text, ["3.2", "3.2(a)", "3.2(b)", "3.2(a)(1)"])
+  result = assess(text, with_sections(["3.2", "3.2(a)", "3.2(b)", "3.2(a)(1)"]))
   expect result.topics.join(", ") == topics and quotes_in(result) == [text]
 }
 
 test "a passage keeps the invisible characters at its ends, and a word those after it" {
   text = "\u{feff}We measured\u{200e} \u{200e}3.2(a)\u{200e} \u{2764}\u{fe0f}.\u{200e}"
-  result = assess(text, ["3.2(a)"])
+  result = assess(text, with_sections(["3.2(a)"]))
   expect quotes_in(result) == [text]
 
   passage = result.passages[0]
@@ -59,7 +33,8 @@ test "a passage keeps the invisible characters at its ends, and a word those aft
 }
 
 test "a listed section may have invisible characters too" {
-  expect assess("Drop 3.2(a).", ["3.\u{200e}2\u{200b}(a)"]).topics == ["3.\u{200e}2\u{200b}(a)"]
+  expect assess("Drop 3.2(a).", with_sections(["3.\u{200e}2\u{200b}(a)"])).topics
+    == ["3.\u{200e}2\u{200b}(a)"]
 }
 
 test "a reference is one passage" {
@@ -78,17 +53,18 @@ test "a list of sections goes on past a remark" {
     "(the fees in (b) especially)",
     "(see p. 12)",
   )
-  expect assess("I oppose sections 3 {remark} and 4.", ["3", "4"]).topics == ["3", "4"]
-  expect assess("I oppose section 3 {remark} because 4 farms closed.", ["3", "4"]).topics == ["3"]
+  setup = with_sections(["3", "4"])
+  expect assess("I oppose sections 3 {remark} and 4.", setup).topics == ["3", "4"]
+  expect assess("I oppose section 3 {remark} because 4 farms closed.", setup).topics == ["3"]
 }
 
 test "a list of sections goes on past one that isn't listed" {
-  result = assess("I oppose sections {each(`2 ("Fees")`, "2-b")} and 4.", ["3", "4"])
+  result = assess("I oppose sections {each(`2 ("Fees")`, "2-b")} and 4.", with_sections(["3", "4"]))
   expect result.priority == :medium and result.topics == ["4"]
 }
 
 fn topics_under_part(text: Str) -> List<Text> {
-  assess("I oppose {text}.", ["Part 60", "60.5", "60.5(a)", "60.5(b)"]).topics
+  assess("I oppose {text}.", with_sections(["Part 60", "60.5", "60.5(a)", "60.5(b)"])).topics
 }
 
 test topics_under_part {
@@ -99,7 +75,7 @@ test topics_under_part {
 }
 
 test "an article doesn't hide the sections under it" {
-  expect assess("I oppose Article 5.1 and 5.2.", ["5.1", "5.2", "Article 5"]).topics
+  expect assess("I oppose Article 5.1 and 5.2.", with_sections(["5.1", "5.2", "Article 5"])).topics
     == ["5.1", "5.2"]
 }
 
@@ -111,10 +87,6 @@ table Blank | template: Str              | filled: Str                | filling:
 }
 
 fn suffering(start: Str, town: Str) -> Text { "{start} studies show that {town} will suffer." }
-
-fn added_in(result: Assessment) -> List<Text> {
-  result.passages.flat_map(passage => passage.added.map(quote => quote.text))
-}
 
 test "a blank is honored on a line of its own, or after a period" {
   blank = each(Blank.all)

@@ -1,31 +1,7 @@
 // The owner's worked examples of a docket's export, whose texts have markup.
-import ./triage { Assessment, Comment, Quote, Review, Setup, Template }
-
-const farms = """
-  I don't support this rule.
-
-  Studies show that § 4 would hurt family farms & ranches.
-
-  Please withdraw it and start again.
-  """
-
-pub const exported: Text = "I don&#39;t support this rule.<br/><br/>"
-  + "Studies show that &sect;&nbsp;4 would hurt family farms &amp; ranches.<br/><br/>"
-  + "Please withdraw it and start again."
-
-pub fn review(template: Str = farms) -> Review {
-  Review.new(Setup {
-    templates: [Template { name: "Farms", text: template }],
-    sections: ["3.2", "4"],
-    evidence: ["studies show", "we measured"],
-  })
-}
-
-fn assess(text: Str, template: Str = farms) -> Assessment {
-  review(template).assess(Comment { id: "c", text })
-}
-
-fn quotes_in(result: Assessment) -> List<Text> { result.passages.map(each => each.quote.text) }
+import ./helpers { added_in, assess, only_passage, quotes_in, report_on, with_template }
+import ./samples { exported, ranches, ranches_setup }
+import ./triage { Comment, Quote, Review, Setup, Template }
 
 test "an exported form letter is recognized" {
   text = each(
@@ -35,49 +11,47 @@ test "an exported form letter is recognized" {
     exported.replace("&#39;", "&rsquo;"),
     "&ldquo;{exported}&rdquo;",
   )
-  expect assess(text).kind == :form_letter
+  expect assess(text, ranches_setup).kind == :form_letter
 }
 
 test "an objection is set apart from an exported letter" {
-  result = assess("We measured lead under 3.2.<br/><br/>{exported}")
+  result = assess("We measured lead under 3.2.<br/><br/>{exported}", ranches_setup)
   expect (result.kind, result.priority) == (:personalized, :high) and result.topics == ["3.2"]
   expect quotes_in(result) == ["We measured lead under 3.2."]
 }
 
 test "two breaks in a row end a sentence, and one doesn't" {
-  result = assess("Ann Lee<br/><br/>{exported}")
+  result = assess("Ann Lee<br/><br/>{exported}", ranches_setup)
   expect (result.kind, result.priority) == (:personalized, :low) and result.topics.is_empty()
   expect quotes_in(result) == ["Ann Lee"]
-  expect quotes_in(assess("Ann<br/>Lee<br/>\nAmes")) == ["Ann<br/>Lee", "Ames"]
+  expect quotes_in(assess("Ann<br/>Lee<br/>\nAmes", ranches_setup)) == ["Ann<br/>Lee", "Ames"]
 }
 
 test "a template's markup is read too, and only once" {
-  expect assess(farms, exported).kind == :form_letter
+  expect assess(ranches, with_template(exported, ranches_setup)).kind == :form_letter
 
   template =
     each(exported.replace("&sect;", "&amp;sect;"), exported.replace("<br/>", "&lt;br/&gt;"))
-  expect assess(farms, template).kind == :personalized
-  expect assess(template).kind == :personalized
-  expect assess(template, template).kind == :form_letter
+  expect assess(ranches, with_template(template, ranches_setup)).kind == :personalized
+  expect assess(template, ranches_setup).kind == :personalized
+  expect assess(template, with_template(template, ranches_setup)).kind == :form_letter
 }
 
 test "a comment of nothing but breaks and spaces has no words" {
-  result = assess("<br/>&nbsp;<br/>")
+  result = assess("<br/>&nbsp;<br/>", ranches_setup)
   expect (result.kind, result.priority) == (:original, :low) and result.passages.is_empty()
 }
 
 test "other tags and codes are ordinary text" {
   text = "<b>We measured</b> <5 mg/L &copy; &sect 4"
-  result = assess(text)
+  result = assess(text, ranches_setup)
   expect (result.kind, result.priority) == (:original, :high) and result.topics.is_empty()
   expect quotes_in(result) == [text]
 }
 
 test "every quote keeps its markup, and its offsets are in the text as it was given" {
-  [passage] = assess("<br>&ldquo;We&nbsp;measured &sect;&nbsp;4 &amp;&rdquo;<br>").passages else {
-    panic("not one passage")
-  }
-
+  text = "<br>&ldquo;We&nbsp;measured &sect;&nbsp;4 &amp;&rdquo;<br>"
+  passage = only_passage(assess(text, ranches_setup))
   expect passage.quote
     == Quote { start: 4, end: 54, text: "&ldquo;We&nbsp;measured &sect;&nbsp;4 &amp;&rdquo;" }
   expect passage.added
@@ -91,20 +65,23 @@ test "every quote keeps its markup, and its offsets are in the text as it was gi
 
 test "a template's blanks and phrases are found through its markup" {
   template = "{exported}<br><br>I am a&nbsp;___ and we&nbsp;measured ___<br><br>Thanks"
-  result = assess("{farms} I am a nurse and we measured A&amp;B.", template)
+  result = assess(
+    "{ranches} I am a nurse and we measured A&amp;B.",
+    with_template(template, ranches_setup),
+  )
   expect result.priority == :medium
-  expect result.passages.flat_map(each => each.added).map(each => each.text) == ["nurse", "A&amp;B"]
+  expect added_in(result) == ["nurse", "A&amp;B"]
 }
 
 test "ids and names are left alone, and a listed phrase's markup is read once" {
   setup = Setup {
-    templates: [Template { name: "A&amp;B<br>", text: farms }],
+    templates: [Template { name: "A&amp;B<br>", text: ranches }],
     evidence: ["R&amp;D", "Q&A", "R&amp;amp;D"],
   }
 
   report = Review.new(setup).report([
-    Comment { id: "&lt;", text: "{farms} R&amp;D Q&amp;A" },
-    Comment { id: "<", text: "{farms} R&amp;amp;D" },
+    Comment { id: "&lt;", text: "{ranches} R&amp;D Q&amp;A" },
+    Comment { id: "<", text: "{ranches} R&amp;amp;D" },
   ])
   expect report.assessments.map(each => each.id) == ["&lt;", "<"]
   expect report.assessments.all(each => each.template == "A&amp;B<br>")
@@ -113,13 +90,12 @@ test "ids and names are left alone, and a listed phrase's markup is read once" {
 }
 
 test "a template of nothing but breaks and spaces is refused" {
-  expect review("<br/>&nbsp;") fails :empty_template("Farms")
+  expect Review.new(with_template("<br/>&nbsp;")) fails :empty_template("t")
 }
 
 test "a phrase or a section that's listed with markup is found, and reported as it was listed" {
   text = each("Our R&amp;D shows it under &sect; 4.", "Our R&D shows it under section 4.")
-  report = Review.new(Setup { sections: ["&sect; 4", "4"], evidence: ["R&amp;D"] })
-    .report([Comment { id: "c", text }])
+  report = report_on([text], Setup { sections: ["&sect; 4", "4"], evidence: ["R&amp;D"] })
   expect report.topics == [triage.Topic { section: "&sect; 4", comments: [0] }]
 
   result = report.assessments[0]
@@ -128,8 +104,8 @@ test "a phrase or a section that's listed with markup is found, and reported as 
 }
 
 test "a section's markup is read once, and in its labels too" {
-  result = Review.new(Setup { sections: ["&amp;sect; 4", "&sect;&nbsp;3.2(fees)"] })
-    .assess(Comment { id: "c", text: "Drop § 4, and 3.2(a) or (fees)." })
+  setup = Setup { sections: ["&amp;sect; 4", "&sect;&nbsp;3.2(fees)"] }
+  result = assess("Drop § 4, and 3.2(a) or (fees).", setup)
   expect result.topics == ["&sect;&nbsp;3.2(fees)"]
 }
 

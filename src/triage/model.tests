@@ -1,5 +1,6 @@
 // Compares the library with a slow model on letters that are made by editing the templates. The
 // model works on the lists of words that a letter was built from, and calls none of the library.
+import ./helpers { added_in, assess_copy }
 import ./triage { Comment, Kind, Priority }
 
 type Sentence = List<Text>
@@ -354,12 +355,8 @@ fn Field.signed(self) -> Text {
   text
 }
 
-fn assess_copy(template: Str, text: Str) -> triage.Assessment {
-  opening = "we oppose the rule as written. ".repeat(12)
-  templates = [triage.Template { name: "t", text: "{opening}{template}" }]
-  triage.Review.new(triage.Setup { templates, evidence: signals })
-    .assess(Comment { id: "c", text: "{opening}{text}" })
-}
+const with_signals = triage.Setup { evidence: signals }
+const long_opening: Text = List.filled(12, "we oppose the rule as written.").join(" ")
 
 test "however blanks are laid out, and whichever are filled, the signer adds only the fillings" (
   fields: Fields,
@@ -371,8 +368,8 @@ test "however blanks are laid out, and whichever are filled, the signer adds onl
     signed.add("{field.signed()}{piece}")
   }
 
-  result = assess_copy("{marked}. thanks", "{signed}. thanks")
-  added = result.passages.flat_map(passage => passage.added).map(quote => quote.text).join(" ")
+  result = assess_copy("{marked}. thanks", "{signed}. thanks", with_signals, long_opening)
+  added = added_in(result).join(" ")
   expect result.priority is not :high
   expect added.count("mine") == signed.count("mine")
   expect added.replace("mine", "").bytes.all(byte => not byte.is_letter())
@@ -384,5 +381,6 @@ test "a sentence that's changed outside its blanks is judged as if it had none, 
   ending = each("and studies show that our small farms will not last", "who has no view")
   template = "I am one{setting}and studies show that our small farms will last."
   text = "I am one{filled}{ending}."
-  expect assess_copy(template, text) == assess_copy(template.replace(blank, "--"), text)
+  expect assess_copy(template, text, with_signals, long_opening)
+    == assess_copy(template.replace(blank, "--"), text, with_signals, long_opening)
 }

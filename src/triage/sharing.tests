@@ -1,6 +1,7 @@
-import ./cases { docket, limit_letter, wells, wells_claim }
+import ./helpers { report_on }
+import ./samples { limit_letter, wells, wells_claim, wells_setup }
 
-fn shared_in(texts: [Text]) -> List<SharedPassage> { docket(texts).digest().shared }
+fn shared_in(texts: [Text]) -> List<SharedPassage> { report_on(texts, wells_setup).digest().shared }
 
 fn are_shared(first: Text, second: Text) -> Bool { not shared_in([first, second]).is_empty() }
 
@@ -24,7 +25,7 @@ test are_shared {
 
 test "the same words aren't shared if they earn different priorities" {
   more = "We ask for more time to read the rule and to talk it over with the board of our town."
-  report = docket([wells("nurse", "Ames"), "{wells_claim("nurse", "Ames")} {more}"])
+  report = report_on([wells("nurse", "Ames"), "{wells_claim("nurse", "Ames")} {more}"], wells_setup)
   expect report.assessments.map(each => each.priority) == [:medium, :high]
   expect report.digest().shared.is_empty()
 }
@@ -32,7 +33,7 @@ test "the same words aren't shared if they earn different priorities" {
 test "a passage is shared across kinds and templates, and numbered in reading order" {
   insert = "Our data show rural wells failing."
   signed = wells("nurse", "Ames")
-  report = docket(["{limit_letter} {insert}", "{signed} {insert}", signed, insert])
+  report = report_on(["{limit_letter} {insert}", "{signed} {insert}", signed, insert], wells_setup)
   expect report.reading_order == [1, 0, 3, 2]
   expect report.digest().shared == [
     SharedPassage { comment: 1, passage: 0, comments: [1, 2] },
@@ -41,7 +42,7 @@ test "a passage is shared across kinds and templates, and numbered in reading or
 }
 
 test "passages are numbered by where they're first shown, and not first repeated" {
-  digest = docket(["One. Mine. Two.", "Two. One."]).digest()
+  digest = report_on(["One. Mine. Two.", "Two. One."], wells_setup).digest()
   expect digest.shared.map(each => each.passage) == [0, 2]
   expect digest.numbers == [[0, none, 1], [1, 0]]
 }
@@ -49,7 +50,7 @@ test "passages are numbered by where they're first shown, and not first repeated
 test "a comment that repeats itself counts once" {
   expect shared_in(["No. No. Never."]).is_empty()
 
-  digest = docket(["Never. No. No.", "No. No."]).digest()
+  digest = report_on(["Never. No. No.", "No. No."], wells_setup).digest()
   expect digest.shared == [SharedPassage { comment: 0, passage: 1, comments: [0, 1] }]
   expect digest.numbers == [[none, 0, 0], [0, 0]]
 }

@@ -1,23 +1,19 @@
+import ./helpers { assess, quotes_in, report_on }
+
 const opening = "I write to oppose section 3.2 of the proposed rule."
 const middle = "Studies show that family farms in my county cannot afford weekly testing."
 const ending = "Please do not adopt section 4 as it is written."
 const campaign = "{opening} {middle} {ending}"
 
-fn sample_review() -> Review {
-  Review.new(Setup {
-    templates: [Template { name: "farms", text: campaign }],
-    sections: ["3.2", "4", "5.1"],
-    evidence: ["studies show", "we measured"],
-    alternatives: ["instead"],
-  })
+const farms = Setup {
+  templates: [Template { name: "farms", text: campaign }],
+  sections: ["3.2", "4", "5.1"],
+  evidence: ["studies show", "we measured"],
+  alternatives: ["instead"],
 }
 
-fn assess(text: Str) -> Assessment { sample_review().assess(Comment { id: "c", text }) }
-
-fn Assessment.quotes(self) -> List<Text> { @passages.map(passage => passage.quote.text) }
-
 test "a form letter earns nothing from its template's words" {
-  expect assess(campaign.upper_ascii()) == Assessment {
+  expect assess(campaign.upper_ascii(), farms) == Assessment {
     id: "c",
     kind: :form_letter,
     template: "farms",
@@ -28,109 +24,106 @@ test "a form letter earns nothing from its template's words" {
 }
 
 test "a signature makes a personalized copy of low priority" {
-  result = assess("{campaign}\n\nAnn Lee")
+  result = assess("{campaign}\n\nAnn Lee", farms)
   expect (result.kind, result.priority) == (:personalized, :low)
-  expect result.topics.is_empty() and result.quotes() == ["Ann Lee"]
+  expect result.topics.is_empty() and quotes_in(result) == ["Ann Lee"]
 }
 
 test "an objection is found however much was copied around it" {
   copied = "{campaign} ".repeat(each(1, 200))
-  result = assess("{copied}We measured lead, so fix 5.1. {copied}")
+  result = assess("{copied}We measured lead, so fix 5.1. {copied}", farms)
   expect (result.kind, result.priority) == (:personalized, :high)
-  expect result.topics == ["5.1"] and result.quotes() == ["We measured lead, so fix 5.1."]
+  expect result.topics == ["5.1"] and quotes_in(result) == ["We measured lead, so fix 5.1."]
 }
 
 test "one added word can meet the criteria" {
-  expect assess(campaign.replace("written.", "written instead.")).priority == :high
+  expect assess(campaign.replace("written.", "written instead."), farms).priority == :high
 }
 
 test "a removed word reaches a reader, under the section that it's about" {
-  result = assess(campaign.replace("not adopt", "adopt"))
+  result = assess(campaign.replace("not adopt", "adopt"), farms)
   expect result.priority == :medium and result.topics == ["4"]
-  expect result.quotes() == ["Please do adopt section 4 as it is written."]
+  expect quotes_in(result) == ["Please do adopt section 4 as it is written."]
 }
 
 test "a point, a minus or a per-mille sign keeps a copy from being set aside" {
   template = "Please set the limit for all of our wells at 5 and no lower."
-  review = Review.new(Setup { templates: [Template { name: "t", text: template }] })
+  setup = Setup { templates: [Template { name: "t", text: template }] }
 
   text = template.replace("5", each(".5", "-5", "5‰"))
-  result = review.assess(Comment { id: "c", text })
-  expect result.kind == :personalized and result.quotes() == [text]
+  result = assess(text, setup)
+  expect result.kind == :personalized and quotes_in(result) == [text]
 }
 
 test "no part of a template's sentence passes for the whole of it" {
   stance = ["We", "do", "not", "support", "the", "rule"]
-  review = Review.new(Setup {
+  setup = Setup {
     templates: [Template { name: "t", text: "{opening} {stance.join(" ")}. {ending}" }],
-  })
+  }
 
   for start in 0..stance.size {
     for end in start + 1..=stance.size {
       part = "{stance[start..end].join(" ")}."
-      result = review.assess(Comment { id: "c", text: "{opening} {part} {ending} Al" })
+      result = assess("{opening} {part} {ending} Al", setup)
       expect result.kind == :personalized
-      expect result.quotes() == if end - start == stance.size { ["Al"] } else { [part, "Al"] }
+      expect quotes_in(result) == if end - start == stance.size { ["Al"] } else { [part, "Al"] }
     }
   }
 }
 
 test "a citation is found even if it begins in a sentence that's unchanged" {
   template = "I ask you to look again at Art. 4 and at what it costs us."
-  review = Review.new(Setup {
+  setup = Setup {
     templates: [Template { name: "t", text: template }],
     sections: ["Art. 4", "Art. 5"],
-  })
+  }
 
-  result = review.assess(Comment { id: "c", text: template.replace("4", "5") })
+  result = assess(template.replace("4", "5"), setup)
   expect result.priority == :medium and result.topics == ["Art. 5"]
-  expect result.quotes() == ["Art. 5 and at what it costs us."]
-  expect review.assess(Comment { id: "c", text: "See Art. 5. Thanks." }).quotes()
-    == ["See Art. 5", "Art. 5.", "Thanks."]
+  expect quotes_in(result) == ["Art. 5 and at what it costs us."]
+  expect quotes_in(assess("See Art. 5. Thanks.", setup)) == ["See Art. 5", "Art. 5.", "Thanks."]
 }
 
 test "a filled-in blank beside the template's phrase is only of medium priority" {
-  expect assess(campaign.replace("my county", "Polk County")).priority == :medium
+  expect assess(campaign.replace("my county", "Polk County"), farms).priority == :medium
 }
 
 test "fewer than five of the template's words between unmarked blanks count as the sender's" {
   template = "I am a JOB and studies show that TOWN will suffer under this rule for years to come."
-  review = Review.new(Setup {
-    templates: [Template { name: "t", text: template }],
-    evidence: ["studies show"],
-  })
+  setup = Setup { templates: [Template { name: "t", text: template }], evidence: ["studies show"] }
 
   text = template.replace("JOB", "nurse").replace("TOWN", "Ames")
-  result = review.assess(Comment { id: "c", text })
+  result = assess(text, setup)
   expect (result.kind, result.priority) == (:personalized, :high)
   expect result.passages[0].added[0].text == "I am a nurse and studies show that Ames"
 }
 
 test "the template's phrase counts in a sentence that the sender wrote" {
-  result = assess("{campaign} Studies show that family farms near us lost half their wells to it.")
+  result =
+    assess("{campaign} Studies show that family farms near us lost half their wells to it.", farms)
   expect result.priority == :high
 }
 
 test "a sentence is the sender's once half of its words are" {
-  expect assess("{campaign} Studies show that family farms will soon go broke.").priority == :medium
-  expect assess("{campaign} Studies show that family farms will very soon go broke.").priority
-    == :high
+  expect assess("{campaign} Studies show that family farms will soon go broke.", farms).priority
+    == :medium
+  expect assess(
+    "{campaign} Studies show that family farms will very soon go broke.",
+    farms,
+  ).priority == :high
 }
 
 test "a phrase that's made only by removing words is quoted, with high priority" {
   template = "For many years now our data do not show any harm to the rivers."
-  review = Review.new(Setup {
-    templates: [Template { name: "t", text: template }],
-    evidence: ["our data show"],
-  })
+  setup = Setup { templates: [Template { name: "t", text: template }], evidence: ["our data show"] }
 
-  result = review.assess(Comment { id: "c", text: template.replace("do not ", "") })
+  result = assess(template.replace("do not ", ""), setup)
   expect result.priority == :high
   expect result.passages[0].findings.map(finding => finding.quote.text) == ["our data show"]
 }
 
 test "an original is tested whole" {
-  result = assess("Keep 5.1 and § 4. Test yearly instead. Thanks, and keep 5.1!")
+  result = assess("Keep 5.1 and § 4. Test yearly instead. Thanks, and keep 5.1!", farms)
   expect (result.kind, result.priority) == (:original, :high) and result.template is none
   expect result.topics == ["5.1", "4"] and result.passages.size == 3
 }
@@ -138,20 +131,20 @@ test "an original is tested whole" {
 test "naming the rule many times doesn't make a comment part of a campaign" {
   rule = "the National Primary Drinking Water Regulation"
   short = "Keep our wells clean for the children."
-  review = Review.new(Setup {
+  setup = Setup {
     templates: [
       Template { name: "against", text: "I oppose {rule}. {campaign}" },
       Template { name: "for", text: short },
     ],
-  })
+  }
 
   own = "Our lab has data of its own that bear on {rule}. ".repeat(4)
-  expect review.assess(Comment { id: "c", text: own }).kind == :original
-  expect review.assess(Comment { id: "c", text: "{short} {own}" }).template == "for"
+  expect assess(own, setup).kind == :original
+  expect assess("{short} {own}", setup).template == "for"
 }
 
 test "a comment with no words is still read" {
-  result = assess(each("", " \n", "???"))
+  result = assess(each("", " \n", "???"), farms)
   expect (result.kind, result.priority) == (:original, :low)
 }
 
@@ -173,21 +166,20 @@ test "a review keeps every section, and one that's listed twice only once" {
   expect report.topics == List.filled_by(300, at => Topic { section: numbers[at], comments: [at] })
 }
 
-fn report_on(texts: [Text]) -> Report {
-  sample_review().report(List.filled_by(texts.size, at => Comment { id: "{at}", text: texts[at] }))
-}
-
 test "a report counts every comment, and orders all but the form letters" {
-  report = report_on([
-    campaign,
-    "{campaign} Ann",
-    "{campaign} Bo",
-    "I just don't like it.",
-    "Section 4 is fine.",
-    "{campaign} We measured it in all of the wells.",
-    "Use 3.2 and § 4 instead.",
-    campaign,
-  ])
+  report = report_on(
+    [
+      campaign,
+      "{campaign} Ann",
+      "{campaign} Bo",
+      "I just don't like it.",
+      "Section 4 is fine.",
+      "{campaign} We measured it in all of the wells.",
+      "Use 3.2 and § 4 instead.",
+      campaign,
+    ],
+    farms,
+  )
   expect report.totals == Totals { form_letters: 2, personalized: 3, originals: 3 }
   expect report.campaigns == [Campaign { template: "farms", form_letters: 2, personalized: 3 }]
   expect report.reading_order == [6, 5, 4, 3, 1, 2]
@@ -199,14 +191,14 @@ test "a report counts every comment, and orders all but the form letters" {
 }
 
 test "no comments make an empty report" {
-  report = report_on([])
+  report = report_on([], farms)
   expect report.totals == Totals { form_letters: 0, personalized: 0, originals: 0 }
   expect report.reading_order.is_empty() and report.assessments.is_empty()
 }
 
 test "a repeated id is refused, and not counted twice or dropped" {
   comments = ["a", "b", "a"].map(id => Comment { id, text: "No." })
-  expect sample_review().report(comments) fails RepeatedId { id: "a" }
+  expect Review.new(farms).report(comments) fails RepeatedId { id: "a" }
 }
 
 test "each template counts only its own copies" {
@@ -238,34 +230,34 @@ test "of two templates with the same words, the first gets all the copies" {
 }
 
 test "within a priority, more criteria come first, then more words, then the first given" {
-  report = report_on([
-    "We measured it.",
-    "We measured it. We measured it again.",
-    "We measured that.",
-    "We measured 3.2.",
-    "We measured 3.2 instead.",
-    "We measured it in a great many ways.",
-  ])
+  report = report_on(
+    [
+      "We measured it.",
+      "We measured it. We measured it again.",
+      "We measured that.",
+      "We measured 3.2.",
+      "We measured 3.2 instead.",
+      "We measured it in a great many ways.",
+    ],
+    farms,
+  )
   expect report.reading_order == [4, 3, 5, 1, 0, 2]
 }
 
 test "a sentence that was left unchanged earns nothing, even if it would fill another's blank" {
   template = "Studies show ___. {campaign}"
-  review = Review.new(Setup {
-    templates: [Template { name: "t", text: template }],
-    evidence: ["studies show"],
-  })
+  setup = Setup { templates: [Template { name: "t", text: template }], evidence: ["studies show"] }
 
-  result = review.assess(Comment { id: "c", text: "{template} Al" })
-  expect result.priority == :low and result.quotes() == ["Al"]
+  result = assess("{template} Al", setup)
+  expect result.priority == :low and quotes_in(result) == ["Al"]
 }
 
 test "blanks don't make a copy of a comment that shares no run with the template" {
-  review = Review.new(Setup {
+  setup = Setup {
     templates: [Template { name: "t", text: "I am a ___ and studies show ___." }],
     evidence: ["studies show"],
-  })
+  }
 
-  result = review.assess(Comment { id: "c", text: "I am a nurse and studies show harm." })
+  result = assess("I am a nurse and studies show harm.", setup)
   expect (result.kind, result.priority) == (:original, :high)
 }
