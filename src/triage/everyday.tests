@@ -37,13 +37,6 @@ test "a listed section may have invisible characters too" {
     == ["3.\u{200e}2\u{200b}(a)"]
 }
 
-test "a reference is one passage" {
-  text = "See Docket No. 5 and 88 Fed. Reg. 1234 (Jan. 5, 2026), where we measured it."
-  expect assess(text).priority == :high and quotes_in(assess(text)) == [text]
-  expect assess("I say no. Our cattle are fed. We measured it.").passages.size == 3
-  expect assess("I am John Q. Public.").passages.size == 2
-}
-
 test "a list of sections goes on past a remark" {
   remark = each(
     `("Fees")`,

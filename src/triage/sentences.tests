@@ -1,3 +1,5 @@
+import ./helpers { assess, quotes_in }
+
 fn marked(text: Str) -> Text {
   split(words.split(text)).map(sentence => text[sentence.bytes.start..sentence.bytes.end]).join("|")
 }
@@ -13,6 +15,12 @@ test marked {
   "\u{a0}(A).\u{3000}- B ?\u{a0}" => "(A).|- B ?"
   "No! Why? لا؟ नहीं। 否！何？Ok"  => "No!|Why?|لا؟|नहीं।|否！|何？|Ok"
   "反对。研究表明"                => "反对。|研究表明"
+  "See 88 Fed. Reg 12 now"        => "See 88 Fed. Reg 12 now"
+  "Read the docket. No. Stop"     => "Read the docket.|No.|Stop"
+  "My docket\n\nNo. Stop"         => "My docket|No.|Stop"
+  "They are fed.\n\nReg. 5"       => "They are fed.|Reg.|5"
+  "(They are fed.) Reg. 5"        => "(They are fed.)|Reg.|5"
+  "It was in Dec.\n\nSee (p). 5"  => "It was in Dec.|See (p).|5"
 }
 
 test "sentences take each word once, and hold its bytes" (pieces: List<Text>, stop: Bool) {
@@ -29,74 +37,71 @@ test "sentences take each word once, and hold its bytes" (pieces: List<Text>, st
   expect done == letter.size()
 }
 
+// A period right after one of these doesn't end a sentence.
+const abbreviated: List<Text> = [
+  "al",
+  "approx",
+  "cf",
+  "Dr",
+  "Fig",
+  "Inc",
+  "Mr",
+  "Mrs",
+  "Ms",
+  "pp",
+  "Prof",
+  "Sec",
+  "Secs",
+  "St",
+  "vol",
+  "vs",
+  "p",
+  "Jan",
+  "Feb",
+  "Mar",
+  "Apr",
+  "Jun",
+  "Jul",
+  "Aug",
+  "Sep",
+  "Sept",
+  "Oct",
+  "Nov",
+  "Dec",
+  "Docket No",
+  "Docket\r\nNo",
+  "Fed. Reg",
+  "Fed.Reg",
+  "Fed\u{a0}Reg",
+]
+
+// A period after one of these does, though it may look like one of those.
+const lookalikes: List<Text> = [
+  "May", "March", "John Q", "permit No", "the docket, no", "the docket", "are fed", "the reg",
+  "Docket Reg",
+]
+
 test "an abbreviation's period doesn't end a sentence, but a later one does" {
-  word = each(
-    "al",
-    "approx",
-    "cf",
-    "Dr",
-    "Fig",
-    "Inc",
-    "Mr",
-    "Mrs",
-    "Ms",
-    "pp",
-    "Prof",
-    "Sec",
-    "Secs",
-    "St",
-    "vol",
-    "vs",
-  )
-  expect marked("See {word}. Lee") == "See {word}. Lee"
-  expect marked("See ({word}.). Lee") == "See ({word}.).|Lee"
+  for word in abbreviated {
+    expect marked("See {word}. Lee") == "See {word}. Lee"
+    expect marked("See ({word}.). Lee") == "See ({word}.).|Lee"
+  }
 }
 
-// Whether a sentence ends at the period after each of these words.
-table Before     | text: Str        | ends: Bool {
-  title          | "Dr"             | false
-  page           | "p"              | false
-  january        | "Jan"            | false
-  february       | "Feb"            | false
-  march          | "Mar"            | false
-  april          | "Apr"            | false
-  june           | "Jun"            | false
-  july           | "Jul"            | false
-  august         | "Aug"            | false
-  september      | "Sep"            | false
-  long_september | "Sept"           | false
-  october        | "Oct"            | false
-  november       | "Nov"            | false
-  december       | "Dec"            | false
-  docket         | "Docket No"      | false
-  wrapped_docket | "Docket\r\nNo"   | false
-  register       | "Fed. Reg"       | false
-  tight_register | "Fed.Reg"        | false
-  loose_register | "Fed\u{a0}Reg"   | false
-  may            | "May"            | true
-  whole_month    | "March"          | true
-  initial        | "John Q"         | true
-  permit         | "permit No"      | true
-  refusal        | "the docket, no" | true
-  docket_alone   | "the docket"     | true
-  fed_alone      | "are fed"        | true
-  reg_alone      | "the reg"        | true
-  other_pair     | "Docket Reg"     | true
-}
+test "only the listed periods keep a sentence whole, in either case" (picks: List<u8>) {
+  choices = abbreviated.map(word => "{word}. 5 x ") + lookalikes.map(word => "{word}.|5 x ")
 
-test "only the listed periods keep a sentence whole, in either case" (items: List<Before>) {
-  expected = items.map(item => "{item.text}.{if item.ends { "|" } else { " " }}5 x ").join("") + "y"
+  // Some are drawn, and then each one is tried.
+  expected = "{picks.map(at => choices[Int(at) % choices.size]).join("")}{choices.join("")}y"
   text = expected.replace("|", " ")
   expect marked(text) == expected
   expect marked(text.upper_ascii()) == expected.upper_ascii()
   expect marked(text.lower_ascii()) == expected.lower_ascii()
 }
 
-test marked {
-  "See 88 Fed. Reg 12 now"       => "See 88 Fed. Reg 12 now"
-  "Read the docket. No. Stop"    => "Read the docket.|No.|Stop"
-  "My docket\n\nNo. Stop"        => "My docket|No.|Stop"
-  "They are fed.\n\nReg. 5"      => "They are fed.|Reg.|5"
-  "(They are fed.) Reg. 5"       => "(They are fed.)|Reg.|5"
-  "It was in Dec.\n\nSee (p). 5" => "It was in Dec.|See (p).|5"
+test "a reference is one passage" {
+  text = "See Docket No. 5 and 88 Fed. Reg. 1234 (Jan. 5, 2026), where we measured it."
+  expect assess(text).priority == :high and quotes_in(assess(text)) == [text]
+  expect assess("I say no. Our cattle are fed. We measured it.").passages.size == 3
+  expect assess("I am John Q. Public.").passages.size == 2
 }
