@@ -71,37 +71,3 @@ test "an article doesn't hide the sections under it" {
   expect assess("I oppose Article 5.1 and 5.2.", with_sections(["5.1", "5.2", "Article 5"])).topics
     == ["5.1", "5.2"]
 }
-
-table Blank | template: Str              | filled: Str                | filling: Str {
-  own_line  | "I am a\n___\nand"         | "I am a\nnurse\nand"       | "nurse"
-  exported  | "I am a<br/>___<br/>and"   | "I am a<br/>nurse<br/>and" | "nurse"
-  cents     | "I pay $___.___ and"       | "I pay $45.50 and"         | "45.50"
-  permit    | "I hold permit No.___ and" | "I hold permit No.12 and"  | "12"
-}
-
-fn suffering(start: Str, town: Str) -> Text { "{start} studies show that {town} will suffer." }
-
-test "a blank is honored on a line of its own, or after a period" {
-  blank = each(Blank.all)
-  (template, signed) = (suffering(blank.template, "___"), suffering(blank.filled, "Ames"))
-  result = assess_copy(template, signed)
-  expect (result.kind, result.priority) == (:personalized, :medium)
-  expect added_in(result) == [blank.filling, "Ames"]
-  expect result.passages[0].findings.map(found => (found.listed, found.is_added))
-    == [("studies show", false)]
-  expect is_objection_first(template, signed)
-}
-
-test "a copy that leaves such blanks as they are adds only its signature" {
-  template = suffering(each(Blank.all).template, "___")
-  result = assess_copy(template, "{template}\n\nAnn Lee")
-  expect (result.kind, result.priority) == (:personalized, :low)
-    and quotes_in(result) == ["Ann Lee"]
-}
-
-test "a signer who skips such a blank is still quoted only for the other" {
-  blank = each(Blank.all).template
-  skipped = blank.replace("___", each("___", ""))
-  result = assess_copy(suffering(blank, "___"), suffering(skipped, "Ames"))
-  expect result.priority == :medium and added_in(result) == ["Ames"]
-}

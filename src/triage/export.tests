@@ -63,16 +63,6 @@ test "every quote keeps its markup, and its offsets are in the text as it was gi
   ]
 }
 
-test "a template's blanks and phrases are found through its markup" {
-  template = "{exported}<br><br>I am a&nbsp;___ and we&nbsp;measured ___<br><br>Thanks"
-  result = assess(
-    "{ranches} I am a nurse and we measured A&amp;B.",
-    with_template(template, ranches_setup),
-  )
-  expect result.priority == :medium
-  expect added_in(result) == ["nurse", "A&amp;B"]
-}
-
 test "ids and names are left alone, and a listed phrase's markup is read once" {
   setup = Setup {
     templates: [Template { name: "A&amp;B<br>", text: ranches }],

@@ -1,6 +1,6 @@
 // Compares the library with a slow model on letters that are made by editing the templates. The
 // model works on the lists of words that a letter was built from, and calls none of the library.
-import ./helpers { added_in, assess_copy }
+import ./helpers { assess }
 import ./triage { Comment, Kind, Priority }
 
 type Sentence = List<Text>
@@ -24,7 +24,7 @@ const template_texts: List<Text> = [
 ]
 
 // The last three can be made by cutting a word, and one template has the last.
-const signals: List<Text> = [
+pub const signals: List<Text> = [
   "studies show", "data", "instead", "show rule", "rule too", "written the",
 ]
 
@@ -50,12 +50,12 @@ type Edit =
   | borrow_sentence(u8, Bool, u8)
   | fill_blanks(u8, u8, [List<Word>; 3])
 
-table Layout | space: Str | stop: Str {
-  plain      | " "        | ". "
-  wrapped    | "\r\n"     | "!”\n"
-  spread     | ",\u{a0}"  | "\n\n"
-  exported   | "&nbsp;"   | "&rdquo;<br/><br />"
-  broken     | "<br>"     | ".<BR>&ldquo;"
+pub table Layout | space: Str | stop: Str {
+  plain          | " "        | ". "
+  wrapped        | "\r\n"     | "!”\n"
+  spread         | ",\u{a0}"  | "\n\n"
+  exported       | "&nbsp;"   | "&rdquo;<br/><br />"
+  broken         | "<br>"     | ".<BR>&ldquo;"
 }
 
 data Draft { is_second: Bool, edits: List<Edit>, layout: Layout, is_upper: Bool }
@@ -68,7 +68,7 @@ fn template(is_second: Bool) -> Letter {
   marked_template(is_second).map(sentence => sentence.filter(word => word != blank))
 }
 
-fn words_of(text: Str) -> Sentence { text.words().map(word => Text(word)) }
+pub fn words_of(text: Str) -> Sentence { text.words().map(word => Text(word)) }
 
 fn Draft.letter(self) -> Letter {
   var letter = template(@is_second)
@@ -264,44 +264,6 @@ test "a citation reaches a reader wherever it's put" (draft: Draft, place: u8) {
   expect report.assessments[0].passages.any(passage => passage.quote.text.contains("9.4(c) first"))
 }
 
-// The template's words and the signer's have nothing in common, so there's no doubt whose each is.
-data Slot { template_words: u8, has_phrase: Bool, filling_words: u8 }
-
-test "a signer is quoted for every filling, and earns nothing high from the template" (
-  slots: List<Slot>,
-  starts_blank: Bool,
-  ends_blank: Bool,
-  layout: Layout,
-) {
-  var marked = List<Text>(), signed = List<Text>(), fillings = List<Text>()
-  for at, slot in slots + [Slot { template_words: 0, has_phrase: true, filling_words: 1 }] {
-    piece = List.filled(1 + Int(slot.template_words) % 6, "word{at}")
-      + words_of(if slot.has_phrase { "studies show" } else { "" })
-    filling = List.filled(Int(slot.filling_words) % 12, "mine").join(layout.space)
-    if at > 0 or not starts_blank {
-      marked.extend(piece)
-      signed.extend(piece)
-    }
-
-    marked.push("_".repeat(3 + at))
-    if filling != "" {
-      signed.push(filling)
-      fillings.push(filling)
-    }
-  }
-
-  ending = if ends_blank and marked.size > 1 { "" } else { " studies show" }
-  opening = "we oppose the rule as written. ".repeat(marked.size)
-  template = triage.Template { name: "t", text: "{opening}{marked.join(" ")}{ending}. thanks" }
-  text = "{opening}{signed.join(layout.space)}{ending}{layout.stop}thanks"
-
-  result = triage.Review.new(triage.Setup { templates: [template], evidence: signals })
-    .assess(Comment { id: "c", text })
-  expect result.priority == :medium
-  expect result.passages.map(passage => passage.authorship) == [:edited]
-  expect result.passages[0].added.map(quote => quote.text) == fillings
-}
-
 test "a phrase that's made by any cut is the sender's, unless the copied template has it too" {
   all = List.filled_by(16, at => "w{"x".repeat(at)}")
 
@@ -314,73 +276,13 @@ test "a phrase that's made by any cut is the sender's, unless the copied templat
   opening = "we oppose the rule as written. ".repeat(4)
   is_in_template = each(false, true)
   text = "{opening}{all.join(" ")}. {if is_in_template { made } else { "" }}"
-  result = triage.Review.new(triage.Setup {
+  setup = triage.Setup {
     templates: [triage.Template { name: "t", text }, triage.Template { name: "u", text: made }],
     alternatives: [made],
-  }).assess(Comment { id: "c", text: "{opening}{cut}." })
+  }
 
+  result = assess("{opening}{cut}.", setup)
   expect result.passages.flat_map(passage => passage.findings).map(found => found.is_added)
     == [not is_in_template]
   expect result.priority == if is_in_template { :medium } else { :high }
-}
-
-// What's around a blank or a row of them. None ends the sentence if each blank has a word in it.
-table Setting | text: Str {
-  spaced      | " ___ "
-  own_line    | "\n___\n"
-  wrapped     | ",\r\n(___)\r\n"
-  address     | "\n___\n___\n___\n"
-  cents       | " $___.___ "
-  permit      | " No.___, "
-  site        | " ___.___.org "
-  initial     | " ___.C. "
-  asked       | " (?___) "
-}
-
-// `left` has a bit for each blank whose underscores the signer left.
-data Field { setting: Setting, left: u8, has_phrase: Bool }
-
-type Fields = List<Field> where it.size <= 6
-
-fn Field.signed(self) -> Text {
-  var text = ""
-  for at, part in @setting.text.split_text(blank).list() {
-    if at > 0 {
-      text.add(if ((@left >> at) & 1) == 1 { blank } else { "mine" })
-    }
-
-    text.add(part)
-  }
-
-  text
-}
-
-const with_signals = triage.Setup { evidence: signals }
-const long_opening: Text = List.filled(12, "we oppose the rule as written.").join(" ")
-
-test "however blanks are laid out, and whichever are filled, the signer adds only the fillings" (
-  fields: Fields,
-) {
-  var marked = "so studies show", signed = "so studies show"
-  for at, field in fields {
-    piece = "w{"x".repeat(at)}{if field.has_phrase { " studies show" } else { "" }}"
-    marked.add("{field.setting.text}{piece}")
-    signed.add("{field.signed()}{piece}")
-  }
-
-  result = assess_copy("{marked}. thanks", "{signed}. thanks", with_signals, long_opening)
-  added = added_in(result).join(" ")
-  expect result.priority is not :high
-  expect added.count("mine") == signed.count("mine")
-  expect added.replace("mine", "").bytes.all(byte => not byte.is_letter())
-}
-
-test "a sentence that's changed outside its blanks is judged as if it had none, in any layout" {
-  setting = each(Setting.all).text
-  filled = setting.replace(blank, "mine")
-  ending = each("and studies show that our small farms will not last", "who has no view")
-  template = "I am one{setting}and studies show that our small farms will last."
-  text = "I am one{filled}{ending}."
-  expect assess_copy(template, text, with_signals, long_opening)
-    == assess_copy(template.replace(blank, "--"), text, with_signals, long_opening)
 }

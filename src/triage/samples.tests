@@ -43,3 +43,15 @@ pub const ranches_setup = Setup {
   templates: [Template { name: "Ranches", text: ranches }],
   sections: ["3.2", "4"],
 }
+
+pub const farms_opening = "I write to oppose section 3.2 of the proposed rule."
+const farms_claim = "Studies show that family farms in my county cannot afford weekly testing."
+pub const farms_ending = "Please do not adopt section 4 as it is written."
+pub const campaign: Text = "{farms_opening} {farms_claim} {farms_ending}"
+
+pub const farms_setup = Setup {
+  ..plain_setup,
+  templates: [Template { name: "farms", text: campaign }],
+  sections: ["3.2", "4", "5.1"],
+  alternatives: ["instead"],
+}

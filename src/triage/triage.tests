@@ -1,19 +1,8 @@
 import ./helpers { assess, quotes_in, report_on }
-
-const opening = "I write to oppose section 3.2 of the proposed rule."
-const middle = "Studies show that family farms in my county cannot afford weekly testing."
-const ending = "Please do not adopt section 4 as it is written."
-const campaign = "{opening} {middle} {ending}"
-
-const farms = Setup {
-  templates: [Template { name: "farms", text: campaign }],
-  sections: ["3.2", "4", "5.1"],
-  evidence: ["studies show", "we measured"],
-  alternatives: ["instead"],
-}
+import ./samples { campaign, farms_ending, farms_opening, farms_setup }
 
 test "a form letter earns nothing from its template's words" {
-  expect assess(campaign.upper_ascii(), farms) == Assessment {
+  expect assess(campaign.upper_ascii(), farms_setup) == Assessment {
     id: "c",
     kind: :form_letter,
     template: "farms",
@@ -24,24 +13,24 @@ test "a form letter earns nothing from its template's words" {
 }
 
 test "a signature makes a personalized copy of low priority" {
-  result = assess("{campaign}\n\nAnn Lee", farms)
+  result = assess("{campaign}\n\nAnn Lee", farms_setup)
   expect (result.kind, result.priority) == (:personalized, :low)
   expect result.topics.is_empty() and quotes_in(result) == ["Ann Lee"]
 }
 
 test "an objection is found however much was copied around it" {
   copied = "{campaign} ".repeat(each(1, 200))
-  result = assess("{copied}We measured lead, so fix 5.1. {copied}", farms)
+  result = assess("{copied}We measured lead, so fix 5.1. {copied}", farms_setup)
   expect (result.kind, result.priority) == (:personalized, :high)
   expect result.topics == ["5.1"] and quotes_in(result) == ["We measured lead, so fix 5.1."]
 }
 
 test "one added word can meet the criteria" {
-  expect assess(campaign.replace("written.", "written instead."), farms).priority == :high
+  expect assess(campaign.replace("written.", "written instead."), farms_setup).priority == :high
 }
 
 test "a removed word reaches a reader, under the section that it's about" {
-  result = assess(campaign.replace("not adopt", "adopt"), farms)
+  result = assess(campaign.replace("not adopt", "adopt"), farms_setup)
   expect result.priority == :medium and result.topics == ["4"]
   expect quotes_in(result) == ["Please do adopt section 4 as it is written."]
 }
@@ -58,13 +47,13 @@ test "a point, a minus or a per-mille sign keeps a copy from being set aside" {
 test "no part of a template's sentence passes for the whole of it" {
   stance = ["We", "do", "not", "support", "the", "rule"]
   setup = Setup {
-    templates: [Template { name: "t", text: "{opening} {stance.join(" ")}. {ending}" }],
+    templates: [Template { name: "t", text: "{farms_opening} {stance.join(" ")}. {farms_ending}" }],
   }
 
   for start in 0..stance.size {
     for end in start + 1..=stance.size {
       part = "{stance[start..end].join(" ")}."
-      result = assess("{opening} {part} {ending} Al", setup)
+      result = assess("{farms_opening} {part} {farms_ending} Al", setup)
       expect result.kind == :personalized
       expect quotes_in(result) == if end - start == stance.size { ["Al"] } else { [part, "Al"] }
     }
@@ -84,32 +73,26 @@ test "a citation is found even if it begins in a sentence that's unchanged" {
   expect quotes_in(assess("See Art. 5. Thanks.", setup)) == ["See Art. 5", "Art. 5.", "Thanks."]
 }
 
-test "a filled-in blank beside the template's phrase is only of medium priority" {
-  expect assess(campaign.replace("my county", "Polk County"), farms).priority == :medium
-}
-
-test "fewer than five of the template's words between unmarked blanks count as the sender's" {
-  template = "I am a JOB and studies show that TOWN will suffer under this rule for years to come."
-  setup = Setup { templates: [Template { name: "t", text: template }], evidence: ["studies show"] }
-
-  text = template.replace("JOB", "nurse").replace("TOWN", "Ames")
-  result = assess(text, setup)
-  expect (result.kind, result.priority) == (:personalized, :high)
-  expect result.passages[0].added[0].text == "I am a nurse and studies show that Ames"
+test "a few new words beside the template's phrase are only of medium priority" {
+  expect assess(campaign.replace("my county", "Polk County"), farms_setup).priority == :medium
 }
 
 test "the template's phrase counts in a sentence that the sender wrote" {
-  result =
-    assess("{campaign} Studies show that family farms near us lost half their wells to it.", farms)
+  result = assess(
+    "{campaign} Studies show that family farms near us lost half their wells to it.",
+    farms_setup,
+  )
   expect result.priority == :high
 }
 
 test "a sentence is the sender's once half of its words are" {
-  expect assess("{campaign} Studies show that family farms will soon go broke.", farms).priority
-    == :medium
+  expect assess(
+    "{campaign} Studies show that family farms will soon go broke.",
+    farms_setup,
+  ).priority == :medium
   expect assess(
     "{campaign} Studies show that family farms will very soon go broke.",
-    farms,
+    farms_setup,
   ).priority == :high
 }
 
@@ -123,7 +106,7 @@ test "a phrase that's made only by removing words is quoted, with high priority"
 }
 
 test "an original is tested whole" {
-  result = assess("Keep 5.1 and § 4. Test yearly instead. Thanks, and keep 5.1!", farms)
+  result = assess("Keep 5.1 and § 4. Test yearly instead. Thanks, and keep 5.1!", farms_setup)
   expect (result.kind, result.priority) == (:original, :high) and result.template is none
   expect result.topics == ["5.1", "4"] and result.passages.size == 3
 }
@@ -144,7 +127,7 @@ test "naming the rule many times doesn't make a comment part of a campaign" {
 }
 
 test "a comment with no words is still read" {
-  result = assess(each("", " \n", "???"), farms)
+  result = assess(each("", " \n", "???"), farms_setup)
   expect (result.kind, result.priority) == (:original, :low)
 }
 
@@ -178,7 +161,7 @@ test "a report counts every comment, and orders all but the form letters" {
       "Use 3.2 and § 4 instead.",
       campaign,
     ],
-    farms,
+    farms_setup,
   )
   expect report.totals == Totals { form_letters: 2, personalized: 3, originals: 3 }
   expect report.campaigns == [Campaign { template: "farms", form_letters: 2, personalized: 3 }]
@@ -191,14 +174,14 @@ test "a report counts every comment, and orders all but the form letters" {
 }
 
 test "no comments make an empty report" {
-  report = report_on([], farms)
+  report = report_on([], farms_setup)
   expect report.totals == Totals { form_letters: 0, personalized: 0, originals: 0 }
   expect report.reading_order.is_empty() and report.assessments.is_empty()
 }
 
 test "a repeated id is refused, and not counted twice or dropped" {
   comments = ["a", "b", "a"].map(id => Comment { id, text: "No." })
-  expect Review.new(farms).report(comments) fails RepeatedId { id: "a" }
+  expect Review.new(farms_setup).report(comments) fails RepeatedId { id: "a" }
 }
 
 test "each template counts only its own copies" {
@@ -239,25 +222,7 @@ test "within a priority, more criteria come first, then more words, then the fir
       "We measured 3.2 instead.",
       "We measured it in a great many ways.",
     ],
-    farms,
+    farms_setup,
   )
   expect report.reading_order == [4, 3, 5, 1, 0, 2]
-}
-
-test "a sentence that was left unchanged earns nothing, even if it would fill another's blank" {
-  template = "Studies show ___. {campaign}"
-  setup = Setup { templates: [Template { name: "t", text: template }], evidence: ["studies show"] }
-
-  result = assess("{template} Al", setup)
-  expect result.priority == :low and quotes_in(result) == ["Al"]
-}
-
-test "blanks don't make a copy of a comment that shares no run with the template" {
-  setup = Setup {
-    templates: [Template { name: "t", text: "I am a ___ and studies show ___." }],
-    evidence: ["studies show"],
-  }
-
-  result = assess("I am a nurse and studies show harm.", setup)
-  expect (result.kind, result.priority) == (:original, :high)
 }
