@@ -1,3 +1,6 @@
+import ./helpers { assess, findings_in, with_sections }
+import ./samples { wells_setup }
+
 const numbers: List<Text> = [
   "3", "4", "41", "IV", "3.2", "3.21", "3.2(a)", "§ 2.5", "52.212-4", "Appendix B", "Part 4",
   "Art. 5",
@@ -393,4 +396,60 @@ test "a part keeps a citation that's no more exact without its name" {
   expect sections_in("Part 60(a), (b)", ["60(a)", "60(b)", "Part 60(a)", "Part 60(b)"])
     == ["Part 60(a)", "Part 60(b)"]
   expect sections_in("Part 60.5(c), (d)", ["Part 60.5", "60"]) == ["Part 60.5", "Part 60.5"]
+}
+
+test "a list of sections goes on past a remark" {
+  remark = each(
+    `("Fees")`,
+    "(&ldquo;Fees&rdquo;)",
+    "( fees )",
+    "[fees]",
+    "(the fees in (b) especially)",
+    "(see p. 12)",
+  )
+  setup = with_sections(["3", "4"])
+  expect assess("I oppose sections 3 {remark} and 4.", setup).topics == ["3", "4"]
+  expect assess("I oppose section 3 {remark} because 4 farms closed.", setup).topics == ["3"]
+}
+
+test "a list of sections goes on past one that isn't listed" {
+  result = assess("I oppose sections {each(`2 ("Fees")`, "2-b")} and 4.", with_sections(["3", "4"]))
+  expect result.priority == :medium and result.topics == ["4"]
+}
+
+fn topics_under_part(text: Str) -> List<Text> {
+  assess("I oppose {text}.", with_sections(["Part 60", "60.5", "60.5(a)", "60.5(b)"])).topics
+}
+
+test topics_under_part {
+  "40 CFR Part 60.5"     => ["60.5"]
+  "Part 60.5(a) and (b)" => ["60.5(a)", "60.5(b)"]
+  "Part 60"              => ["Part 60"]
+  "Part 60.7"            => ["Part 60"]
+}
+
+test "an article doesn't hide the sections under it" {
+  expect assess("I oppose Article 5.1 and 5.2.", with_sections(["5.1", "5.2", "Article 5"])).topics
+    == ["5.1", "5.2"]
+}
+
+test "each label in a list is filed under its own subsection" {
+  result = assess("I oppose 3.2(a), (b), and (c).", wells_setup)
+  expect (result.kind, result.priority) == (:original, :medium)
+  expect result.topics == ["3.2(a)", "3.2(b)", "3.2(c)"]
+  expect findings_in(result) == [("3.2(a)", true), ("(b)", true), ("(c)", true)]
+}
+
+fn topics_in(text: Str) -> List<Text> { assess("I oppose {text}.", wells_setup).topics }
+
+test topics_in {
+  "3.2(a) and (b)"                        => ["3.2(a)", "3.2(b)"]
+  "3.2(a)-(c)"                            => ["3.2(a)", "3.2(c)"]
+  "3.2(d) or (b)"                         => ["3.2", "3.2(b)"]
+  "3.2 and (b)"                           => ["3.2"]
+  "3.2(b) and (a rule on fees) section 4" => ["3.2(b)", "4"]
+}
+
+test "a label in the next sentence cites nothing" {
+  expect topics_in("3.2(a){each(". And ", ",\n\n", " and\n\n")}(b)") == ["3.2(a)"]
 }
