@@ -1,4 +1,4 @@
-import ./helpers { report_on }
+import ./helpers { only_passage, report_on }
 import ./samples { campaign, farms_setup }
 
 test "a report counts every comment, and orders all but the form letters" {
@@ -77,4 +77,13 @@ test "within a priority, more criteria come first, then more words, then the fir
     farms_setup,
   )
   expect report.reading_order == [4, 3, 5, 1, 0, 2]
+}
+
+test "a phrase that's on both lists meets two criteria" {
+  setup = Setup { evidence: ["we measured", "pilot"], alternatives: ["pilot"] }
+  report = report_on(["We measured it in all of our wells.", "Try a pilot."], setup)
+  expect report.assessments.map(each => each.priority) == [:high, :high]
+  expect only_passage(report.assessments[1]).findings.map(found => found.criterion)
+    == [:evidence, :alternative]
+  expect report.reading_order == [1, 0]
 }

@@ -1,6 +1,6 @@
 import ./helpers {
   added_in, assess, assess_copy, findings_in, is_objection_first, only_passage, quotes_in,
-  report_on, with_template,
+  report_on, with_sections, with_template,
 }
 import ./model { Layout, signals, words_of }
 import ./samples { campaign, exported, ranches, ranches_setup, wells, wells_claim, wells_setup }
@@ -273,4 +273,15 @@ test "a sentence that's changed outside its blanks is judged as if it had none, 
   text = "I am one{filled}{ending}."
   expect assess_copy(template, text, with_signals, long_opening)
     == assess_copy(template.replace("___", "--"), text, with_signals, long_opening)
+}
+
+test "a section that's put in a blank is the sender's" {
+  result = assess_copy(
+    "I farm in\n___\nand studies show that section ___ will hurt us.",
+    "I farm in\nAmes\nand studies show that section 3.2 will hurt us.",
+    with_sections(["3.2", "4"]),
+  )
+  expect result.priority == :medium and result.topics == ["3.2"]
+  expect added_in(result) == ["Ames", "3.2"]
+  expect findings_in(result) == [("studies show", false), ("3.2", true)]
 }

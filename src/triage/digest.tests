@@ -48,6 +48,18 @@ test "markup adds no words to a repeat" {
   ]) == [(0, :high, [0, 1]), (1, :high, [0, 1])]
 }
 
+test "a repeat's words are counted once its markup and invisible characters are read" {
+  (name, priority, quoted) =
+    each<(Text, Priority, List<Size>)>(("Bo Diaz", :low, [1]), ("Bo Diaz Jr", :high, [0, 1]))
+  report =
+    report_on(["We measured lead. Ann Lee of Ames", "We&nbsp;meas\u{ad}ured\u{200b}lead. {name}"])
+  expect report.assessments[1].passages[1].quote.text == name
+
+  digest = report.digest()
+  expect digest.shared == [SharedPassage { comment: 0, passage: 0, comments: [0, 1] }]
+  expect digest.entries[1] == Entry { comment: 1, priority, topics: [], quoted }
+}
+
 test "a comment of nothing but repeats has no entry" {
   insert = "Our data show rural wells failing."
   signed = wells("nurse", "Ames")

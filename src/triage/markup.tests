@@ -220,3 +220,14 @@ test "a listed section may have invisible characters too" {
   expect assess("Drop 3.2(a).", with_sections(["3.\u{200e}2\u{200b}(a)"])).topics
     == ["3.\u{200e}2\u{200b}(a)"]
 }
+
+test "a text of nothing but invisible characters has no words" {
+  text = "\u{200b}\u{200e}"
+  expect Review.new(with_template(text)) fails :empty_template("t")
+  expect Review.new(Setup { sections: [text] }) fails :empty_section("\u{200b}\u{200e}")
+  expect Review.new(Setup { evidence: [text] }) fails :empty_phrase("\u{200b}\u{200e}")
+  expect Review.new(Setup { alternatives: [text] }) fails :empty_phrase("\u{200b}\u{200e}")
+
+  result = assess(text)
+  expect (result.kind, result.priority) == (:original, :low) and result.passages.is_empty()
+}

@@ -1,4 +1,4 @@
-import ./helpers { assess, findings_in, with_sections }
+import ./helpers { assess, findings_in, only_passage, with_sections }
 import ./samples { wells_setup }
 
 const numbers: List<Text> = [
@@ -452,4 +452,28 @@ test topics_in {
 
 test "a label in the next sentence cites nothing" {
   expect topics_in("3.2(a){each(". And ", ",\n\n", " and\n\n")}(b)") == ["3.2(a)"]
+}
+
+test "a listed article begins no list" {
+  text = "I oppose Article 5 and 6."
+  expect assess(text, with_sections(["Article 5", "6"])).topics == ["Article 5"]
+  expect assess(text, with_sections(["5", "6"])).topics == ["5", "6"]
+}
+
+fn topics_past(remark: Str) -> List<Text> {
+  assess("I oppose sections 3 {remark} and 4.", with_sections(["3", "4", "5"])).topics
+}
+
+test topics_past {
+  "(5 farms)"             => ["3", "4"]
+  "[5 farms]"             => ["3", "5", "4"]
+  "(It is bad. Very bad)" => ["3"]
+}
+
+test "a part, a further label and a list are all read through markup" {
+  text = "Drop Part&nbsp;60.5(a) &ndash; \u{200e}(b), and sections 3 [fees]<br/>and 4."
+  result = assess(text, with_sections(["Part 60", "60.5(a)", "60.5(b)", "3", "4"]))
+  expect result.priority == :medium and only_passage(result).quote.text == text
+  expect result.topics == ["60.5(a)", "60.5(b)", "3", "4"]
+  expect findings_in(result) == [("60.5(a)", true), ("(b)", true), ("3", true), ("4", true)]
 }
