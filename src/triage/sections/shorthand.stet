@@ -14,40 +14,6 @@ data Stem {
   reach: Reach = Reach { end: 0, unread: 0 },  // how far that number goes
 }
 
-// Whether these bytes are in brackets, hold a word of the sentence, and are joined on to brackets
-// earlier in it, and whether the section that they're taken for is listed.
-pub spec fn Index.is_shorthand(
-  self,
-  letter: Words,
-  sentence: Span,
-  listed: Text,
-  bytes: Span,
-) -> Bool {
-  @has_number(listed)
-    and is_joined(letter, sentence, bytes.start)
-    and any at in sentence.start..sentence.end { is_bracketed(letter, at, bytes) }
-}
-
-spec fn Index.has_number(self, listed: Text?) -> Bool {
-  any _, number in @listed { listed == number }
-}
-
-spec fn is_bracketed(letter: Words, at: Int, bytes: Span) -> Bool {
-  letter.spans.get(at) is some(word)
-    and bytes.start < word.start
-    and word.end < bytes.end
-    and letter.text.get(bytes.start) == '('
-    and letter.text.get(bytes.end - 1) == ')'
-}
-
-spec fn is_joined(letter: Words, sentence: Span, start: Int) -> Bool {
-  letter.spans.get(sentence.start) is some(first) and any end in first.end..start + 1 {
-    letter.text.get(end - 1) == ')'
-      and letter.text.slice(end, start) is some(between)
-      and is_joint(between)
-  }
-}
-
 spec fn Label.is_in(self, letter: Words, range: Span) -> Bool {
   range.start <= @words.start < range.end
     and @words.start < @words.end
