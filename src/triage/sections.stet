@@ -101,7 +101,7 @@ pub fn Index.find(self, letter: Words, sentence: Span) -> List<Citation> {
     }
   }
 
-  var list = ListState.outside, brackets = Brackets {}, items = Set<Size>(), at = sentence.start
+  var list = ListProgress {}, at = sentence.start
   while at < sentence.end {
     invariant every place: Place {
       if sentence.start <= place.start < at and @is_cited_at(letter, place) {
@@ -115,23 +115,18 @@ pub fn Index.find(self, letter: Words, sentence: Span) -> List<Citation> {
         and sentence.start < citation.words.end
     }
 
-    if brackets.resume_list(list, letter, at) { list = :among_items }
-    is_announced = follows_marker(letter, at)
-    list = if is_announced { :among_items } else { list.on_reaching(letter, at) }
-    is_item = list is :among_items and not is_attached(letter, at)
-    if is_item { _ = items.add(at) }
-    if @citation_at(letter, at, is_announced, is_item) is some(citation) {
-      // The number may open a bracket of its own, as 3.2(a) does.
-      for part in at + 1..citation.words.end { _ = brackets.resume_list(list, letter, part) }
+    list.reach(letter, at)
+    if @citation_at(letter, at, follows_marker(letter, at), list.items.has(at)) is some(citation) {
+      list.pass_citation(letter, citation.words)
       at = citation.words.end
       citations.push(citation)
     } else {
-      if is_item and not continues_list(letter, at) { list = :outside }
+      list.pass_word(letter, at)
       at += 1
     }
   }
 
-  citations.append(@find_shorthand(letter, sentence, items))
+  citations.append(@find_shorthand(letter, sentence, list.items))
   citations.sort_by(citation => citation.words.start)
   citations
 }

@@ -28,41 +28,66 @@ fn continues_clause(letter: Words, at: Size) -> Bool {
   not letter.gap_before(at).bytes.any(byte => byte is '.' | ',' | ';' | '!' | '?')
 }
 
-// Where a word stands in a list such as "sections 3 (well testing), 9a and 4".
-type ListState = outside | among_items | in_brackets
+// How far a sentence's lists have been read. For each word in turn, call `reach`, and then either
+// `pass_word` or `pass_citation`.
+data ListProgress {
+  state: ListState = :outside,
 
-fn ListState.on_reaching(self, letter: Words, at: Size) -> ListState {
-  if self is :outside { return :outside }
+  // For each bracket that's open, whether a list was going on where it opened.
+  round: List<Bool> = [],
+  square: List<Bool> = [],
 
-  gap = letter.gap_before(at)
-  if gap.ends_with("(") or gap is "[" | ".[" | ",[" {
-    // The list goes on inside the brackets of "section 3 (and 4)".
-    goes_on =
-      list_words.has(letter.keys[at]) and at + 1 < letter.size() and is_label(letter, at + 1)
-    return if goes_on { :among_items } else { :in_brackets }
-  }
-
-  if gap.has(')') or gap.has(']') { :among_items } else { self }
+  items: Set<Size> = Set(),  // the words so far that stand where a list's item would
 }
 
-// For each bracket that's open, whether a list was going on where it opened.
-data Brackets { round: List<Bool> = [], square: List<Bool> = [] }
+// Where a word stands in a list such as "sections 3 (well testing), 9a and 4".
+type ListState = outside | among_items | in_remark
 
-// Reads the brackets before word `at`, and returns true if one closes a remark in a list.
-fn Brackets.resume_list(edit self, list: ListState, letter: Words, at: Size) -> Bool {
-  if list is :outside and @round.is_empty() and @square.is_empty() { return false }
+fn ListProgress.reach(edit self, letter: Words, at: Size) {
+  @state = @read_brackets(letter, at)
+  if follows_marker(letter, at) { @state = :among_items }
+  if @is_at_item(letter, at) { _ = @items.add(at) }
+}
 
-  var resumes = false
-  for byte in letter.gap_before(at).bytes {
+// A word that cites nothing ends the list, unless it could be part of one.
+fn ListProgress.pass_word(edit self, letter: Words, at: Size) {
+  if @is_at_item(letter, at) and not continues_list(letter, at) { @state = :outside }
+}
+
+// The list stays as it was, but the number may open a bracket of its own, as 3.2(a) does.
+fn ListProgress.pass_citation(edit self, letter: Words, number: Span) {
+  for at in number.start + 1..number.end { _ = @read_brackets(letter, at) }
+}
+
+fn ListProgress.is_at_item(self, letter: Words, at: Size) -> Bool {
+  @state is :among_items and not is_attached(letter, at)
+}
+
+// Opens and closes the brackets before word `at`, and returns the state that they lead to.
+fn ListProgress.read_brackets(edit self, letter: Words, at: Size) -> ListState {
+  if @state is :outside and @round.is_empty() and @square.is_empty() { return :outside }
+
+  var state = @state
+  gap = letter.gap_before(at)
+  for byte in gap.bytes {
     edit open = if byte is '(' | ')' { @round } else { @square }
     match byte {
-      '(' | '[' => open.push(resumes or list is not :outside)
-      ')' | ']' => if open.pop() == true { resumes = true }
+      '(' | '[' => open.push(state is not :outside)
+      ')' | ']' => if open.pop() == true or state is not :outside { state = :among_items }
       else => {}
     }
   }
 
-  resumes
+  if state is :outside or not opens_remark(gap) { return state }
+  if adds_item(letter, at) { :among_items } else { :in_remark }
+}
+
+// True for the gaps in "3 (5 farms)" and "3[5]". After any other, a number is still an item.
+fn opens_remark(gap: Str) -> Bool { gap.ends_with("(") or gap is "[" | ".[" | ",[" }
+
+// True for the "and" of "section 3 (and 4)", where the list goes on inside the brackets.
+fn adds_item(letter: Words, at: Size) -> Bool {
+  list_words.has(letter.keys[at]) and at + 1 < letter.size() and is_label(letter, at + 1)
 }
 
 fn continues_list(letter: Words, at: Size) -> Bool {
