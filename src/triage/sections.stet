@@ -93,15 +93,14 @@ pub fn Index.find(self, letter: Words, sentence: Span) -> List<Citation> {
         and sentence.start < citation.words.end)
   }
 
-  var citations = List<Citation>()
+  var citations = List<Citation>(), list = ListProgress {}
   for start in max(sentence.start + 1 - @most_words, 0)..sentence.start {
-    if @citation_at(letter, start, follows_marker(letter, start), false) is some(citation)
-        and citation.words.end > sentence.start {
+    if @citation_at(letter, start, list) is some(citation) and citation.words.end > sentence.start {
       citations.push(citation)
     }
   }
 
-  var list = ListProgress {}, at = sentence.start
+  var at = sentence.start
   while at < sentence.end {
     invariant every place: Place {
       if sentence.start <= place.start < at and @is_cited_at(letter, place) {
@@ -116,7 +115,7 @@ pub fn Index.find(self, letter: Words, sentence: Span) -> List<Citation> {
     }
 
     list.reach(letter, at)
-    if @citation_at(letter, at, follows_marker(letter, at), list.items.has(at)) is some(citation) {
+    if @citation_at(letter, at, list) is some(citation) {
       list.pass_citation(letter, citation.words)
       at = citation.words.end
       citations.push(citation)
@@ -126,21 +125,15 @@ pub fn Index.find(self, letter: Words, sentence: Span) -> List<Citation> {
     }
   }
 
-  citations.append(@find_shorthand(letter, sentence, list.items))
+  citations.append(@find_shorthand(letter, sentence, list))
   citations.sort_by(citation => citation.words.start)
   citations
 }
 
 // A part or an article gives way to a section under it, which is found when its own word is
 // reached.
-fn Index.citation_at(
-  self,
-  letter: Words,
-  start: Size,
-  is_announced: Bool,
-  is_in_list: Bool,
-) -> Citation? {
-  proved require start < letter.keys.size and is_announced == has_marker(letter, start)
+fn Index.citation_at(self, letter: Words, start: Size, list: ListProgress) -> Citation? {
+  proved require start < letter.keys.size
 
   claim if result is some(citation) {
     citation.words.start == start and @is_spelled(letter, citation)
@@ -161,10 +154,10 @@ fn Index.citation_at(
     }
   }
 
-  citation = try @named_at(letter, start, is_announced, is_in_list)
+  citation = try @named_at(letter, start, list)
   for at in start + 1..citation.words.end {
     if follows_name(letter, at)
-        and @named_at(letter, at, follows_marker(letter, at), false) is some(inner)
+        and @named_at(letter, at, list) is some(inner)
         and inner.reach.is_past(citation.reach) {
       return none
     }
@@ -187,14 +180,9 @@ fn follows_name(letter: Words, at: Size) -> Bool {
 
 fn has_space(gap: Str) -> Bool { gap.chars.any(char => char.is_space()) }
 
-fn Index.named_at(
-  self,
-  letter: Words,
-  start: Size,
-  is_announced: Bool,
-  is_in_list: Bool,
-) -> Citation? {
-  proved require start < letter.keys.size and is_announced == has_marker(letter, start)
+// The section whose number starts at this word, unless that number is an amount.
+fn Index.named_at(self, letter: Words, start: Size, list: ListProgress) -> Citation? {
+  proved require start < letter.keys.size
 
   claim if result is some(citation) {
     citation.words.start == start and @is_spelled(letter, citation)
@@ -208,15 +196,20 @@ fn Index.named_at(
     }
   }
 
-  citation = try @longest_at(letter, start, letter.size(), is_announced or is_in_list)
-  if is_announced or not is_amount(letter, citation.words) { citation } else { none }
+  citation = try @longest_at(letter, start, letter.size(), list)
+  if follows_marker(letter, start) or not is_amount(letter, citation.words) {
+    citation
+  } else {
+    none
+  }
 }
 
 // Returns the most exact section that's spelled from word `start` and before word `end`, so
-// 3.2(a)(1) cites 3.2 unless 3.2(a) is listed too. A plain number, such as 4 or IV, has too many
-// other uses to count anywhere.
-fn Index.longest_at(self, letter: Words, start: Size, end: Size, accepts_plain: Bool) -> Citation? {
+// 3.2(a)(1) cites 3.2 unless 3.2(a) is listed too.
+fn Index.longest_at(self, letter: Words, start: Size, end: Size, list: ListProgress) -> Citation? {
   require start < end <= letter.keys.size
+
+  spec accepts_plain = list.accepts_plain(letter, start)
 
   claim @is_longest(letter, start, accepts_plain, result, end + 1, 0)
 
@@ -250,7 +243,8 @@ fn Index.longest_at(self, letter: Words, start: Size, end: Size, accepts_plain: 
       prove @section_at(letter, here) == @listed.get(number)
 
       is_plain = at == start and not number.has('.')
-      if @listed.get(number) is some(listed) and (accepts_plain or not is_plain) {
+      if @listed.get(number) is some(listed)
+          and (not is_plain or list.accepts_plain(letter, start)) {
         longest = citation_of(listed, letter, Span { start, end: at + 1 }, spelling.size - size)
       }
     }

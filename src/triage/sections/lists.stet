@@ -59,6 +59,11 @@ fn ListProgress.pass_citation(edit self, letter: Words, number: Span) {
   for at in number.start + 1..number.end { _ = @read_brackets(letter, at) }
 }
 
+// A plain number, such as 4 or IV, has too many other uses to count anywhere else.
+fn ListProgress.accepts_plain(self, letter: Words, at: Size) -> Bool {
+  follows_marker(letter, at) or @items.has(at)
+}
+
 fn ListProgress.is_at_item(self, letter: Words, at: Size) -> Bool {
   @state is :among_items and not is_attached(letter, at)
 }

@@ -34,8 +34,8 @@ spec fn quotes(citation: Citation, labels: [Label]) -> Bool {
 
 spec fn Index.allows(self, stem: Stem) -> Bool { stem.listed is none or @has_number(stem.listed) }
 
-// `items` are the words at which a plain number would count as an item of a list.
-fn Index.find_shorthand(self, letter: Words, sentence: Span, items: Set<Size>) -> List<Citation> {
+// `list` has been taken through the whole sentence.
+fn Index.find_shorthand(self, letter: Words, sentence: Span, list: ListProgress) -> List<Citation> {
   proved require sentence.start < sentence.end <= letter.keys.size
 
   claim every citation in result {
@@ -52,12 +52,12 @@ fn Index.find_shorthand(self, letter: Words, sentence: Span, items: Set<Size>) -
       continue
     }
 
-    list = @list_after(last, letter, sentence)
-    if not list.is_empty() {
-      citations.append(@cited_by(list, @stems_of(letter, at, last, items), letter))
+    further = @list_after(last, letter, sentence)
+    if not further.is_empty() {
+      citations.append(@cited_by(further, @stems_of(letter, at, last, list), letter))
     }
 
-    at = (list.last()?.last() else last).words.end
+    at = (further.last()?.last() else last).words.end
   }
 
   citations
@@ -145,7 +145,7 @@ fn citation_by(labels: [Label], number: Stem) -> Citation? {
 
 // Reads the number whose labels begin at word `first`, up to its `last` label. It may have several
 // words, as "Appendix B(1)" does, so there's a stem for each word that it could start at.
-fn Index.stems_of(self, letter: Words, first: Size, last: Label, items: Set<Size>) -> List<Stem> {
+fn Index.stems_of(self, letter: Words, first: Size, last: Label, list: ListProgress) -> List<Stem> {
   claim every stem in result { @allows(stem) }
 
   end = last.words.start
@@ -154,12 +154,12 @@ fn Index.stems_of(self, letter: Words, first: Size, last: Label, items: Set<Size
 
   var stems = List<Stem>()
   for start in earliest..min(first + 1, end) {
-    is_announced = follows_marker(letter, start)
-    if not is_announced and is_amount(letter, Span { start, end: last.words.end }) { continue }
+    number = Span { start, end: last.words.end }
+    if not follows_marker(letter, start) and is_amount(letter, number) { continue }
 
     spelling = @if_prefix(spell(letter, start, end) + joiner(letter, end).bytes)
     var stem = Stem { spelling, follows_name: start > 0 and follows_name(letter, start) }
-    if @longest_at(letter, start, end, is_announced or items.has(start)) is some(found)
+    if @longest_at(letter, start, end, list) is some(found)
         and (stem.spelling is not none or reaches(letter, found.words, first)) {
       (stem.listed, stem.reach) = (found.listed, found.reach)
     }

@@ -26,7 +26,7 @@ fn spelled(letter: Words, at: Size) -> Str {
   claim terminates
 
   word = letter.written(at)
-  if "⁰¹²³⁴⁵⁶⁷⁸⁹".contains(word) { word } else { letter.keys[at] }
+  if not word.bytes.is_ascii() and "⁰¹²³⁴⁵⁶⁷⁸⁹".contains(word) { word } else { letter.keys[at] }
 }
 
 // Spells the punctuation before word `at` of a number in one way. Parts that touch get a space
