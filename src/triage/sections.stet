@@ -18,9 +18,28 @@ pub data Citation { listed: Text, words: Span, bytes: Span, reach: Reach }
 // "Part 60.5", the section Part 60 leaves the .5 unread.
 pub data Reach { end: Size, unread: Size }
 
-fn Reach.is_past(self, other: Reach) -> Bool {
-  @end > other.end or (@end == other.end and @unread < other.unread)
+// A part or an article gives way to a number inside it that follows its name and goes further. This
+// decides it for a number in full and for a further label alike. `inner` may have to search for
+// that number, so it's only asked after a name.
+fn Reach.gives_way(self, is_after_name: Bool, inner: fn() -> Reach?) -> Bool {
+  is_after_name
+    and inner() is some(reach)
+    and (reach.end > @end or (reach.end == @end and reach.unread < @unread))
 }
+
+// True for the 60.5 of "Part 60.5", which is a number by itself, but not for the 4 of 52.212-4.
+fn follows_name(letter: Words, at: Size) -> Bool {
+  require 0 < at < letter.keys.size
+
+  claim never panics
+  claim terminates
+
+  gap = letter.gap_before(at)
+  is_name = letter.keys[at - 1].size > 1 and not is_label(letter, at - 1)
+  not gap.has('(') and (is_name or has_space(gap))
+}
+
+fn has_space(gap: Str) -> Bool { gap.chars.any(char => char.is_space()) }
 
 pub type Index {
   pub readonly listed: Map<Spelling, Text> = Map(),
@@ -130,7 +149,7 @@ pub fn Index.find(self, letter: Words, sentence: Span) -> List<Citation> {
   citations
 }
 
-// A part or an article gives way to a section under it, which is found when its own word is
+// Returns none if the section gives way to one under it, which is found when its own word is
 // reached.
 fn Index.citation_at(self, letter: Words, start: Size, list: ListProgress) -> Citation? {
   proved require start < letter.keys.size
@@ -156,29 +175,16 @@ fn Index.citation_at(self, letter: Words, start: Size, list: ListProgress) -> Ci
 
   citation = try @named_at(letter, start, list)
   for at in start + 1..citation.words.end {
-    if follows_name(letter, at)
-        and @named_at(letter, at, list) is some(inner)
-        and inner.reach.is_past(citation.reach) {
+    if citation.reach.gives_way(
+      follows_name(letter, at),
+      () => @named_at(letter, at, list)?.reach,
+    ) {
       return none
     }
   }
 
   citation
 }
-
-// True for the 60.5 of "Part 60.5", which is a number by itself, but not for the 4 of 52.212-4.
-fn follows_name(letter: Words, at: Size) -> Bool {
-  require 0 < at < letter.keys.size
-
-  claim never panics
-  claim terminates
-
-  gap = letter.gap_before(at)
-  is_name = letter.keys[at - 1].size > 1 and not is_label(letter, at - 1)
-  not gap.has('(') and (is_name or has_space(gap))
-}
-
-fn has_space(gap: Str) -> Bool { gap.chars.any(char => char.is_space()) }
 
 // The section whose number starts at this word, unless that number is an amount.
 fn Index.named_at(self, letter: Words, start: Size, list: ListProgress) -> Citation? {
@@ -197,11 +203,8 @@ fn Index.named_at(self, letter: Words, start: Size, list: ListProgress) -> Citat
   }
 
   citation = try @longest_at(letter, start, letter.size(), list)
-  if follows_marker(letter, start) or not is_amount(letter, citation.words) {
-    citation
-  } else {
-    none
-  }
+  if is_amount(letter, citation.words) and not follows_marker(letter, start) { return none }
+  citation
 }
 
 // Returns the most exact section that's spelled from word `start` and before word `end`, so

@@ -117,11 +117,13 @@ fn Index.cited_by(
   citations
 }
 
-// The first that has a section, unless a later one is under it.
+// The first that has a section, unless it gives way to a later one.
 fn most_exact(numbers: [Stem]) -> Size? {
   var best = try numbers.find_where(number => number.listed is not none)
   for at in best + 1..numbers.size {
-    if numbers[at].follows_name and numbers[at].reach.is_past(numbers[best].reach) { best = at }
+    if numbers[best].reach.gives_way(numbers[at].follows_name, () => numbers[at].reach) {
+      best = at
+    }
   }
 
   best
