@@ -54,19 +54,19 @@ fn part_for(
   claim if quoted.has(at) {
     result == lines_of(passage, sharing_line(numbers[at], digest))
   } else {
-    result.contains(label_of(numbers[at]))
+    result.contains(reference_to(numbers[at]))
   }
 
   if quoted.has(at) { return lines_of(passage, sharing_line(numbers[at], digest)) }
 
   before = if at == 0 or quoted.has(at - 1) { "  repeats: " } else { ", " }
   after = if at + 1 == numbers.size or quoted.has(at + 1) { "\n" } else { "" }
-  "{before}{label_of(numbers[at])}{after}"
+  "{before}{reference_to(numbers[at])}{after}"
 }
 
 fn sharing_line(number: Size?, digest: Digest) -> Text {
   at = number else return ""
-  "    {label_of(at)}, in {digest.shared[at].comments.size} comments\n"
+  "    {reference_to(at)}, in {digest.shared[at].comments.size} comments\n"
 }
 
 fn nothing_new_in(report: Report, digest: Digest) -> Text {
@@ -75,10 +75,10 @@ fn nothing_new_in(report: Report, digest: Digest) -> Text {
   var out = "\nNothing new\n"
   for numbers, comments in digest.nothing_new.group_by(comment => digest.numbers[comment]) {
     ids = comments.map(comment => escaped(report.assessments[comment].id))
-    out.add("  {numbers.map(label_of).join(", ")}: {ids.join(", ")}\n")
+    out.add("  {numbers.map(reference_to).join(", ")}: {ids.join(", ")}\n")
   }
 
   out
 }
 
-fn label_of(number: Size?) -> Text { "#{(number else panic("a repeat is always shared")) + 1}" }
+fn reference_to(number: Size?) -> Text { "#{(number else panic("a repeat is always shared")) + 1}" }

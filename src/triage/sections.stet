@@ -35,7 +35,7 @@ fn follows_name(letter: Words, at: Size) -> Bool {
   claim terminates
 
   gap = letter.gap_before(at)
-  is_name = letter.keys[at - 1].size > 1 and not is_label(letter, at - 1)
+  is_name = letter.keys[at - 1].size > 1 and not could_be_number(letter, at - 1)
   not gap.has('(') and (is_name or has_space(gap))
 }
 

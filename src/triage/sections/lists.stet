@@ -92,11 +92,11 @@ fn opens_remark(gap: Str) -> Bool { gap.ends_with("(") or gap is "[" | ".[" | ",
 
 // True for the "and" of "section 3 (and 4)", where the list goes on inside the brackets.
 fn adds_item(letter: Words, at: Size) -> Bool {
-  list_words.has(letter.keys[at]) and at + 1 < letter.size() and is_label(letter, at + 1)
+  list_words.has(letter.keys[at]) and at + 1 < letter.size() and could_be_number(letter, at + 1)
 }
 
 fn continues_list(letter: Words, at: Size) -> Bool {
-  is_label(letter, at) or list_words.has(letter.keys[at]) or is_hyphenated_letter(letter, at)
+  could_be_number(letter, at) or list_words.has(letter.keys[at]) or is_hyphenated_letter(letter, at)
 }
 
 // True for the b of 2-b, but not for the a of "section 3 - a 4 year delay".
@@ -112,7 +112,7 @@ fn is_attached(letter: Words, at: Size) -> Bool {
 }
 
 // Whether this word could number a section, as 9, B and XII could.
-fn is_label(letter: Words, at: Size) -> Bool {
+fn could_be_number(letter: Words, at: Size) -> Bool {
   key = letter.keys[at]
   key.get(0) is some('0'..='9')
     or key.bytes.all(byte => byte is 'i' | 'v' | 'x')

@@ -1,4 +1,5 @@
-// Finds the sections that are cited by a label alone, as in "3.2(a) and (b)".
+// Finds the sections that are cited by a label alone, as in "3.2(a) and (b)". A label is always the
+// part of a number that's in brackets.
 part of sections
 
 // A label such as (b). Its bytes take in the brackets.

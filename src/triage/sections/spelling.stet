@@ -57,5 +57,5 @@ fn begins_remark(letter: Words, at: Size) -> Bool {
   if not has_list_word and not has_list_mark { return true }
 
   item = if has_list_word { next + 1 } else { next }
-  letter.keys[item].size > 1 and not is_label(letter, item)
+  letter.keys[item].size > 1 and not could_be_number(letter, item)
 }
