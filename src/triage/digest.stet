@@ -138,7 +138,7 @@ fn is_folded(added: [Passage], is_repeat: [Bool]) -> Bool {
   var repeated_words = 0, added_words = 0
   for at, passage in added {
     if is_repeat[at] {
-      repeated_words += words.count(markup.plain_of(passage.quote.text))
+      repeated_words += reader.count_words(passage.quote.text)
     } else {
       added_words += passage.added_words
     }

@@ -17,7 +17,7 @@ pub proof fn a_new_phrase_is_never_buried(
 
   claim if Review.new(setup) returns review {
     if review.report(comments) returns report {
-      letter = words.split(markup.plain_of(comments[at].text))
+      letter = words_of(comments[at].text)
       phrase = keys_of(listed)
       if letter.keys.slice(start, start + phrase.size) == phrase
           and start <= word < start + phrase.size
@@ -31,7 +31,7 @@ pub proof fn a_new_phrase_is_never_buried(
   a_new_word_is_never_dropped(setup, comments, at, word)
   if Review.new(setup) returns review {
     if review.report(comments) returns report {
-      letter = words.split(markup.plain_of(comments[at].text))
+      letter = words_of(comments[at].text)
       keys = keys_of(listed)
       if letter.keys.slice(start, start + keys.size) == keys
           and start <= word < start + keys.size
@@ -53,7 +53,7 @@ pub proof fn a_new_word_is_never_dropped(setup: Setup, comments: [Comment], at: 
 
   claim if Review.new(setup) returns review {
     if review.report(comments) returns report {
-      letter = words.split(markup.plain_of(comments[at].text))
+      letter = words_of(comments[at].text)
       if letter.keys.get(word) is some(key) and is_new(key, setup.templates) {
         is_shown(report, at, comments[at].text, letter.spans[word])
       }
@@ -62,7 +62,7 @@ pub proof fn a_new_word_is_never_dropped(setup: Setup, comments: [Comment], at: 
 
   if Review.new(setup) returns review {
     if review.report(comments) returns report {
-      letter = words.split(markup.plain_of(comments[at].text))
+      letter = words_of(comments[at].text)
       if letter.keys.get(word) is some(key) and is_new(key, setup.templates) {
         prove report.assessments[at] == review.assess(comments[at])
         prove every each in review.templates.keys { not each.has(key) }
@@ -215,15 +215,12 @@ spec fn Assessment.is_judged_as(self, other: Assessment) -> Bool {
 // Whether the template with this name has the phrase's words in a row.
 spec fn says(name: Text?, listed: Text, setup: Setup) -> Bool {
   any template in setup.templates {
-    name == template.name
-      and phrases.has_in_a_row(words.split(markup.plain_of(template.text)).keys, keys_of(listed))
+    name == template.name and phrases.has_in_a_row(words_of(template.text).keys, keys_of(listed))
   }
 }
 
 spec fn is_new(key: Text, list: [Template]) -> Bool {
-  every template in list {
-    not words.split(markup.plain_of(template.text)).keys.has(key)
-  }
+  every template in list { not words_of(template.text).keys.has(key) }
 }
 
 // Whether comment `at` is in the reading order, with a passage that holds these bytes of it.

@@ -6,7 +6,7 @@ fn criteria() -> Criteria {
     result.phrases.add(phrases.Phrase { signal, listed, keys: words.split(listed).keys })
   }
 
-  _ = result.sections.add("3.2")
+  _ = result.sections.add("3.2", words.split("3.2"))
   result
 }
 

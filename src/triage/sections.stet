@@ -8,7 +8,6 @@ part sections/specification
 part sections/spelling
 
 import unicode
-import ./markup
 import ./words { Span, Words }
 
 // `listed` is the section's number as the reviewers wrote it.
@@ -53,23 +52,20 @@ pub type Index {
 
 pub fn Index.new() -> Index { Index {} }
 
-// Returns false, and adds nothing, if `listed` holds no number.
-pub fn Index.add(edit self, listed: Str) -> Bool {
-  claim result == (number_in(words.split(markup.plain_of(listed))) is not none)
+// `number` has the words of `listed`. Returns false, and adds nothing, if they hold no number.
+pub fn Index.add(edit self, listed: Str, number: Words) -> Bool {
+  claim result == (number_in(number) is not none)
 
   // If two are spelled alike, the first is kept.
   claim every spelling: Spelling {
     @listed.get(spelling)
-      == if (old @listed).has(spelling)
-          or number_in(words.split(markup.plain_of(listed))) != spelling {
-            (old @listed).get(spelling)
-          } else {
-            listed
-          }
+      == if (old @listed).has(spelling) or number_in(number) != spelling {
+        (old @listed).get(spelling)
+      } else {
+        listed
+      }
   }
 
-  plain = markup.plain_of(listed)
-  number = words.split(plain)
   first = number.keys.find_where(key => not section_words.has(key)) else return false
 
   spelling = spell(number, first, number.size())
@@ -81,7 +77,7 @@ pub fn Index.add(edit self, listed: Str) -> Bool {
 
   @most_words = max(@most_words, number.size() - first)
   for at, span in number.spans {
-    if plain[..span.start].cut_last('(').1 is some(inside) and not inside.has(')') {
+    if number.text[..span.start].cut_last('(').1 is some(inside) and not inside.has(')') {
       _ = @label_words.add(number.keys[at])
     }
   }

@@ -26,7 +26,8 @@ test "a citation needs only one word in the sentence" {
 
 test "a section needs a number" {
   var index = Index.new()
-  expect not index.add(each("", " . ", "§", "Section"))
+  listed = each("", " . ", "§", "Section")
+  expect not index.add(listed, words.split(listed))
 }
 
 // These are all under 60.

@@ -26,7 +26,7 @@ data Gist {
 spec fn are_same(a: Passage, b: Passage) -> Bool {
   opaque
 
-  words.split(markup.plain_of(a.quote.text)).keys == words.split(markup.plain_of(b.quote.text)).keys
+  words_of(a.quote.text).keys == words_of(b.quote.text).keys
     and finds_all_of(a, b)
     and finds_all_of(b, a)
     and earned_by(a) == earned_by(b)
@@ -158,11 +158,7 @@ fn gist_of(passage: Passage) -> Gist {
   var listed = passage.findings.map(finding => (Int(finding.criterion), finding.listed))
   listed.sort()
   listed.dedup()
-  Gist {
-    wording: packed(words.split(markup.plain_of(passage.quote.text)).keys),
-    listed,
-    priority: priority_of([passage]),
-  }
+  Gist { wording: packed(keys_of(passage.quote.text)), listed, priority: priority_of([passage]) }
 }
 
 // A key may have a space in it, but no text has this byte.

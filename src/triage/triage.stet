@@ -19,6 +19,7 @@ import ./changes
 import ./markup
 import ./passages
 import ./phrases
+import ./reader { keys_of, words_of }
 import ./sections
 import ./sentences
 import ./templates
@@ -132,8 +133,8 @@ pub fn Review.new(setup: Setup) -> Review fails SetupError {
     // The templates so far have been kept, each at its own position.
     invariant names.keys() == setup.templates[..at].map(each => each.name)
 
-    plain = markup.plain_of(template.text)
-    letter = words.split(plain)
+    reading = markup.read(template.text)
+    letter = reader.words_in(reading)
     if not names.add(template.name) { fail :repeated_template(template.name) }
     if letter.size() == 0 { fail :empty_template(template.name) }
     index.add(letter)
@@ -143,7 +144,7 @@ pub fn Review.new(setup: Setup) -> Review fails SetupError {
   add_phrases(edit signals, :evidence, setup.evidence)
   add_phrases(edit signals, :alternative, setup.alternatives)
   template_phrases =
-    setup.templates.map(template => signals.said_in(words.split(markup.plain_of(template.text))))
+    setup.templates.map(template => signals.said_in(reader.words_in(markup.read(template.text))))
   criteria = passages.Criteria { phrases: signals, sections: index_sections(setup.sections) }
   Review { template_names: names.keys(), templates: index, criteria, template_phrases }
 }
@@ -167,13 +168,6 @@ fn add_phrases(edit index: phrases.Index, signal: phrases.Signal, list: [Text]) 
   }
 }
 
-fn keys_of(listed: Str) -> List<Text> {
-  claim result == words.split(markup.plain_of(listed)).keys
-
-  plain = markup.plain_of(listed)
-  words.split(plain).keys
-}
-
 fn index_sections(list: [Text]) -> sections.Index {
   claim if succeeds { has_sections(result, list) }
 
@@ -181,7 +175,8 @@ fn index_sections(list: [Text]) -> sections.Index {
   for at, listed in list {
     invariant has_sections(index, list[..at])
 
-    if not index.add(listed) { fail SetupError.empty_section(listed) }
+    reading = markup.read(listed)
+    if not index.add(listed, reader.words_in(reading)) { fail SetupError.empty_section(listed) }
   }
 
   index
@@ -189,20 +184,18 @@ fn index_sections(list: [Text]) -> sections.Index {
 
 spec fn has_sections(index: sections.Index, list: [Text]) -> Bool {
   (every listed in list {
-    any spelling, _ in index.listed {
-      sections.number_in(words.split(markup.plain_of(listed))) == spelling
-    }
+    any spelling, _ in index.listed { sections.number_in(words_of(listed)) == spelling }
   })
     and every spelling, kept in index.listed {
       any listed in list {
-        listed == kept and sections.number_in(words.split(markup.plain_of(listed))) == spelling
+        listed == kept and sections.number_in(words_of(listed)) == spelling
       }
     }
 }
 
 spec fn has_templates(index: templates.Index, list: [Template]) -> Bool {
   index.keys.size == list.size and every at, template in list {
-    letter = words.split(markup.plain_of(template.text))
+    letter = words_of(template.text)
     index.keys[at] == letter.keys
       and index.has_breaks_of(at, letter)
       and index.forms[at] == blanks.forms_in(letter)

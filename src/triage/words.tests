@@ -1,9 +1,6 @@
-import ./markup
+import ./reader
 
-fn keys_of(text: Str) -> Text {
-  plain = markup.plain_of(text)
-  split(plain).keys.join("|")
-}
+fn keys_of(text: Str) -> Text { reader.keys_of(text).join("|") }
 
 test keys_of {
   ""                                => ""

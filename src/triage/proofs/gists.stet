@@ -4,7 +4,7 @@ part of triage
 spec fn Gist.is_of(self, passage: Passage) -> Bool {
   opaque
 
-  @wording == packing(words.split(markup.plain_of(passage.quote.text)).keys)
+  @wording == packing(words_of(passage.quote.text).keys)
     and @priority == earned_by(passage)
     and (every finding in passage.findings {
       @listed.has((Int(finding.criterion), finding.listed))
@@ -24,10 +24,7 @@ proof fn one_gist_is_same(gist: Gist, a: Passage, b: Passage) {
   claim if gist.is_of(a) and gist.is_of(b) { are_same(a, b) }
 
   if gist.is_of(a) and gist.is_of(b) {
-    packing_is_unique(
-      words.split(markup.plain_of(a.quote.text)).keys,
-      words.split(markup.plain_of(b.quote.text)).keys,
-    )
+    packing_is_unique(words_of(a.quote.text).keys, words_of(b.quote.text).keys)
   }
 }
 

@@ -23,15 +23,15 @@ proof fn new_word_is_own(
 
 proof fn new_word_is_quoted(review: Review, comment: Comment, word: Size) {
   require review.assess(comment) returns _
-  require words.split(markup.plain_of(comment.text)).keys.get(word) is some(key)
+  require words_of(comment.text).keys.get(word) is some(key)
     and every keys in review.templates.keys { not keys.has(key) }
 
   claim review.assess(comment).priority is not :count_only
   claim any passage in review.assess(comment).passages {
-    holds(passage.quote, comment.text, words.split(markup.plain_of(comment.text)).spans[word])
+    holds(passage.quote, comment.text, words_of(comment.text).spans[word])
   }
 
-  letter = words.split(markup.plain_of(comment.text))
+  letter = words_of(comment.text)
   if sentences.split(letter).first_where(each => each.words.has(word)) is some(sentence) {
     new_word_is_own(review, letter, sentence, word)
   }
@@ -66,20 +66,12 @@ proof fn new_phrase_is_high(
   word: Size,
 ) {
   require review.assess(comment) returns _
-  require review.criteria.phrases.is_at(
-    phrase,
-    words.split(markup.plain_of(comment.text)),
-    start,
-    word,
-  ),
-    start <= word
-  require every keys in review.templates.keys {
-    not keys.has(words.split(markup.plain_of(comment.text)).keys[word])
-  }
+  require review.criteria.phrases.is_at(phrase, words_of(comment.text), start, word), start <= word
+  require every keys in review.templates.keys { not keys.has(words_of(comment.text).keys[word]) }
 
   claim review.assess(comment).priority is :high
 
-  letter = words.split(markup.plain_of(comment.text))
+  letter = words_of(comment.text)
   prove not review.templates.keys.has(letter.keys)
   if sentences.split(letter).first_where(each => each.words.has(word)) is some(sentence) {
     new_word_is_own(review, letter, sentence, word)

@@ -9,7 +9,7 @@ const numbers: List<Text> = [
 
 pub fn index_of(list: [Text]) -> Index {
   var index = Index.new()
-  for listed in list { expect index.add(listed) }
+  for listed in list { expect index.add(listed, words.split(listed)) }
   index
 }
 
