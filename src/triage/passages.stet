@@ -97,7 +97,7 @@ spec fn has_every_phrase(
 ) -> Bool {
   every phrase: phrases.Phrase {
     every start in 0..range.end {
-      if index.is_at(phrase, letter, start, range.start) {
+      if index.is_at(phrase, letter.keys, start, range.start) {
         any finding in findings { finding.is_of(phrase, letter, start) }
       }
     }
@@ -113,7 +113,8 @@ spec fn has_only_phrases(
   every finding in findings {
     finding.criterion is :section or any phrase: phrases.Phrase {
       any start in 0..range.end {
-        index.is_at(phrase, letter, start, range.start) and finding.is_of(phrase, letter, start)
+        index.is_at(phrase, letter.keys, start, range.start)
+          and finding.is_of(phrase, letter, start)
       }
     }
   }
@@ -176,7 +177,7 @@ pub spec fn has_own_phrase(
   range = sentence.words
   any phrase: phrases.Phrase {
     any start in 0..range.end {
-      criteria.phrases.is_at(phrase, letter, start, range.start)
+      criteria.phrases.is_at(phrase, letter.keys, start, range.start)
         and (copying.is_written(range)
           or not in_template.has(phrase.keys)
           or any at in start..start + phrase.keys.size {
@@ -198,7 +199,7 @@ pub spec fn adds_phrase(
   range = change.sentence.words
   any phrase: phrases.Phrase {
     any start in 0..range.end {
-      index.is_at(phrase, letter, start, range.start)
+      index.is_at(phrase, letter.keys, start, range.start)
         and (change.authorship is :written
           or not in_template.has(phrase.keys)
           or touches(change.added, start, start + phrase.keys.size))
@@ -277,7 +278,7 @@ fn signals_in(
     == adds_phrase(letter, change, in_template, index)
   claim credits_only(result, in_template, index)
 
-  matches = index.find(letter, change.sentence.words)
+  matches = index.find(letter.keys, change.sentence.words)
   signals = matches.map(found => Finding {
     criterion: if found.phrase.signal is :evidence { :evidence } else { :alternative },
     listed: found.phrase.listed,

@@ -14,7 +14,7 @@ fn passages_in(text: Str) -> List<Passage> {
   var index = templates.Index.new()
   template = words.split("We ask that you keep section 3.2 instead of the old rule.")
   index.add(template)
-  in_template = criteria().phrases.said_in(template)
+  in_template = criteria().phrases.said_in(template.keys)
 
   letter = words.split(text)
   changes.in_copy(letter, index, 0).map(change => examine(letter, change, in_template, criteria()))

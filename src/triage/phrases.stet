@@ -1,5 +1,5 @@
-// Finds the phrases that signal evidence or an alternative.
-import ./words { Span, Words }
+// Finds the phrases that signal evidence or an alternative. Only the keys of a text's words matter.
+import ./words { Span }
 
 pub type Signal = evidence | alternative
 
@@ -30,25 +30,23 @@ pub fn Index.add(edit self, phrase: Phrase) {
 
 // Finds each phrase that has a word in `range`. It may begin before the range or end after it, so
 // a period that was mistaken for the end of a sentence can't hide one.
-pub fn Index.find(self, letter: Words, range: Span) -> List<Match> {
-  require range.end <= letter.keys.size
+pub fn Index.find(self, keys: [Text], range: Span) -> List<Match> {
+  require range.end <= keys.size
 
   // No phrase is missed, and none is made up.
-  claim @has_found_all(letter, range.start, range.end, result)
+  claim @has_found_all(keys, range.start, range.end, result)
   claim every found in result {
-    @is_at(found.phrase, letter, found.words.start, range.start)
+    @is_at(found.phrase, keys, found.words.start, range.start)
       and found.words.start < range.end
       and found.words.size() == found.phrase.keys.size
   }
 
   var matches = List<Match>()
   for start in max(range.start - @longest, 0)..range.end {
-    candidates = @by_first_word.get(letter.keys[start]) else continue
+    candidates = @by_first_word.get(keys[start]) else continue
     matches.append(
       candidates
-        .filter(
-          phrase => start + phrase.keys.size > range.start and starts_at(phrase, letter, start)
-        )
+        .filter(phrase => start + phrase.keys.size > range.start and starts_at(phrase, keys, start))
         .map(phrase => Match { phrase, words: Span { start, end: start + phrase.keys.size } })
     )
   }
@@ -56,11 +54,11 @@ pub fn Index.find(self, letter: Words, range: Span) -> List<Match> {
   matches
 }
 
-pub fn Index.said_in(self, text: Words) -> Said {
-  claim @is_said_in(result, text.keys)
+pub fn Index.said_in(self, keys: [Text]) -> Said {
+  claim @is_said_in(result, keys)
 
-  matches = @find(text, Span { start: 0, end: text.size() })
-  prove every found in matches { has_in_a_row(text.keys, found.phrase.keys) }
+  matches = @find(keys, Span { start: 0, end: keys.size })
+  prove every found in matches { has_in_a_row(keys, found.phrase.keys) }
   Set.of(matches.map(found => found.phrase.keys))
 }
 
@@ -75,31 +73,22 @@ pub spec fn has_in_a_row(keys: [Text], part: [Text]) -> Bool {
   any start in 0..keys.size { keys.slice(start, start + part.size) == part }
 }
 
-fn starts_at(phrase: Phrase, letter: Words, start: Size) -> Bool {
-  letter.keys.slice(start, start + phrase.keys.size) == phrase.keys
+fn starts_at(phrase: Phrase, keys: [Text], start: Size) -> Bool {
+  keys.slice(start, start + phrase.keys.size) == phrase.keys
 }
 
-// Whether the phrase is listed, is in the letter at word `start`, and goes on to word `low` or
+// Whether the phrase is listed, is in `keys` at word `start`, and goes on to word `low` or
 // past.
-pub spec fn Index.is_at(self, phrase: Phrase, letter: Words, start: Int, low: Int) -> Bool {
+pub spec fn Index.is_at(self, phrase: Phrase, keys: [Text], start: Int, low: Int) -> Bool {
   end = start + phrase.keys.size
-  @has(phrase)
-    and 0 <= start
-    and low < end <= letter.keys.size
-    and letter.keys[start..end] == phrase.keys
+  @has(phrase) and 0 <= start and low < end <= keys.size and keys[start..end] == phrase.keys
 }
 
 // Whether `matches` has each phrase that ends after word `low` and starts before word `high`.
-pub spec fn Index.has_found_all(
-  self,
-  letter: Words,
-  low: Int,
-  high: Int,
-  matches: [Match],
-) -> Bool {
+pub spec fn Index.has_found_all(self, keys: [Text], low: Int, high: Int, matches: [Match]) -> Bool {
   every phrase: Phrase {
     every start in 0..high {
-      if @is_at(phrase, letter, start, low) {
+      if @is_at(phrase, keys, start, low) {
         any found in matches { found.phrase == phrase and found.words.start == start }
       }
     }

@@ -4,7 +4,7 @@ fn found_in(text: Str, start: Size, end: Size) -> Text {
     index.add(Phrase { signal: :evidence, listed, keys: words.split(listed).keys })
   }
 
-  index.find(words.split(text), Span { start, end })
+  index.find(words.split(text).keys, Span { start, end })
     .map(found => "{found.phrase.listed}@{found.words.start}")
     .join(", ")
 }

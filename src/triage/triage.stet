@@ -143,8 +143,7 @@ pub fn Review.new(setup: Setup) -> Review fails SetupError {
   var signals = phrases.Index.new()
   add_phrases(edit signals, :evidence, setup.evidence)
   add_phrases(edit signals, :alternative, setup.alternatives)
-  template_phrases =
-    setup.templates.map(template => signals.said_in(reader.words_in(markup.read(template.text))))
+  template_phrases = index.keys.map(keys => signals.said_in(keys))
   criteria = passages.Criteria { phrases: signals, sections: index_sections(setup.sections) }
   Review { template_names: names.keys(), templates: index, criteria, template_phrases }
 }

@@ -66,7 +66,8 @@ proof fn new_phrase_is_high(
   word: Size,
 ) {
   require review.assess(comment) returns _
-  require review.criteria.phrases.is_at(phrase, words_of(comment.text), start, word), start <= word
+  require review.criteria.phrases.is_at(phrase, words_of(comment.text).keys, start, word),
+    start <= word
   require every keys in review.templates.keys { not keys.has(words_of(comment.text).keys[word]) }
 
   claim review.assess(comment).priority is :high
