@@ -7,11 +7,11 @@ pub fn Review.assess(self, comment: Comment) -> Assessment {
   claim every passage in result.passages { passage.is_quoted_from(comment.text) }
 
   // Nothing but the quotes differs from the plain text's assessment, so its claims carry over.
-  claim @assess_plain(comment.id, markup.plain_of(comment.text)) returns _
-  claim result.stands_for(@assess_plain(comment.id, markup.plain_of(comment.text)), comment.text)
+  claim @assess_plain(comment.id, words_of(comment.text)) returns _
+  claim result.stands_for(@assess_plain(comment.id, words_of(comment.text)), comment.text)
 
   reading = markup.read(comment.text)
-  var assessment = @assess_plain(comment.id, reading.plain)
+  var assessment = @assess_plain(comment.id, reader.words_in(reading))
   if reading.has_pieces() {
     assessment.passages = assessment.passages.map(passage => passages.as_written(passage, reading))
   } else {
@@ -32,20 +32,19 @@ spec fn Assessment.stands_for(self, plain: Assessment, source: Str) -> Bool {
     and every at, passage in @passages { passage.stands_for(plain.passages[at], source) }
 }
 
-// The markup has been read already, so whatever looks like it in `text` is ordinary text.
-fn Review.assess_plain(self, id: Str, text: Str) -> Assessment {
-  spec whole = words.split(text)
-
+// The letter's markup and invisible characters have been read already, so whatever still looks like
+// markup is ordinary text. The result quotes the plain text.
+fn Review.assess_plain(self, id: Str, letter: words.Words) -> Assessment {
   claim result.id == id
-  claim every passage in result.passages { passage.is_quoted_from(text) }
+  claim every passage in result.passages { passage.is_quoted_from(letter.text) }
 
   // A comment is only set aside if it has exactly a template's words, and then it earns nothing.
-  claim (result.kind is :form_letter) == @templates.keys.has(whole.keys)
+  claim (result.kind is :form_letter) == @templates.keys.has(letter.keys)
   claim (result.kind is :form_letter) == (result.priority is :count_only)
   claim if result.kind is :form_letter { result.passages.is_empty() }
 
   // A copy names the template that it came from, and an original names none.
-  claim match @templates.origin_of(whole) {
+  claim match @templates.origin_of(letter) {
     :form_letter(at) => result.kind is :form_letter and result.template == @template_names.get(at)
     :personalized(at) => result.kind is :personalized and result.template == @template_names.get(at)
     :original => result.kind is :original and result.template is none
@@ -63,35 +62,34 @@ fn Review.assess_plain(self, id: Str, text: Str) -> Assessment {
 
   // However much was copied, each sentence that the template doesn't have as a whole is a passage,
   // with a finding for every listed phrase and every citation in it.
-  claim every sentence in sentences.split(whole) {
-    @is_copied(whole, sentence)
-      or any passage in result.passages { passages.shows(passage, whole, sentence, @criteria) }
+  claim every sentence in sentences.split(letter) {
+    @is_copied(letter, sentence)
+      or any passage in result.passages { passages.shows(passage, letter, sentence, @criteria) }
   }
 
   // And there are no other passages, so a sentence that was left unchanged earns nothing.
   claim every passage in result.passages {
-    any sentence in sentences.split(whole) {
-      not @is_copied(whole, sentence) and passages.shows(passage, whole, sentence, @criteria)
+    any sentence in sentences.split(letter) {
+      not @is_copied(letter, sentence) and passages.shows(passage, letter, sentence, @criteria)
     }
   }
 
   // A phrase of the sender's own earns high priority, and nothing else does.
-  claim (result.priority is :high) == any sentence in sentences.split(whole) {
-    not @is_copied(whole, sentence) and @has_own_phrase(whole, sentence)
+  claim (result.priority is :high) == any sentence in sentences.split(letter) {
+    not @is_copied(letter, sentence) and @has_own_phrase(letter, sentence)
   }
 
   // A phrase is only called the template's if the template has it, and any other earns high.
   claim every passage in result.passages {
     passages.credits_only(
       passage.findings,
-      @phrases_in(@templates.origin_of(whole)),
+      @phrases_in(@templates.origin_of(letter)),
       @criteria.phrases,
     )
   }
 
   claim (result.priority is :high) == result.passages.any(passage => passage.has_own_signal())
 
-  letter = words.split(text)
   origin = @templates.origin_of(letter)
   (kind, changed) = match origin {
     :form_letter(_) => (Kind.form_letter, List<changes.Change>())
@@ -102,34 +100,7 @@ fn Review.assess_plain(self, id: Str, text: Str) -> Assessment {
   in_template = @phrases_in(origin)
   added = changed.map(change => passages.examine(letter, change, in_template, @criteria))
   if kind is not :form_letter {
-    prove every change in changed {
-      passages.adds_phrase(letter, change, in_template, @criteria.phrases)
-        == @has_own_phrase(letter, change.sentence)
-    } by {
-      passages.added_is_own(
-        letter,
-        change,
-        @copying_in(letter, change.sentence),
-        in_template,
-        @criteria,
-      )
-    }
-
-    prove every at, change in changed {
-      added[at].has_own_signal()
-        == passages.adds_phrase(letter, change, in_template, @criteria.phrases)
-    }
-
-    // These two keep the proof of the claim on high priority short.
-    prove every at, change in changed {
-      added[at].has_own_signal() == @has_own_phrase(letter, change.sentence)
-        and sentences.split(letter).has(change.sentence)
-        and not @is_copied(letter, change.sentence)
-    }
-
-    prove every sentence in sentences.split(letter) {
-      @is_copied(letter, sentence) or any change in changed { change.sentence == sentence }
-    }
+    proof signals_are_own(self, letter, changed, added)
   }
 
   Assessment {

@@ -90,15 +90,15 @@ pub proof fn a_template_gets_no_phrase_it_lacks(setup: Setup, comment: Comment) 
 
   if Review.new(setup) returns review {
     if review.assess(comment) returns assessment {
-      text = markup.plain_of(comment.text)
-      prove every passage in review.assess_plain(comment.id, text).passages {
+      letter = words_of(comment.text)
+      prove every passage in review.assess_plain(comment.id, letter).passages {
         every finding in passage.findings {
           if finding.criterion is not :section and not finding.is_added {
             says(assessment.template, finding.listed, setup)
           }
         }
       } by {
-        credited_phrase_is_said(setup, review, comment.id, text, passage, finding)
+        credited_phrase_is_said(setup, review, comment.id, letter, passage, finding)
       }
     }
   }

@@ -18,6 +18,7 @@ part proofs/firsts
 part proofs/gists
 part proofs/new_words
 part proofs/ranks
+part proofs/signals
 part sharing
 
 import json { Json }

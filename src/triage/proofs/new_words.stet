@@ -32,8 +32,12 @@ proof fn new_word_is_quoted(review: Review, comment: Comment, word: Size) {
   }
 
   letter = words_of(comment.text)
+  prove any sentence in sentences.split(letter) { sentence.words.has(word) }
   if sentences.split(letter).first_where(each => each.words.has(word)) is some(sentence) {
     new_word_is_own(review, letter, sentence, word)
+    prove any passage in review.assess_plain(comment.id, letter).passages {
+      letter.are_between(sentence.words, passage.quote.start, passage.quote.end)
+    }
   }
 
   quoted_as_written(review, comment, letter.spans[word])
@@ -42,13 +46,13 @@ proof fn new_word_is_quoted(review: Review, comment: Comment, word: Size) {
 // Whatever a passage of the plain text holds, the comment's own passage does.
 proof fn quoted_as_written(review: Review, comment: Comment, bytes: words.Span) {
   require review.assess(comment) returns _
-  require any passage in review.assess_plain(comment.id, markup.plain_of(comment.text)).passages {
+  require any passage in review.assess_plain(comment.id, words_of(comment.text)).passages {
     passage.quote.start <= bytes.start and bytes.end <= passage.quote.end
   }
 
   claim any passage in review.assess(comment).passages { holds(passage.quote, comment.text, bytes) }
 
-  plain = review.assess_plain(comment.id, markup.plain_of(comment.text)).passages
+  plain = review.assess_plain(comment.id, words_of(comment.text)).passages
   if plain.find_where(each => each.quote.start <= bytes.start and bytes.end <= each.quote.end)
       is some(at) {
     quote = review.assess(comment).passages[at].quote

@@ -23,7 +23,7 @@ proof fn assessed_alike(review: Review, a: Comment, b: Comment) {
   claim review.assess(a).is_judged_as(review.assess(b))
   claim are_ranked_alike(review.assess(a), review.assess(b))
 
-  plain = review.assess_plain(a.id, markup.plain_of(a.text))
+  plain = review.assess_plain(a.id, words_of(a.text))
   ranked_as_plain(review.assess(a), plain, a.text)
   ranked_as_plain(review.assess(b), plain, b.text)
 }
