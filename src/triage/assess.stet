@@ -98,9 +98,9 @@ fn Review.assess_plain(self, id: Str, letter: words.Words) -> Assessment {
   }
 
   in_template = @phrases_in(origin)
-  added = changed.map(change => passages.examine(letter, change, in_template, @criteria))
+  examined = changed.map(change => passages.examine(letter, change, in_template, @criteria))
   if kind is not :form_letter {
-    proof signals_are_own(self, letter, changed, added)
+    proof signals_are_own(self, letter, changed, examined)
   }
 
   Assessment {
@@ -111,9 +111,9 @@ fn Review.assess_plain(self, id: Str, letter: words.Words) -> Assessment {
     } else {
       none
     },
-    priority: if kind is :form_letter { :count_only } else { priority_of(added) },
-    topics: topics_of(added),
-    passages: added,
+    priority: if kind is :form_letter { :count_only } else { priority_of(examined) },
+    topics: topics_of(examined),
+    passages: examined,
   }
 }
 
@@ -151,23 +151,24 @@ spec fn Review.copying_in(
   }
 }
 
-fn priority_of(added: [Passage]) -> Priority {
-  claim (result is :high) == added.any(passage => passage.has_own_signal())
+fn priority_of(passages: [Passage]) -> Priority {
+  claim (result is :high) == passages.any(passage => passage.has_own_signal())
 
-  if added.any(passage => passage.has_own_signal()) { return :high }
-  if added.any(passage => not passage.findings.is_empty()) { :medium } else { :low }
+  if passages.any(passage => passage.has_own_signal()) { return :high }
+  if passages.any(passage => not passage.findings.is_empty()) { :medium } else { :low }
 }
 
-fn topics_of(added: [Passage]) -> List<Text> {
-  claim every section: Text { result.has(section) == cites(added, section) }
+fn topics_of(passages: [Passage]) -> List<Text> {
+  claim every section: Text { result.has(section) == cites(passages, section) }
   claim every section in result { result.count_of(section) == 1 }
 
-  citations = added.flat_map(passage => passage.findings.filter(each => each.criterion is :section))
+  citations =
+    passages.flat_map(passage => passage.findings.filter(each => each.criterion is :section))
   Set.of(citations.map(citation => citation.listed)).keys()
 }
 
-spec fn cites(added: [Passage], section: Text) -> Bool {
-  any passage in added {
+spec fn cites(passages: [Passage], section: Text) -> Bool {
+  any passage in passages {
     any finding in passage.findings { finding.criterion is :section and finding.listed == section }
   }
 }

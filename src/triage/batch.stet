@@ -191,14 +191,14 @@ type Rank = (Int, Int, Int)
 
 // Within a priority, those that meet more of the criteria come first, and then those that add more
 // words, which leaves the bare signatures for last.
-fn rank_of(priority: Priority, added: [Passage]) -> Rank {
+fn rank_of(priority: Priority, passages: [Passage]) -> Rank {
   claim result.0 == Int(priority)
 
   criteria_met = Criterion.all.count(criterion => {
-    added.any(passage => passage.findings.any(found => found.criterion == criterion))
+    passages.any(passage => passage.findings.any(found => found.criterion == criterion))
   })
 
-  (Int(priority), -criteria_met, -added.sum(each => each.added_words))
+  (Int(priority), -criteria_met, -passages.sum(each => each.added_words))
 }
 
 fn topics_in(numbers: [Text], assessments: [Assessment], reading_order: [Size]) -> List<Topic> {

@@ -85,15 +85,15 @@ spec fn Entry.is_of(self, assessments: [Assessment], numbers: [List<Size?>]) -> 
     and every at, number in row { @quoted.has(at) or number is not none }
 }
 
-spec fn Entry.is_judged_by(self, added: [Passage]) -> Bool {
+spec fn Entry.is_judged_by(self, passages: [Passage]) -> Bool {
   opaque
 
   (every at in @quoted {
-    at < added.size and Int(@priority) <= Int(earned_by(added[at]))
+    at < passages.size and Int(@priority) <= Int(earned_by(passages[at]))
   })
-    and (@priority is :low or any at in @quoted { earned_by(added[at]) == @priority })
+    and (@priority is :low or any at in @quoted { earned_by(passages[at]) == @priority })
     and every section: Text {
-      @topics.has(section) == cites(@quoted.map(at => added[at]), section)
+      @topics.has(section) == cites(@quoted.map(at => passages[at]), section)
     }
 }
 
@@ -101,14 +101,15 @@ spec fn is_repeat_in(number: Size?, comment: Size, list: [SharedPassage]) -> Boo
   number is some(at) and list.get(at) is some(first) and first.comment != comment
 }
 
-fn ranked_entry(comment: Size, added: [Passage], is_repeat: [Bool]) -> Ranked {
+fn ranked_entry(comment: Size, passages: [Passage], is_repeat: [Bool]) -> Ranked {
   claim result.entry.comment == comment and result.rank.0 == Int(result.entry.priority)
-  claim result.entry.is_judged_by(added)
-  claim every at, flag in is_repeat { flag or at >= added.size or result.entry.quoted.has(at) }
+  claim result.entry.is_judged_by(passages)
+  claim every at, flag in is_repeat { flag or at >= passages.size or result.entry.quoted.has(at) }
 
-  folded = is_folded(added, is_repeat)
-  quoted = List.filled_by(added.size, at => Size(at)).filter(at => not (folded and is_repeat[at]))
-  shown = quoted.map(at => added[at])
+  folded = is_folded(passages, is_repeat)
+  quoted =
+    List.filled_by(passages.size, at => Size(at)).filter(at => not (folded and is_repeat[at]))
+  shown = quoted.map(at => passages[at])
   priority = priority_of(shown)
   Ranked {
     entry: Entry { comment, priority, topics: topics_of(shown), quoted },
@@ -134,9 +135,9 @@ spec fn are_by_priority(entries: [Entry]) -> Bool {
 }
 
 // Whether its repeats quote more words than its other passages add.
-fn is_folded(added: [Passage], is_repeat: [Bool]) -> Bool {
+fn is_folded(passages: [Passage], is_repeat: [Bool]) -> Bool {
   var repeated_words = 0, added_words = 0
-  for at, passage in added {
+  for at, passage in passages {
     if is_repeat[at] {
       repeated_words += reader.count_words(passage.quote.text)
     } else {

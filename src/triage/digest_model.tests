@@ -46,9 +46,9 @@ fn words_in(passage: Passage) -> List<Text> {
     .map(word => Text(word))
 }
 
-fn earned_by(added: [Passage]) -> Priority {
+fn earned_by(passages: [Passage]) -> Priority {
   var priority = Priority.low
-  for passage in added {
+  for passage in passages {
     for finding in passage.findings {
       is_own = finding.is_added or passage.authorship is :written
       if is_own and finding.criterion is not :section { return :high }
@@ -101,22 +101,23 @@ fn model_shared(report: Report) -> List<SharedPassage> {
 }
 
 fn model_entry(comment: Size, report: Report) -> Entry? {
-  added = report.assessments[comment].passages
-  all = List.filled_by(added.size, at => Size(at))
-  repeats = all.filter(at => holders_of(added[at], report)[0] != comment)
+  passages = report.assessments[comment].passages
+  all = List.filled_by(passages.size, at => Size(at))
+  repeats = all.filter(at => holders_of(passages[at], report)[0] != comment)
   others = all.filter(at => not repeats.has(at))
   if others.is_empty() and not repeats.is_empty() { return none }
 
-  is_folded = repeats.sum(at => words_in(added[at]).size) > others.sum(at => added[at].added_words)
+  is_folded =
+    repeats.sum(at => words_in(passages[at]).size) > others.sum(at => passages[at].added_words)
   quoted = if is_folded { others } else { all }
   var topics = List<Text>()
   for at in quoted {
-    for finding in added[at].findings {
+    for finding in passages[at].findings {
       if finding.criterion is :section { topics.push_unique(finding.listed) }
     }
   }
 
-  Entry { comment, priority: earned_by(quoted.map(at => added[at])), topics, quoted }
+  Entry { comment, priority: earned_by(quoted.map(at => passages[at])), topics, quoted }
 }
 
 fn model(report: Report) -> Digest {

@@ -118,14 +118,15 @@ fn break_in(gap: Str, follows_abbreviation: Bool) -> Size? {
   none
 }
 
-// True for the Dr of "Dr. Lee" and the S of "U.S. Census".
+// Whether a period after this word belongs to it. That's so for the Dr of "Dr. Lee", the S of
+// "U.S. Census", the No of "Docket No." and both words of "Fed. Reg.".
 fn is_abbreviation(letter: Words, at: Size) -> Bool {
   key = letter.keys[at]
   is_initial = key.size == 1 and key[0].is_letter() and at > 0 and letter.gap_before(at) == "."
-  is_initial
-    or abbreviations.has(key)
-    or ends_pair(letter, at)
-    or (key == "fed" and ends_pair(letter, at + 1))
+
+  // "Fed. Reg." has a period inside it too, and only the next word tells that from "They are fed."
+  starts_pair = key == "fed" and ends_pair(letter, at + 1)
+  is_initial or abbreviations.has(key) or starts_pair or ends_pair(letter, at)
 }
 
 // True for the No of "Docket No." and the Reg of "Fed. Reg.". Alone, any of those words may well

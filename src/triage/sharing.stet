@@ -12,7 +12,7 @@ pub data SharedPassage {
 data Sharing { passages: List<SharedPassage>, numbers: List<List<Size?>> }
 
 // Where a passage is in a report.
-data Place { comment: Size, passage: Size }
+data PassageId { comment: Size, passage: Size }
 
 // Two passages are the same if they have the same gist.
 data Gist {
@@ -98,7 +98,7 @@ fn sharing_in(assessments: [Assessment], order: [Size]) -> Sharing {
     Set.of(order.flat_map(comment => firsts[comment].filter(first => first.comment != comment)))
 
   // These are added in the order that the listing shows them, so a position is a passage's number.
-  var holders = Map<Place, List<Size>>()
+  var holders = Map<PassageId, List<Size>>()
   for comment in order {
     for first in firsts[comment] {
       if not repeated.has(first) { continue }
@@ -118,7 +118,7 @@ fn sharing_in(assessments: [Assessment], order: [Size]) -> Sharing {
 }
 
 // For each passage of each comment, where the listing first shows it or one that's the same.
-fn firsts_in(assessments: [Assessment], order: [Size]) -> List<List<Place>> {
+fn firsts_in(assessments: [Assessment], order: [Size]) -> List<List<PassageId>> {
   proved require is_reading_order(order, assessments)
 
   claim result.size == assessments.size
@@ -126,7 +126,7 @@ fn firsts_in(assessments: [Assessment], order: [Size]) -> List<List<Place>> {
   claim are_firsts(result, assessments)
   claim every comment, row in result { row.is_empty() or order.has(comment) }
 
-  var seen = Map<Gist, Place>(), firsts = assessments.map(_ => List<Place>())
+  var seen = Map<Gist, PassageId>(), firsts = assessments.map(_ => List<PassageId>())
   for done, comment in order {
     invariant firsts.size == assessments.size and are_firsts(firsts, assessments)
     invariant are_seen(seen, firsts, assessments)
@@ -145,7 +145,7 @@ fn firsts_in(assessments: [Assessment], order: [Size]) -> List<List<Place>> {
 
       gist = gist_of(passage)
       proof one_gist_is_same(gist, passage, passage)
-      firsts[comment].push(seen.get_or_insert(gist, Place { comment, passage: at }))
+      firsts[comment].push(seen.get_or_insert(gist, PassageId { comment, passage: at }))
     }
   }
 

@@ -9,14 +9,15 @@ pub const run_size = 5
 // Where a comment came from. A number is a template's position in the index.
 pub type Origin = form_letter(Size) | personalized(Size) | original
 
-data Place { template: Size, start: Size }
+// Where a template has a run of words.
+data Occurrence { template: Size, start: Size }
 
 pub type Index {
   pub readonly keys: List<List<Text>> = [],  // each template's words
   pub readonly breaks: List<Set<Size>> = [],  // where each one's sentences start and end
   pub readonly forms: List<List<blanks.Form>> = [],  // each one's sentences that have blanks
   holders: Map<List<Text>, List<Size>> = Map(),  // the templates that have each run of words
-  places: List<List<Place>> = [],  // where each run is, by its position in `holders`
+  occurrences: List<List<Occurrence>> = [],  // where each run is, by its position in `holders`
 }
   claim @breaks.size == @keys.size and @forms.size == @keys.size
   claim every template, forms in @forms {
@@ -55,11 +56,11 @@ pub fn Index.add(edit self, template: Words) {
     }
 
     keys = template.keys[start..start + run_size]
-    place = Place { template: position, start }
+    occurrence = Occurrence { template: position, start }
     if @holders.position(keys) is some(known) {
-      @places[known].push(place)
+      @occurrences[known].push(occurrence)
     } else {
-      @places.push([place])
+      @occurrences.push([occurrence])
     }
 
     edit holders = @holders.get_or_insert(keys, [])
@@ -114,7 +115,7 @@ fn Index.overlaps_with(self, letter: Words) -> List<Overlap> {
     run = @holders.position(letter.keys[start..start + run_size]) else continue
     for template in @holders.value_at(run) { letter_starts[template].push(start) }
     if seen.add(run) {
-      for place in @places[run] { template_starts[place.template].push(place.start) }
+      for each in @occurrences[run] { template_starts[each.template].push(each.start) }
     }
   }
 

@@ -1,8 +1,8 @@
 // Describes the search for the first of each passage, as it goes.
 part of triage
 
-// Whether each passage so far has been given the place of one that's the same.
-spec fn are_firsts(firsts: [List<Place>], assessments: [Assessment]) -> Bool {
+// Whether each passage so far has been given the id of one that's the same.
+spec fn are_firsts(firsts: [List<PassageId>], assessments: [Assessment]) -> Bool {
   every comment, row in firsts {
     every at, first in row {
       is_own_first(first, firsts)
@@ -13,12 +13,16 @@ spec fn are_firsts(firsts: [List<Place>], assessments: [Assessment]) -> Bool {
   }
 }
 
-spec fn is_own_first(place: Place, firsts: [List<Place>]) -> Bool {
-  firsts.get(place.comment) is some(row) and row.get(place.passage) == place
+spec fn is_own_first(id: PassageId, firsts: [List<PassageId>]) -> Bool {
+  firsts.get(id.comment) is some(row) and row.get(id.passage) == id
 }
 
-// Whether each gist so far is kept with the place of a passage that has it.
-spec fn are_seen(seen: Map<Gist, Place>, firsts: [List<Place>], assessments: [Assessment]) -> Bool {
+// Whether each gist so far is kept with the id of a passage that has it.
+spec fn are_seen(
+  seen: Map<Gist, PassageId>,
+  firsts: [List<PassageId>],
+  assessments: [Assessment],
+) -> Bool {
   every gist, first in seen {
     is_own_first(first, firsts)
       and passage_at(assessments, first.comment, first.passage) is some(same)

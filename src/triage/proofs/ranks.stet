@@ -7,8 +7,8 @@ spec fn are_ranked_alike(a: Assessment, b: Assessment) -> Bool {
     and every criterion: Criterion { meets(a.passages, criterion) == meets(b.passages, criterion) }
 }
 
-spec fn meets(added: [Passage], criterion: Criterion) -> Bool {
-  added.any(passage => passage.findings.any(found => found.criterion == criterion))
+spec fn meets(passages: [Passage], criterion: Criterion) -> Bool {
+  passages.any(passage => passage.findings.any(found => found.criterion == criterion))
 }
 
 proof fn ranked_as_plain(assessment: Assessment, plain: Assessment, source: Str) {
