@@ -12,7 +12,7 @@ pub fn Review.assess(self, comment: Comment) -> Assessment {
 
   reading = markup.read(comment.text)
   var assessment = @assess_plain(comment.id, reader.words_in(reading))
-  if reading.has_pieces() {
+  if reading.has_markup_or_invisible() {
     assessment.passages = assessment.passages.map(passage => passages.as_written(passage, reading))
   } else {
     prove every passage in assessment.passages { passage.stands_for(passage, comment.text) } by {

@@ -1,5 +1,9 @@
-// Reads the markup that a docket's website puts in its export, such as <br/> and &sect;, and the
-// characters that nobody can see. What's left is the plain text, which is all that's judged.
+// Turns a text as it was given into the plain text, which is all that's judged. Two kinds of piece
+// are replaced, in one pass:
+// - Markup, which a docket's website puts in its export, such as <br/> and &sect;. Each piece
+//   stands for one character.
+// - Invisible characters. A zero-width space stands for a space, and any other for nothing. So one
+//   offset in the plain text may have two in the source: before those characters, and after them.
 part proofs/offsets
 
 import unicode
@@ -51,13 +55,13 @@ pub spec fn meaning_of(source: [u8]) -> [u8] {
   step.meaning + meaning_of(source[step.size..])
 }
 
-// The same, but that its invisible characters are kept.
-pub spec fn shown_as(source: [u8]) -> [u8] {
+// The same, but with only its markup read.
+pub spec fn meaning_keeping_invisible(source: [u8]) -> [u8] {
   decreases source.size
 
   if source.size == 0 { return [] }
   step = markup_at(source) else Step { size: 1, meaning: source.first_items(1) }
-  step.meaning + shown_as(source[step.size..])
+  step.meaning + meaning_keeping_invisible(source[step.size..])
 }
 
 // A piece, or else one byte, which stands for itself.
@@ -66,10 +70,12 @@ spec data Step { size: Int, meaning: [u8] }
 spec fn first_step(source: [u8]) -> Step {
   claim if source.size > 0 { 1 <= result.size <= source.size }
 
-  special_at(source) else Step { size: 1, meaning: source.first_items(1) }
+  markup_or_invisible_at(source) else Step { size: 1, meaning: source.first_items(1) }
 }
 
-spec fn special_at(source: [u8]) -> Step? { markup_at(source) else invisible_at(source) }
+spec fn markup_or_invisible_at(source: [u8]) -> Step? {
+  markup_at(source) else invisible_at(source)
+}
 
 spec fn invisible_at(source: [u8]) -> Step? {
   if (try source.get(0)) < first_wide_byte { return none }
@@ -94,8 +100,9 @@ spec fn markup_at(source: [u8]) -> Step? {
   Step { size: code.written.size, meaning: code.meaning.bytes }
 }
 
-spec fn has_none_in(source: [u8], start: Int, end: Int) -> Bool {
-  0 <= start <= end <= source.size and every at in start..end { special_at(source[at..]) is none }
+spec fn has_no_markup_or_invisible(source: [u8], start: Int, end: Int) -> Bool {
+  0 <= start <= end <= source.size
+    and every at in start..end { markup_or_invisible_at(source[at..]) is none }
 }
 
 // Whether the source's first `at` bytes stand for `plain_at` bytes, and don't end inside a piece.
@@ -144,14 +151,16 @@ pub fn plain_of(source: Str) -> Text {
   read(source).plain
 }
 
-// A text that's shown to a person needs its invisible characters, which join emoji and set the
-// direction of a line.
-pub fn shown_of(source: Str) -> Text {
-  claim result.bytes == shown_as(source.bytes)
+// Reads only the markup. A text that's shown to a person needs its invisible characters, which join
+// emoji and set the direction of a line.
+pub fn plain_keeping_invisible(source: Str) -> Text {
+  claim result.bytes == meaning_keeping_invisible(source.bytes)
 
   var shown = List<u8>(), at = 0
   while at < source.size {
-    invariant at <= source.size and shown + shown_as(source.bytes[at..]) == shown_as(source.bytes)
+    invariant at <= source.size
+      and shown + meaning_keeping_invisible(source.bytes[at..])
+        == meaning_keeping_invisible(source.bytes)
 
     if markup_piece(source.bytes[at..]) is some(piece) {
       shown.extend(piece.meaning)
@@ -167,22 +176,22 @@ pub fn shown_of(source: Str) -> Text {
 
 // A text with no markup and no invisible characters is read just as it's written.
 pub proof fn other_text_is_left_alone(source: Str) {
-  require has_none_in(source.bytes, 0, source.size)
+  require has_no_markup_or_invisible(source.bytes, 0, source.size)
 
   claim plain_of(source) == source
 
   over_plain_text(source.bytes, 0, source.size, 0)
 }
 
-pub fn Reading.has_pieces(self) -> Bool {
+pub fn Reading.has_markup_or_invisible(self) -> Bool {
   claim result or is_unchanged(@source.bytes)
 
   @stretches.size > 1
 }
 
-// Where the source has what's at this byte of the plain text, which can't be inside a character.
-// If invisible characters were dropped there, it's before them.
-pub fn Reading.source_offset(self, at: Size) -> Size {
+// The first offset in the source for this byte of the plain text, which can't be inside a
+// character. It's before any invisible characters that were dropped there.
+pub fn Reading.offset_before_invisible(self, at: Size) -> Size {
   claim lines_up(@source.bytes, result, at)
 
   stretch = @stretches[@stretches.partition_point(each => each.in_plain.end < at)]
@@ -190,11 +199,11 @@ pub fn Reading.source_offset(self, at: Size) -> Size {
   stretch.source_start + at - stretch.in_plain.start
 }
 
-// The same, but after them.
-pub fn Reading.last_source_offset(self, at: Size) -> Size {
-  claim lines_up(@source.bytes, result, at) and result >= @source_offset(at)
+// The last such offset, which is after them.
+pub fn Reading.offset_after_invisible(self, at: Size) -> Size {
+  claim lines_up(@source.bytes, result, at) and result >= @offset_before_invisible(at)
 
-  var offset = @source_offset(at)
+  var offset = @offset_before_invisible(at)
   while piece_at(@source.bytes[offset..]) is some(piece) and piece.meaning.is_empty() {
     proof one_step_on(@source.bytes, offset, at)
     offset += piece.size
@@ -207,7 +216,7 @@ pub fn Reading.last_source_offset(self, at: Size) -> Size {
 fn next_piece(source: Str, start: Size) -> (Size, Piece?) {
   proved require start <= source.size
 
-  claim has_none_in(source.bytes, start, result.0)
+  claim has_no_markup_or_invisible(source.bytes, start, result.0)
   claim match result.1 {
     some(piece) => piece.is_at(source.bytes[result.0..])
     none => result.0 == source.size
@@ -215,7 +224,7 @@ fn next_piece(source: Str, start: Size) -> (Size, Piece?) {
 
   var at = start
   while source.bytes[at..].find_where(may_start_piece) is some(ahead) {
-    invariant has_none_in(source.bytes, start, at)
+    invariant has_no_markup_or_invisible(source.bytes, start, at)
 
     at += ahead
     if piece_at(source.bytes[at..]) is some(piece) { return (at, piece) }
@@ -229,10 +238,12 @@ fn may_start_piece(byte: u8) -> Bool { byte is '&' | '<' or byte >= first_wide_b
 
 // The piece that `rest` starts with.
 fn piece_at(rest: [u8]) -> Piece? {
-  claim if result is some(piece) { piece.is_at(rest) } else { special_at(rest) is none }
+  claim if result is some(piece) { piece.is_at(rest) } else { markup_or_invisible_at(rest) is none }
 
-  if (try rest.get(0)) < first_wide_byte { return markup_piece(rest) }
+  if (try rest.get(0)) < first_wide_byte { markup_piece(rest) } else { invisible_piece(rest) }
+}
 
+fn invisible_piece(rest: [u8]) -> Piece? {
   (char, size) = try rest.first_items(4).decode_char(0)
   if not unicode.is_default_ignorable(char) { return none }
   Piece { size, meaning: if char == zero_width_space { " " } else { "" } }

@@ -29,7 +29,8 @@ test "markup with an invisible character inside it is ordinary text" {
 }
 
 test "a text that's shown has its markup read, and keeps its invisible characters" {
-  expect shown_of("é\u{200b}&amp;lt;<br>&se\u{200e}ct;") == "é\u{200b}&lt;\n&se\u{200e}ct;"
+  expect plain_keeping_invisible("é\u{200b}&amp;lt;<br>&se\u{200e}ct;")
+    == "é\u{200b}&lt;\n&se\u{200e}ct;"
 }
 
 const lookalikes: List<Text> = [
@@ -39,13 +40,13 @@ const lookalikes: List<Text> = [
 
 test "anything else is ordinary text" {
   for text in lookalikes {
-    expect plain_of(text) == text and not read(text).has_pieces()
+    expect plain_of(text) == text and not read(text).has_markup_or_invisible()
   }
 }
 
 test "an offset is taken back to where the source has that character" {
   reading = read("é&sect;&nbsp;4<br/>")
-  expect [0, 2, 4, 6, 7, 8].map(at => reading.source_offset(at)) == [0, 2, 8, 14, 15, 20]
+  expect [0, 2, 4, 6, 7, 8].map(at => reading.offset_before_invisible(at)) == [0, 2, 8, 14, 15, 20]
 }
 
 // Some of these only make markup together.
@@ -76,11 +77,13 @@ test "any part of the plain text is what that part of the source stands for" (pi
   for end in 0..=reading.plain.size {
     for start in 0..=end {
       part = reading.plain.slice(start, end) else continue
-      expect plain_of(source[reading.source_offset(start)..reading.source_offset(end)]) == part
+      expect plain_of(
+        source[reading.offset_before_invisible(start)..reading.offset_before_invisible(end)]
+      ) == part
     }
   }
 
-  expect reading.last_source_offset(reading.plain.size) == source.size
+  expect reading.offset_after_invisible(reading.plain.size) == source.size
 }
 
 test "an exported form letter is recognized" {

@@ -8,15 +8,16 @@ import ./sections
 import ./sentences { Sentence }
 import ./words { Span, Words }
 
-// Part of a comment, with any markup as it was written. `start` and `end` count the bytes of its
-// UTF-8 text.
+// Part of a comment, with any markup and invisible characters as they were written. `start` and
+// `end` count the bytes of its UTF-8 text.
 pub data Quote { start: Size, end: Size, text: Text }
 
-// The characters that the quote stands for, with its markup read. Invisible ones are kept.
+// The characters that the quote stands for, with its markup read. This is for showing to a person,
+// so it keeps the invisible ones, unlike the plain text that was judged.
 pub fn Quote.plain(self) -> Text {
-  claim result.bytes == markup.shown_as(@text.bytes)
+  claim result.bytes == markup.meaning_keeping_invisible(@text.bytes)
 
-  markup.shown_of(@text)
+  markup.plain_keeping_invisible(@text)
 }
 
 pub type Criterion = evidence | alternative | section
@@ -325,8 +326,8 @@ pub fn as_written(passage: Passage, reading: Reading) -> Passage {
 
   // It takes in the invisible characters at either end.
   bytes = Span {
-    start: reading.source_offset(passage.quote.start),
-    end: reading.last_source_offset(passage.quote.end),
+    start: reading.offset_before_invisible(passage.quote.start),
+    end: reading.offset_after_invisible(passage.quote.end),
   }
 
   Passage {
@@ -349,12 +350,12 @@ fn Quote.as_written(self, reading: Reading) -> Quote {
   claim result.is_from(reading.source) and result.stands_for(self, reading.source)
 
   end = if @text.ends_with(")") {
-    reading.source_offset(@end)
+    reading.offset_before_invisible(@end)
   } else {
-    reading.last_source_offset(@end)
+    reading.offset_after_invisible(@end)
   }
 
-  @at_source(Span { start: reading.last_source_offset(@start), end }, reading)
+  @at_source(Span { start: reading.offset_after_invisible(@start), end }, reading)
 }
 
 fn Quote.at_source(self, bytes: Span, reading: Reading) -> Quote {

@@ -7,7 +7,7 @@ spec fn Stretch.is_of(self, source: [u8]) -> Bool {
   }
 }
 
-spec fn Piece.is_at(self, rest: [u8]) -> Bool { @is_step(special_at(rest)) }
+spec fn Piece.is_at(self, rest: [u8]) -> Bool { @is_step(markup_or_invisible_at(rest)) }
 
 spec fn Piece.is_step(self, found: Step?) -> Bool {
   found is some(step) and step.size == @size and step.meaning == @meaning.bytes
@@ -38,7 +38,7 @@ proof fn one_step_on(source: [u8], at: Int, plain_at: Int) {
 }
 
 proof fn over_plain_text(source: [u8], start: Int, end: Int, plain_start: Int) {
-  require lines_up(source, start, plain_start), has_none_in(source, start, end)
+  require lines_up(source, start, plain_start), has_no_markup_or_invisible(source, start, end)
   decreases end - start
 
   claim meaning_of(source[start..]) == source[start..end] + meaning_of(source[end..])

@@ -1,4 +1,5 @@
-// Shows that the passages of a text with no markup don't have to be quoted again.
+// Shows that the passages of a text with no markup and no invisible characters don't have to be
+// quoted again.
 part of passages
 
 pub proof fn stands_for_itself(passage: Passage, source: Str) {
