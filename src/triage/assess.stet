@@ -11,9 +11,11 @@ pub fn Review.assess(self, comment: Comment) -> Assessment {
   claim result.stands_for(@assess_plain(comment.id, words_of(comment.text)), comment.text)
 
   reading = markup.read(comment.text)
-  var assessment = @assess_plain(comment.id, reader.words_in(reading))
+  letter = reader.words_in(reading)
+  var assessment = @assess_plain(comment.id, letter)
   if reading.has_markup_or_invisible() {
-    assessment.passages = assessment.passages.map(passage => passages.as_written(passage, reading))
+    assessment.passages =
+      assessment.passages.map(passage => passages.as_written(passage, letter, reading))
   } else {
     prove every passage in assessment.passages { passage.stands_for(passage, comment.text) } by {
       passages.stands_for_itself(passage, comment.text)

@@ -318,8 +318,9 @@ fn quote_of(text: Str, bytes: Span) -> Quote {
   Quote { start: bytes.start, end: bytes.end, text: text[bytes.start..bytes.end] }
 }
 
-// Takes a passage of the plain text, and quotes the same places from the source.
-pub fn as_written(passage: Passage, reading: Reading) -> Passage {
+// Takes a passage of the plain text, whose words are `letter`, and quotes the same places from the
+// source.
+pub fn as_written(passage: Passage, letter: Words, reading: Reading) -> Passage {
   proved require passage.is_quoted_from(reading.plain)
 
   claim result.is_quoted_from(reading.source) and result.stands_for(passage, reading.source)
@@ -333,23 +334,24 @@ pub fn as_written(passage: Passage, reading: Reading) -> Passage {
   Passage {
     quote: passage.quote.at_source(bytes, reading),
     authorship: passage.authorship,
-    added: passage.added.map(quote => quote.as_written(reading)),
+    added: passage.added.map(quote => quote.as_written(letter, reading)),
     added_words: passage.added_words,
     findings: passage.findings.map(finding => Finding {
       ..finding,
-      quote: finding.quote.as_written(reading),
+      quote: finding.quote.as_written(letter, reading),
     }),
   }
 }
 
-// An invisible character belongs to the word before it, as the one that colors an emoji does, but
-// not to a label's bracket.
-fn Quote.as_written(self, reading: Reading) -> Quote {
+// An invisible character belongs to the word before it, as the one that colors an emoji does. So a
+// quote only takes in those at its end if it ends with a word, which "3.2(a)" doesn't.
+fn Quote.as_written(self, letter: Words, reading: Reading) -> Quote {
   proved require @is_from(reading.plain)
 
   claim result.is_from(reading.source) and result.stands_for(self, reading.source)
 
-  end = if @text.ends_with(")") {
+  ends_in_punctuation = @start < @end and not letter.has_word_ending_at(@end)
+  end = if ends_in_punctuation {
     reading.offset_before_invisible(@end)
   } else {
     reading.offset_after_invisible(@end)

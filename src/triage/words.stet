@@ -77,6 +77,10 @@ pub fn Words.bytes_of(self, range: Span) -> Span {
   Span { start: @spans[range.start].start, end: @spans[range.end - 1].end }
 }
 
+pub fn Words.has_word_ending_at(self, byte: Size) -> Bool {
+  @spans.get(@spans.partition_point(span => span.end < byte))?.end == byte
+}
+
 // Whether every one of these words is wholly between the bytes `start` and `end`.
 pub spec fn Words.are_between(self, range: Span, start: Int, end: Int) -> Bool {
   range.end <= @spans.size

@@ -24,6 +24,8 @@ test "a word's span holds it as it was written" {
   words = split("  “Café,” I said")
   expect words.spans.map(span => Text(words.text[span.start..span.end])) == ["Café", "I", "said"]
   expect words.gap_before(1) == ",” "
+  expect List.filled_by(words.text.size + 1, at => at).filter(at => words.has_word_ending_at(at))
+    == [10, 16, 21]
 }
 
 test "words are in order, and leave out no letter or digit" (text: Text) {
