@@ -7,16 +7,16 @@ import ./samples { campaign, exported, ranches, ranches_setup, wells, wells_clai
 import ./triage { Setup, Template }
 
 // Returns each sentence that has blanks, with one underscore for each.
-fn forms_of(text: Str) -> Text {
-  forms_in(words.split(text))
-    .map(form => {
-      inner = form.pieces.map(piece => piece.join(" ")).join(" _ ")
-      "{if form.starts_blank { "_ " } else { "" }}{inner}{if form.ends_blank { " _" } else { "" }}"
+fn patterns_of(text: Str) -> Text {
+  patterns_in(words.split(text))
+    .map(pattern => {
+      inner = pattern.segments.map(segment => segment.join(" ")).join(" _ ")
+      "{if pattern.starts_blank { "_ " } else { "" }}{inner}{if pattern.ends_blank { " _" } else { "" }}"
     })
     .join(" | ")
 }
 
-test forms_of {
+test patterns_of {
   "a _ b __ c _ _ _ d."           => ""
   "a ___ b_______c. No blank."    => "a _ b _ c"
   "a ___, ___ b"                  => "a _ b"
@@ -29,15 +29,15 @@ test forms_of {
 }
 
 test "a blank that stands alone is in no sentence" {
-  expect forms_of(each("___", "___. a", "a. ___", "a. ___! b", "a\n\n___\n\nb\n\n___")) == ""
-  expect forms_of("a. ___. ___ b") == "_ b"
+  expect patterns_of(each("___", "___. a", "a. ___", "a. ___! b", "a\n\n___\n\nb\n\n___")) == ""
+  expect patterns_of("a. ___. ___ b") == "_ b"
 }
 
-// Returns the sentence with the template's pieces in brackets.
-fn pieces_of(template: Str, sentence: Str) -> Text {
+// Returns the sentence with the template's segments in brackets.
+fn segments_of(template: Str, sentence: Str) -> Text {
   letter = words.split(sentence)
   whole = Span { start: 0, end: letter.size() }
-  spans = find_pieces(forms_in(words.split(template)), letter, whole) else return "none"
+  spans = find_segments(patterns_in(words.split(template)), letter, whole) else return "none"
   var out = copy letter.keys
   for span in spans {
     out[span.start].insert(0, "[")
@@ -48,22 +48,22 @@ fn pieces_of(template: Str, sentence: Str) -> Text {
 }
 
 test "a sentence has other words only at the blanks" {
-  expect pieces_of("a b ___ c", "A, b x y c!") == "[a b] x y [c]"
-  expect pieces_of("___ a ___ b ___", "x a b y") == "x [a] [b] y"
-  expect pieces_of("a b ___ c", each("x a b c", "a x b c", "a b c x", "a x c", "c a b")) == "none"
-  expect pieces_of("a b ___ b c", "a b c") == "none"
+  expect segments_of("a b ___ c", "A, b x y c!") == "[a b] x y [c]"
+  expect segments_of("___ a ___ b ___", "x a b y") == "x [a] [b] y"
+  expect segments_of("a b ___ c", each("x a b c", "a x b c", "a b c x", "a x c", "c a b")) == "none"
+  expect segments_of("a b ___ b c", "a b c") == "none"
 }
 
 test "an earlier blank takes as few words as it can" {
-  expect pieces_of("a ___ b ___ c", "a x b y b c c") == "[a] x [b] y b c [c]"
-  expect pieces_of("___ a ___", "a a a") == "[a] a a"
-  expect pieces_of("___ a", "a a a") == "a a [a]"
+  expect segments_of("a ___ b ___ c", "a x b y b c c") == "[a] x [b] y b c [c]"
+  expect segments_of("___ a ___", "a a a") == "[a] a a"
+  expect segments_of("___ a", "a a a") == "a a [a]"
 }
 
 test "of several sentences that fit, it's the one with the most words, and then the first" {
-  expect pieces_of("a ___ x ___. a b c ___. ___ c x.", "a b c x") == "[a b c] x"
-  expect pieces_of("a ___. ___ c.", "a b c") == "[a] b c"
-  expect pieces_of("___ c. a ___.", "a b c") == "a b [c]"
+  expect segments_of("a ___ x ___. a b c ___. ___ c x.", "a b c x") == "[a b c] x"
+  expect segments_of("a ___. ___ c.", "a b c") == "[a] b c"
+  expect segments_of("___ c. a ___.", "a b c") == "a b [c]"
 }
 
 test "a signer adds only what they put in the blanks" {
@@ -191,12 +191,12 @@ test "a signer is quoted for every filling, and earns nothing high from the temp
 ) {
   var marked = List<Text>(), signed = List<Text>(), fillings = List<Text>()
   for at, slot in slots + [Slot { template_words: 0, has_phrase: true, filling_words: 1 }] {
-    piece = List.filled(1 + Int(slot.template_words) % 6, "word{at}")
+    segment = List.filled(1 + Int(slot.template_words) % 6, "word{at}")
       + words_of(if slot.has_phrase { "studies show" } else { "" })
     filling = List.filled(Int(slot.filling_words) % 12, "mine").join(layout.space)
     if at > 0 or not starts_blank {
-      marked.extend(piece)
-      signed.extend(piece)
+      marked.extend(segment)
+      signed.extend(segment)
     }
 
     marked.push("_".repeat(3 + at))
@@ -253,9 +253,9 @@ test "however blanks are laid out, and whichever are filled, the signer adds onl
 ) {
   var marked = "so studies show", signed = "so studies show"
   for at, field in fields {
-    piece = "w{"x".repeat(at)}{if field.has_phrase { " studies show" } else { "" }}"
-    marked.add("{field.setting.text}{piece}")
-    signed.add("{field.signed()}{piece}")
+    segment = "w{"x".repeat(at)}{if field.has_phrase { " studies show" } else { "" }}"
+    marked.add("{field.setting.text}{segment}")
+    signed.add("{field.signed()}{segment}")
   }
 
   result = assess_copy("{marked}. thanks", "{signed}. thanks", with_signals, long_opening)

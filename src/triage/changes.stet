@@ -15,24 +15,25 @@ pub data Change { sentence: Sentence, authorship: Authorship, added: List<Span> 
 // the sentence fills in blanks.
 pub spec data Copying { is_copied: List<Bool>, is_filled: Bool }
 
-// A filled sentence has the template's words in its pieces, and any other has them in copied runs.
+// A filled sentence has the template's words in its segments, and any other has them in copied
+// runs.
 pub spec fn copying_in(
   letter: Words,
   sentence: Sentence,
   index: templates.Index,
   template: Int,
 ) -> Copying {
-  if index.forms.get(template) is some(forms)
-      and blanks.find_pieces(forms, letter, sentence.words) is some(pieces) {
-    return filling(letter, pieces)
+  if index.patterns.get(template) is some(patterns)
+      and blanks.find_segments(patterns, letter, sentence.words) is some(segments) {
+    return filling(letter, segments)
   }
 
   Copying { is_copied: index.in_runs(template, letter), is_filled: false }
 }
 
-spec fn filling(letter: Words, pieces: [Span]) -> Copying {
+spec fn filling(letter: Words, segments: [Span]) -> Copying {
   Copying {
-    is_copied: range_list(0, letter.keys.size).map(at => cover(pieces, at)),
+    is_copied: range_list(0, letter.keys.size).map(at => cover(segments, at)),
     is_filled: true,
   }
 }
@@ -101,16 +102,16 @@ pub fn in_copy(letter: Words, index: templates.Index, template: Size) -> List<Ch
   is_copied = index.copied_words(template, letter)
   sentences.split(letter)
     .filter(sentence => not index.has_sentence(template, sentence.keys_in(letter)))
-    .map(sentence => match blanks.find_pieces(index.forms[template], letter, sentence.words) {
-      some(pieces) => filled_in(sentence, pieces)
+    .map(sentence => match blanks.find_segments(index.patterns[template], letter, sentence.words) {
+      some(segments) => filled_in(sentence, segments)
       none => change_in(sentence, is_copied)
     })
 }
 
-fn filled_in(sentence: Sentence, pieces: [Span]) -> Change {
-  proved require lie_within(pieces, sentence.words)
+fn filled_in(sentence: Sentence, segments: [Span]) -> Change {
+  proved require lie_within(segments, sentence.words)
 
-  Change { sentence, authorship: :edited, added: gaps_between(pieces, sentence.words) }
+  Change { sentence, authorship: :edited, added: gaps_between(segments, sentence.words) }
 }
 
 fn change_in(sentence: Sentence, is_copied: [Bool]) -> Change {

@@ -100,7 +100,7 @@ spec fn has_templates(index: templates.Index, list: [Template]) -> Bool {
     letter = words_of(template.text)
     index.keys[at] == letter.keys
       and index.has_breaks_of(at, letter)
-      and index.forms[at] == blanks.forms_in(letter)
+      and index.patterns[at] == blanks.patterns_in(letter)
   }
 }
 

@@ -15,13 +15,13 @@ data Occurrence { template: Size, start: Size }
 pub type Index {
   pub readonly keys: List<List<Text>> = [],  // each template's words
   pub readonly breaks: List<Set<Size>> = [],  // where each one's sentences start and end
-  pub readonly forms: List<List<blanks.Form>> = [],  // each one's sentences that have blanks
+  pub readonly patterns: List<List<blanks.Pattern>> = [],  // each one's sentences that have blanks
   holders: Map<List<Text>, List<Size>> = Map(),  // the templates that have each run of words
   occurrences: List<List<Occurrence>> = [],  // where each run is, by its position in `holders`
 }
-  claim @breaks.size == @keys.size and @forms.size == @keys.size
-  claim every template, forms in @forms {
-    every form in forms { form.is_from(@keys[template]) }
+  claim @breaks.size == @keys.size and @patterns.size == @keys.size
+  claim every template, patterns in @patterns {
+    every pattern in patterns { pattern.is_from(@keys[template]) }
   }
 
   claim every run: List<Text> {
@@ -40,7 +40,7 @@ pub fn Index.new() -> Index { Index {} }
 
 pub fn Index.add(edit self, template: Words) {
   claim @keys == old @keys + [template.keys]
-  claim @forms == old @forms + [blanks.forms_in(template)]
+  claim @patterns == old @patterns + [blanks.patterns_in(template)]
   claim @has_breaks_of(@keys.size - 1, template)
   claim every earlier in 0..(old @keys).size { identical(@breaks[earlier], (old @breaks)[earlier]) }
 
@@ -68,7 +68,7 @@ pub fn Index.add(edit self, template: Words) {
   }
 
   @keys.push(template.keys)
-  @forms.push(blanks.forms_in(template))
+  @patterns.push(blanks.patterns_in(template))
   @breaks.push(Set.of([0] + sentences.split(template).map(sentence => sentence.words.end)))
 }
 

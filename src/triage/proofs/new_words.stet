@@ -15,9 +15,9 @@ proof fn new_word_is_own(
   claim review.copying_in(letter, sentence).is_copied.get(word) == false
 
   if review.templates.origin_of(letter) is :form_letter(at) | :personalized(at)
-      and review.templates.forms.get(at) is some(forms)
-      and blanks.find_pieces(forms, letter, sentence.words) is some(pieces) {
-    prove not changes.cover(pieces, word)
+      and review.templates.patterns.get(at) is some(patterns)
+      and blanks.find_segments(patterns, letter, sentence.words) is some(segments) {
+    prove not changes.cover(segments, word)
   }
 }
 
