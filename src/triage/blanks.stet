@@ -1,4 +1,6 @@
 // Finds the blanks in a template, and the sentences of a copy that fill them in.
+part skipped_blanks
+
 import ./sentences
 import ./words { Span, Words }
 
@@ -10,11 +12,8 @@ pub data Pattern {
   segments: List<Segment>,
   starts_blank: Bool,
   ends_blank: Bool,
-
-  // The segments before which a copy's sentence seems to end if a blank is left unfilled, as one on
-  // a line of its own then makes a blank line.
-  seams: List<Size>,
-} where segments.size > 0
+  seams: List<Size>,  // where a skipped blank may cut a copy, as skipped_blanks.stet explains
+} where segments.size > 0 and (segments.size > 1 or starts_blank or ends_blank)
 
 type Segment = List<Text> where it.size > 0
 
@@ -31,11 +30,11 @@ pub fn patterns_in(template: Words) -> List<Pattern> {
 
   if not template.text.contains(mark) { return [] }
 
-  cuts = Set.of(sentences.split(template).map(sentence => sentence.words.start))
+  unfilled_starts = Set.of(sentences.split(template).map(sentence => sentence.words.start))
   filled = with_numbers(template.text)
   sentences.split(words.split(filled))
-    .filter_map(sentence => pattern_of(template, sentence.bytes, cuts))
-    .filter(pattern => pattern.segments.size > 1 or pattern.starts_blank or pattern.ends_blank)
+    .filter(sentence => template.text[sentence.bytes.start..sentence.bytes.end].contains(mark))
+    .filter_map(sentence => pattern_of(template, sentence.bytes, unfilled_starts))
 }
 
 // Fills each blank with as many digits, so that every byte stays where it was. Unlike letters, they
@@ -51,9 +50,9 @@ fn with_numbers(text: Str) -> Text {
   filled + rest
 }
 
-// The pattern of the words in these bytes, if there are any. `cuts` are the words at which
-// sentences start while the blanks are unfilled.
-fn pattern_of(template: Words, bytes: Span, cuts: Set<Size>) -> Pattern? {
+// The pattern of a sentence that has blanks, unless it has no words. `unfilled_starts` are the
+// words that would start a sentence if every blank were skipped.
+fn pattern_of(template: Words, bytes: Span, unfilled_starts: Set<Size>) -> Pattern? {
   claim if result is some(pattern) { pattern.is_from(template.keys) }
 
   range = Span {
@@ -64,14 +63,16 @@ fn pattern_of(template: Words, bytes: Span, cuts: Set<Size>) -> Pattern? {
   if range.size() == 0 { return none }
 
   var segments = List<Segment>(), seams = List<Size>(), start = range.start
-  for end in start + 1..=range.end {
-    if end == range.end or cuts.has(end) or template.gap_before(end).contains(mark) {
-      if start > range.start and cuts.has(start) { seams.push(segments.size) }
-      segments.push(template.keys[start..end])
-      start = end
-    }
+  for at in start + 1..range.end {
+    is_seam = unfilled_starts.has(at)
+    if not is_seam and not template.gap_before(at).contains(mark) { continue }
+
+    segments.push(template.keys[start..at])
+    if is_seam { seams.push(segments.size) }
+    start = at
   }
 
+  segments.push(template.keys[start..range.end])
   inner = template.bytes_of(range)
   Pattern {
     segments,
@@ -86,19 +87,19 @@ fn pattern_of(template: Words, bytes: Span, cuts: Set<Size>) -> Pattern? {
 pub fn find_segments(patterns: [Pattern], letter: Words, range: Span) -> List<Span>? {
   claim (result is none) == patterns.all(pattern => {
     pattern.place(letter, range) is none
-      and pattern.parts_for(letter, range).all(part => part.place(letter, range) is none)
+      and pattern.longest_parts(letter, range).all(part => part.place(letter, range) is none)
   })
 
   claim if result is some(spans) {
     any pattern in patterns {
       pattern.is_placed(letter, range, spans)
-        or any part in pattern.parts_for(letter, range) { part.is_placed(letter, range, spans) }
+        or any part in pattern.longest_parts(letter, range) { part.is_placed(letter, range, spans) }
     }
   }
 
   fullest(patterns.filter_map(pattern => {
-    pattern.place(letter, range)
-      else fullest(pattern.parts_for(letter, range).filter_map(part => part.place(letter, range)))
+    if pattern.place(letter, range) is some(spans) { return spans }
+    fullest(pattern.longest_parts(letter, range).filter_map(part => part.place(letter, range)))
   }))
 }
 
@@ -106,60 +107,6 @@ fn fullest(ways: [List<Span>]) -> List<Span>? { ways.min_by(spans => -spans.sum(
 
 spec fn Pattern.is_placed(self, letter: Words, range: Span, spans: [Span]) -> Bool {
   @place(letter, range) == spans and @is_filled(letter, range, spans)
-}
-
-// The parts of the pattern that the words in `range` could be, if the copy was cut at a seam. A
-// pattern may have many seams, so only the longest parts from each are tried.
-fn Pattern.parts_for(self, letter: Words, range: Span) -> List<Pattern> {
-  claim every part in result {
-    every segment in part.segments { @segments.has(segment) }
-  }
-
-  if @seams.is_empty() { return [] }
-
-  var parts = List<Pattern>()
-  ends = @seams_at(letter, range.end)
-  for start in [0] + @seams_at(letter, range.start) {
-    limit = @first_missing(start, letter, range)
-    if start > 0 and limit == @segments.size { parts.push(@part(start, limit)) }
-    if ends[..ends.partition_point(end => end <= limit)].last() is some(end) and start < end {
-      parts.push(@part(start, end))
-    }
-  }
-
-  parts
-}
-
-// The seams at which a copy may have been cut before word `at`: any if it has underscores left
-// there, and otherwise those whose own words it has on one side.
-fn Pattern.seams_at(self, letter: Words, at: Size) -> List<Size> {
-  is_unfilled = 0 < at < letter.size() and letter.gap_before(at).contains(mark)
-  @seams.filter(seam => {
-    is_unfilled
-      or letter.keys[..at].ends_with(@segments[seam - 1])
-      or letter.keys[at..].starts_with(@segments[seam])
-  })
-}
-
-// The first segment from `start` on that the words in `range` don't have in its turn.
-fn Pattern.first_missing(self, start: Size, letter: Words, range: Span) -> Size {
-  var free = range.start
-  for at in start..@segments.size {
-    size = @segments[at].size
-    found = first_place(@segments[at], letter, free, range.end - size) else return at
-    free = found + size
-  }
-
-  @segments.size
-}
-
-fn Pattern.part(self, start: Size, end: Size) -> Pattern {
-  Pattern {
-    segments: @segments[start..end],
-    starts_blank: start > 0 or @starts_blank,
-    ends_blank: end < @segments.size or @ends_blank,
-    seams: [],
-  }
 }
 
 // Whether the words in `range` have each of the pattern's segments at its span, and so have other

@@ -285,3 +285,42 @@ test "a section that's put in a blank is the sender's" {
   expect added_in(result) == ["Ames", "3.2"]
   expect findings_in(result) == [("studies show", false), ("3.2", true)]
 }
+
+test "each sentence of a copy that skips a blank fills its own part" {
+  template = "I am a\n___\nand I farm in ___ County."
+  expect patterns_in(words.split(template)).map(pattern => pattern.seams) == [[1]]
+
+  result = assess_copy(template, "I am a\n\nand I farm in Polk County.")
+  expect added_in(result) == ["Polk"] and only_passage(result).authorship == :edited
+}
+
+// With only three words, a sentence often fits a pattern's parts in several ways.
+type Word = red | green | blue
+type Rest = List<(Bool, Word)> where it.size <= 8  // each with whether a seam is before it
+type Sentence = List<Word> where 1 <= it.size <= 6
+
+test "no part fits a sentence better than the longest that are tried" (
+  first: Word,
+  rest: Rest,
+  sentence: Sentence,
+) {
+  marked = rest.map(((is_seam, word)) => "{if is_seam { "\n___\n" } else { " ___ " }}{word}")
+  template = "{each("", "___ ")}{first}{marked.join("")}{each("", " ___")}"
+  pattern = patterns_in(words.split(template)).first() else return
+
+  // Underscores are left on both sides, so the sentence may start and end at any seam.
+  text = "x ___ {sentence.map(word => word.name).join(" ")} ___ x"
+  letter = words.split(text)
+  range = Span { start: 1, end: 1 + sentence.size }
+
+  var ways = List<List<Span>>()
+  for start in [0] + pattern.seams {
+    for end in pattern.seams + [pattern.segments.size] {
+      if start < end and pattern.part(start, end).place(letter, range) is some(spans) {
+        ways.push(spans)
+      }
+    }
+  }
+
+  expect find_segments([pattern], letter, range)?.size == ways.map(spans => spans.size).max()
+}
