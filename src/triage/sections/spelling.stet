@@ -25,8 +25,9 @@ fn spelled(letter: Words, at: Size) -> Str {
   claim never panics
   claim terminates
 
+  // Most words start in ASCII, and that's much quicker to ask.
   word = letter.written(at)
-  if not word.bytes.is_ascii() and "⁰¹²³⁴⁵⁶⁷⁸⁹".contains(word) { word } else { letter.keys[at] }
+  if word[0] >= 0x80 and "⁰¹²³⁴⁵⁶⁷⁸⁹".contains(word) { word } else { letter.keys[at] }
 }
 
 // Spells the punctuation before word `at` of a number in one way. Parts that touch get a space
