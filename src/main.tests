@@ -36,6 +36,27 @@ test "the samples are listed for a reviewer" with scenarios {
   })
 }
 
+const readme: [u8] = embed "../README.md"
+const wells_setup: [u8] = embed "../examples/wells.json"
+const wells_comments: [u8] = embed "../examples/wells.csv"
+
+fn is_in_readme(kind: Str, block: [u8]) -> Bool {
+  readme.contains(concat(["```{kind}\n", block, "```\n"]))
+}
+
+test "the README's example runs as it's shown" with scenarios {
+  expect is_in_readme("json", wells_setup) and is_in_readme("csv", wells_comments)
+  scenarios.run(main, autostart: false, () => {
+    write_file("wells.json", wells_setup)
+    write_file("wells.csv", wells_comments)
+    expect is_in_readme("text", run_command("wells.json wells.csv").stdout)
+
+    output = run_command("wells.json wells.csv --digest").stdout
+    digest = output.cut_text("\nDigest: ").1 else panic("no digest")
+    expect is_in_readme("text", "Digest: {digest}")
+  })
+}
+
 test "a quote survives the trip from CSV to JSON" with scenarios {
   with_samples(() => {
     write_file(
