@@ -186,34 +186,51 @@ The tests compare the library with slow models on generated letters and dockets,
 
 ## Limits
 
-A passage is listed even if a phrase or a citation in it isn't found.
+**A change or a view can go unread.**
 
-- Any other markup, such as `<b>` or `&copy;`, is ordinary text, so its letters count as the
-  sender's words. So is a code that isn't in lower case, has no semicolon or has an invisible
-  character inside it.
-- Markup is read once, so `&amp;sect;` isn't §, and `&lt;br&gt;` isn't a line break. It isn't read
-  in ids or in templates' names.
-- A `<br/>` that's followed by a real line break makes a blank line, which ends the sentence.
-- The text can't always tell where a sentence ends. Like that of "Dr.", the periods of "Docket No."
-  and "Fed. Reg." don't end one, and nor does one after p, Jan, Feb, Mar, Apr, Jun, Jul, Aug, Sep,
-  Sept, Oct, Nov or Dec, in upper or lower case. "John Q. Public" and "permit No. 12" are still cut,
-  and a sentence that really ends in one of these abbreviations is joined to the next.
-- A sentence that's changed outside its blanks is judged as if it had none.
-- So is one whose filling seems to split it, as "Ft. Dodge" does, or to join it to the next, as
-  "Acme Inc." or "Jan" does in a last blank. That signer can get high priority for the template's
-  phrase.
-- A phrase isn't found if it's split by a symbol, a footnote's mark or a hyphenated line break. Text
-  that's taken from a PDF may need its hyphens mended first.
-- "3.2(a) and (b)" cites both subsections, but other shorthand isn't found: "¶ 4", "40CFR3.2",
-  "sections 101,102", or the (b) of "3.2(a) & (b)".
-- A further label always replaces the last one. So the (b) of "3.2(a)(1) and (b)" is read as
-  3.2(a)(b), and is filed under 3.2(a) and not 3.2(b).
-- "Articles 5 and 6" doesn't cite a section that's listed as "Article 5", and "Article 5 and 6" then
-  doesn't cite 6, so it's best listed as 5.
+- Punctuation alone makes no difference. A copy that changes "1/2 mile" to "1-2 mile" is a form
+  letter, and the digest takes those two for the same passage.
+- The digest can put an opposite view under `Nothing new`, if it only reorders another comment's
+  sentences, such as "I support it." and "I oppose it." under two sections.
+- A copy that only drops sentences has low priority, and doesn't show which were dropped.
 
-The digest takes "No, more wells" and "No more wells" for the same passage, since only their
-punctuation differs. A number may also stand for a passage that's quoted further down, if the first
-comment to have it is folded and ranks lower for that.
+**A comment can be read too late.** Its passages are still listed.
+
+- A phrase is missed if it's split by a symbol, a footnote's mark, a mail program's ">" or a
+  hyphenated line break. "U.S. Census" doesn't match "US Census", and a Japanese phrase that ends in
+  ー, such as レビュー, is missed right before a Latin letter.
+- A new sentence that's mostly a run of the template's words can be only medium, though it reverses
+  the letter.
+
+**A section's reader can miss a comment.**
+
+- A section is only found in the form that's listed. "§ 141.2" doesn't cite one that's listed as
+  "40 CFR 141.2", nor "section 3.2" one that's listed as "3.2 Monitoring". A listed "Article 5" isn't
+  found in "Articles 5 and 6", and begins no list, so "Article 5 and 6" misses 6. Nothing warns of
+  this, so it's best to list bare numbers.
+- Some citations aren't found: "¶ 4", "Section No. 4", "40CFR3.2", "sections 101,102", a bare "4(b)"
+  if only 4 is listed, or an item after a mail program's ">". Nor is the (b) of "3.2(a) & (b)",
+  "3.2(a) and/or (b)" or "paragraph (b) of section 5.1".
+- Some are filed under another subsection. The (b) of "3.2(a)(1) and (b)" goes to 3.2(a), and so does
+  "Section 3.2" if the next paragraph begins with "(a)".
+
+**Mere signers can rank too high, and bury an objection.**
+
+- Other markup, such as `<span>`, `&#8217;` or `&#039;`, counts as the sender's words, and can give a
+  form letter high priority.
+- A sentence that seems to be cut or joined counts as changed. "John Q. Public", "Ft. Dodge", "permit
+  No. 12" and a `<br/>` before a real line break each cut one. A last word such as "Inc." or "Jan."
+  joins two, and so does a lost space or blank line.
+- A signer who changes a word beside a blank, as in "I am an engineer" for `I am a ___`, can get high
+  priority for the template's phrase.
+
+**A count can be wrong.** A CSV's empty row, `,`, counts as a submission, and so does a second header.
+Two empty rows refuse the file for a repeated id, with no line number. A file that's cut off inside
+an unquoted last cell passes for a whole one.
+
+**A reviewer may have to wait or search.** Many variants of one letter are slow, and 500 of them took
+40 seconds on 20,000 comments. The digest takes up to about twice as long as the listing, and one of
+its numbers may stand for a passage that's quoted further down.
 
 ## Using the library
 
