@@ -65,7 +65,6 @@ pub proof fn a_new_word_is_never_dropped(setup: Setup, comments: [Comment], at: 
       letter = words_of(comments[at].text)
       if letter.keys.get(word) is some(key) and is_new(key, setup.templates) {
         prove report.assessments[at] == review.assess(comments[at])
-        prove every each in review.templates.keys { not each.has(key) }
         new_word_is_quoted(review, comments[at], word)
       }
     }

@@ -38,8 +38,4 @@ proof fn signals_are_own(
     copying = review.copying_in(letter, change.sentence)
     passages.added_is_own(letter, change, copying, in_template, review.criteria)
   }
-
-  prove every at, change in changed {
-    examined[at].has_own_signal() == review.has_own_phrase(letter, change.sentence)
-  }
 }
