@@ -140,9 +140,10 @@ most punctuation isn't part of a word.
   batch is refused only if an id is repeated. A comment is a form letter exactly when it has a
   template's words and no others, in order. Every other comment is in the reading order once, and
   never after one of lower priority.
-- **What a sender added reaches a reader.** In a copy, a sentence is passed over only if it's one or
-  more whole sentences of the template, and every other is a passage. A word that's in no template is
-  always quoted, and if it's in a listed phrase, its comment has high priority.
+- **What a sender added reaches a reader.** Every word is in a sentence. In a copy, a sentence is
+  passed over only if it's one or more whole sentences of the template, and every other is a
+  passage. A word that's in no template is always quoted, and if it's in a listed phrase, its
+  comment has high priority.
 - **Phrases and citations are found.** A passage has a finding for each listed phrase in its
   sentence. It has one for the most exact listed section that's cited right after a word like
   "section", or by a number of several parts that isn't an amount, unless that number is inside a
@@ -158,8 +159,8 @@ most punctuation isn't part of a word.
   priority, topics and place in the listing.
 - **The digest loses nothing.** It names every comment but the form letters once, and quotes or
   numbers each of its passages. It quotes every passage, or one that's the same, in an entry of at
-  least the priority that the passage earns. Each entry is judged by what it quotes, and never comes
-  after one of lower priority.
+  least the priority that the passage earns. Each entry has the priority and the topics of what it
+  quotes, and never comes after one of lower priority.
 - **The command passes it all on.** Its report is the library's, on all that was read from the two
   files. Except for `--help`, it exits with 0 only after it has printed every entry, with each
   passage or its number.
@@ -177,7 +178,7 @@ most punctuation isn't part of a word.
   like "section" and "percent", and that amounts and bare numbers aren't taken for citations.
 - So is the order of a comment's passages and topics, and of comments within a priority.
 - In the digest, tests alone check which passages get a number, which comments are folded or have
-  nothing new, and that markup changes no entry.
+  nothing new, the lines that name those, and that markup changes no entry.
 - Tests alone check which setups are refused, reading the files, writing JSON, the listing's other
   lines, the exit codes for failures, and that the library doesn't panic.
 
